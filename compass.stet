@@ -1,0 +1,1 @@
+// Calibrates a compass module from the readings that it gave while it was tumbled.

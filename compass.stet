@@ -1,1 +1,5 @@
 // Calibrates a compass module from the readings that it gave while it was tumbled.
+
+must only panic explicitly
+
+import ./arithmetic

@@ -1,0 +1,52 @@
+const identity = Coefficients {
+  offset_x: 0,
+  offset_y: 0,
+  offset_z: 0,
+  gain_xx: 16_384,
+  gain_yy: 16_384,
+  gain_zz: 16_384,
+  gain_xy: 0,
+  gain_xz: 0,
+  gain_yz: 0,
+}
+
+fn corrected(coefficients: Coefficients, x: i16, y: i16, z: i16) -> (i16, i16, i16) {
+  var readings = [Reading { x, y, z }]
+  correct(coefficients, edit readings)
+  (readings[0].x, readings[0].y, readings[0].z)
+}
+
+test "unit gains change nothing" (x: i16, y: i16, z: i16) {
+  expect corrected(identity, x, y, z) == (x, y, z)
+}
+
+test "offsets are subtracted before the gains mix the axes" {
+  shifted = Coefficients { ..identity, offset_x: 10, offset_y: -20, offset_z: 30 }
+  mixed = Coefficients { ..shifted, gain_xy: 8192, gain_xz: 4096, gain_yz: -2048 }
+  expect corrected(shifted, 810, 1580, 3230) == (800, 1600, 3200)
+  expect corrected(mixed, 810, 1580, 3230) == (2400, 1600, 3200)
+  expect corrected(mixed, 810, -20, 30) == (800, 400, 200)
+}
+
+test "halves round up, on both sides of zero" {
+  half = Coefficients { ..identity, gain_xx: 8192, gain_yy: 8192, gain_zz: 8191 }
+  expect corrected(half, 3, -3, 1) == (2, -1, 0)
+}
+
+test "an output that's too large saturates" {
+  double = Coefficients { ..identity, gain_xx: 32_767, gain_yy: 32_767 }
+  expect corrected(double, 20_000, -20_000, 5) == (32_767, -32_768, 5)
+}
+
+test "the ends of a field fit, and one more is refused with its value" {
+  ends = Correction { ..identity.widened(), offset_y: -32_768, gain_zz: 32_767 }
+  expect ends.narrowed() == Coefficients { ..identity, offset_y: -32_768, gain_zz: 32_767 }
+  expect ends.overflows().is_empty()
+
+  beyond = Correction { ..ends, offset_y: -32_769, gain_zz: 32_768 }
+  expect beyond.narrowed() is none
+  expect beyond.overflows() == [
+    Overflow { register: :offset_y, value: -32_769 },
+    Overflow { register: :gain_zz, value: 32_768 },
+  ]
+}

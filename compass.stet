@@ -4,3 +4,4 @@ must only panic explicitly
 
 import ./arithmetic
 import ./directions
+import ./survey

@@ -1,0 +1,126 @@
+// Measures readings against a correction, in exact integers. It finds which are disturbed, and how
+// many of the rest point in each direction and how far off they are.
+
+import ./arithmetic { Correction, Reading }
+import ./criteria { Criteria, Field, whole }
+import ./directions { Direction, slot_count }
+
+// The undisturbed readings of one direction.
+pub data Tally { count: Size = 0, total_error: i128 = 0 }
+
+pub data Survey {
+  // The positions of the disturbed readings, in order.
+  disturbed: List<Size>,
+  tallies: [Tally; slot_count],
+}
+
+pub fn Survey.tally(self, direction: Direction) -> Tally { @tallies[direction.slot()] }
+
+// Returns how far a corrected reading's length is from the field's, in basis points. It rounds up,
+// so that it never flatters a module.
+pub fn strength_error(corrected: Reading, field: Field) -> Int {
+  claim 0 <= result <= 600_000_000
+  claim is_within(corrected, field, result)
+  claim result == 0 or not is_within(corrected, field, result - 1)
+
+  (x, y, z) = (Int(corrected.x), Int(corrected.y), Int(corrected.z))
+  squared = (x * x + y * y + z * z) * (whole * whole)
+  length_down = squared.isqrt()
+  length_up = if length_down * length_down == squared { length_down } else { length_down + 1 }
+  wanted = field * whole
+  error = max(wanted - length_down, length_up - wanted).ceil_div(field)
+
+  proof compare_by_roots(squared, length_down, length_up, field * (whole - error))
+  proof compare_by_roots(squared, length_down, length_up, field * (whole + error))
+  proof compare_by_roots(squared, length_down, length_up, field * (whole - (error - 1)))
+  proof compare_by_roots(squared, length_down, length_up, field * (whole + (error - 1)))
+  error
+}
+
+// A whole number compares with a square root as it does with that root rounded down or up.
+proof fn compare_by_roots(squared: Int, down: Int, up: Int, length: Int) {
+  require down >= 0 and down * down <= squared < (down + 1) * (down + 1)
+  require up == if down * down == squared { down } else { down + 1 }
+  claim if length >= 0 { (length * length <= squared) == (length <= down) }
+  claim if length >= 0 { (squared <= length * length) == (up <= length) }
+}
+
+// Whether a reading's true length is within `error` basis points of `field`. It compares squares,
+// so nothing is rounded.
+pub spec fn is_within(reading: Reading, field: Int, error: Int) -> Bool {
+  squared = (reading.x * reading.x + reading.y * reading.y + reading.z * reading.z) * 100_000_000
+  shortest = field * (10_000 - error)
+  longest = field * (10_000 + error)
+  (shortest <= 0 or shortest * shortest <= squared) and squared <= longest * longest
+}
+
+// Whether a reading is left out of the grade.
+pub spec fn is_disturbed(raw: Reading, correction: Correction, criteria: Criteria) -> Bool {
+  corrected = correction.apply(raw)
+  raw.is_clipped()
+    or corrected.is_clipped()
+    or strength_error(corrected, criteria.field) > criteria.disturbed_error
+}
+
+spec fn counts_toward(
+  direction: Direction,
+  raw: Reading,
+  correction: Correction,
+  criteria: Criteria,
+) -> Bool {
+  not is_disturbed(raw, correction, criteria) and Direction.of(correction.apply(raw)) == direction
+}
+
+// How many undisturbed readings point in a direction, once they're corrected.
+pub spec fn count_toward(
+  direction: Direction,
+  readings: [Reading],
+  correction: Correction,
+  criteria: Criteria,
+) -> Int {
+  readings.count(raw => counts_toward(direction, raw, correction, criteria))
+}
+
+// The sum of those readings' errors.
+pub spec fn error_toward(
+  direction: Direction,
+  readings: [Reading],
+  correction: Correction,
+  criteria: Criteria,
+) -> Int {
+  readings.sum(raw => {
+    if counts_toward(direction, raw, correction, criteria) {
+      strength_error(correction.apply(raw), criteria.field)
+    } else {
+      0
+    }
+  })
+}
+
+pub fn Survey.of(readings: [Reading], correction: Correction, criteria: Criteria) -> Survey {
+  claim result.disturbed.size == readings.count(raw => is_disturbed(raw, correction, criteria))
+  claim every i, raw in readings {
+    result.disturbed.has(i) == is_disturbed(raw, correction, criteria)
+  }
+
+  claim every direction: Direction {
+    result.tally(direction).count == count_toward(direction, readings, correction, criteria)
+      and result.tally(direction).total_error
+        == error_toward(direction, readings, correction, criteria)
+  }
+
+  var disturbed = List<Size>(), tallies = [Tally {}; slot_count]
+  for at, raw in readings {
+    corrected = correction.apply(raw)
+    error = strength_error(corrected, criteria.field)
+    if raw.is_clipped() or corrected.is_clipped() or error > criteria.disturbed_error {
+      disturbed.push(at)
+    } else {
+      edit tally = tallies[Direction.of(corrected).slot()]
+      tally.count += 1
+      tally.total_error += error
+    }
+  }
+
+  Survey { disturbed, tallies }
+}

@@ -5,3 +5,4 @@ must only panic explicitly
 import ./arithmetic
 import ./directions
 import ./survey
+import ./coverage

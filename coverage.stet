@@ -1,0 +1,24 @@
+// Decides whether a tumble reached every direction.
+
+import ./criteria { Criteria }
+import ./directions { Direction, nowhere }
+import ./survey { Survey }
+
+// Whether `count` undisturbed readings are enough for one direction. A few disturbed readings land
+// on the ellipsoid by chance, and could fill a direction that the fixture never reached. So a
+// direction also needs more than its share of the number that were disturbed.
+pub spec fn is_enough(count: Int, disturbed: Int, criteria: Criteria) -> Bool {
+  count >= criteria.min_per_direction and count * 26 > disturbed
+}
+
+// Lists the directions that have too few undisturbed readings.
+pub fn missing_directions(survey: Survey, criteria: Criteria) -> List<Direction> {
+  claim every direction: Direction {
+    result.has(direction)
+      == (direction != nowhere
+        and not is_enough(survey.tally(direction).count, survey.disturbed.size, criteria))
+  }
+
+  needed = max(criteria.min_per_direction, survey.disturbed.size / 26 + 1)
+  Direction.all().filter(direction => survey.tally(direction).count < needed)
+}

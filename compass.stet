@@ -6,3 +6,4 @@ import ./arithmetic
 import ./directions
 import ./survey
 import ./coverage
+import ./verdict

@@ -6,7 +6,7 @@ import ./criteria { Criteria, Field, whole }
 import ./directions { Direction, slot_count }
 
 // The undisturbed readings of one direction.
-pub data Tally { count: Size = 0, total_error: i128 = 0 }
+pub data Tally { count: Size = 0, total_error: i128 = 0 } where total_error >= 0
 
 pub data Survey {
   // The positions of the disturbed readings, in order.

@@ -1,0 +1,84 @@
+const limits = Criteria { field: 10_000 }
+const up = Direction { x: 0, y: 0, z: 1 }
+const down = Direction { x: 0, y: 0, z: -1 }
+
+// The readings below are 100 too high on x, and this puts that right.
+const shift = Correction {
+  offset_x: 100,
+  offset_y: 0,
+  offset_z: 0,
+  gain_xx: 16_384,
+  gain_yy: 16_384,
+  gain_zz: 16_384,
+  gain_xy: 0,
+  gain_xz: 0,
+  gain_yz: 0,
+}
+
+// Three readings in the middle of each direction that isn't skipped.
+fn even_tumble(skipped: [Direction] = []) -> List<Reading> {
+  Direction.all().filter(direction => not skipped.has(direction)).flat_map(direction => {
+    length = [0, 10_000, 7071, 5774][direction.x.abs() + direction.y.abs() + direction.z.abs()]
+    x = i16(100 + direction.x * length)
+    List.filled(3, Reading { x, y: i16(direction.y * length), z: i16(direction.z * length) })
+  })
+}
+
+fn on_z(z: i16, count: Size) -> List<Reading> { List.filled(count, Reading { x: 100, y: 0, z }) }
+
+fn verdict_of(take readings: List<Reading>, correction: Correction = shift) -> Verdict {
+  judge(edit readings, correction, limits).verdict
+}
+
+// The grade of a module whose three readings of +z have these errors.
+fn grade_with(first: i16, second: i16, third: i16) -> Text {
+  errors = [first, second, third].flat_map(error => on_z(10_000 + error, 1))
+  match verdict_of(even_tumble([up]) + errors) {
+    :passed(grade, graded) => "{grade.name} {graded.worst_direction} {graded.worst_error}"
+    :failed(graded) => "failed {graded.worst_direction} {graded.worst_error}"
+    :refused(_) | :retest(_) => "not graded"
+  }
+}
+
+test grade_with {
+  100, -100, 100 => "a +z 100"
+  100, -100, 101 => "b +z 101"
+  0, 0, -600     => "b +z 200"
+  0, 1, -600     => "failed +z 201"
+  0, 0, -601     => "not graded"
+}
+
+test "a graded module's readings are all corrected, even the disturbed ones" {
+  raw = even_tumble() + on_z(20_000, 1)
+  var readings = copy raw
+  report = judge(edit readings, shift, limits)
+  expect report.verdict is :passed(:a, _) and report.disturbed == [78]
+  expect readings == raw.map(reading => Reading { ..reading, x: reading.x - 100 })
+}
+
+test "a long pause in a good direction doesn't hide a bad one" {
+  expect verdict_of(even_tumble([up]) + on_z(10_300, 3) + on_z(-10_000, 5000)) is :failed(_)
+}
+
+test "missing directions are named, and the readings are left alone" {
+  var readings = even_tumble([up, down])
+  expect judge(edit readings, shift, limits).verdict == :retest(:missing_directions([down, up]))
+  expect readings == even_tumble([up, down])
+}
+
+test "a tenth of the readings may be disturbed, and no more" {
+  good = even_tumble() + on_z(10_000, 12)
+  expect verdict_of(good + on_z(15_000, 10)) is :passed(:a, _)
+  expect verdict_of(good + on_z(15_000, 11)) == :retest(:too_many_disturbed)
+}
+
+test "a gain that doesn't fit is refused, unless a direction is missing" {
+  doubled = Correction { ..shift, gain_yy: 32_768 }
+  weak = with_weak_y(even_tumble())
+  expect verdict_of(weak, doubled) == :refused([Overflow { register: :gain_yy, value: 32_768 }])
+  expect verdict_of(with_weak_y(even_tumble([up])), doubled) == :retest(:missing_directions([up]))
+}
+
+fn with_weak_y(readings: [Reading]) -> List<Reading> {
+  readings.map(reading => Reading { ..reading, y: reading.y / 2 })
+}

@@ -1,0 +1,97 @@
+// Fits an ellipsoid to points by least squares, and rounds the correction that makes it a sphere.
+
+import arrays
+import vectors { Axis, vec3 }
+import ../arithmetic { Correction, Reading, WideOffset, unit_gain }
+import ../criteria { Field }
+import ./linear { LeastSquares, Vector, eigenpairs }
+
+// `direction` is a unit vector.
+data SemiAxis { direction: Vector, length: F64 }
+
+// Its semi-axes are perpendicular, and its sizes are within the limits below.
+pub type Ellipsoid { center: Vector, semi_axes: [SemiAxis; 3] }
+
+// Readings are whole numbers in a range of 65,536, so they can't trace a smaller or a larger
+// ellipsoid than this. Within these limits, every coefficient fits in a Correction.
+const min_length = 1.0
+const max_length = 65_536.0
+const max_center = 131_072.0
+
+pub fn position(reading: Reading) -> Vector { vec3(F64(reading.x), F64(reading.y), F64(reading.z)) }
+
+// Returns none if the points don't determine a surface, or if the best one isn't an ellipsoid that
+// a sensor could trace.
+//
+// It solves p'Ap - 2b'p = k, with the trace of A held at 3. That makes the problem linear, and its
+// answer independent of where the points are and how they're turned.
+pub fn Ellipsoid.fit(points: [Vector]) -> Ellipsoid? {
+  if points.is_empty() { return none }
+
+  // Fourth powers of points that are far from the origin would lose the shape to rounding.
+  var total = Vector.zero()
+  for point in points { total += point }
+  mean = total.scale(1.0 / F64(points.size))
+
+  var problem = LeastSquares<9>.new()
+  for point in points {
+    p = point - mean
+    (xx, yy, zz) = (p.x * p.x, p.y * p.y, p.z * p.z)
+    row = [xx - zz, yy - zz, p.x * p.y, p.x * p.z, p.y * p.z, p.x, p.y, p.z, 1.0]
+    problem.add(row, xx + yy + zz)
+  }
+
+  [x_squash, y_squash, xy, xz, yz, x, y, z, k] = try problem.solve()
+  pairs = eigenpairs([
+    vec3(1.0 - x_squash, -xy / 2.0, -xz / 2.0),
+    vec3(-xy / 2.0, 1.0 - y_squash, -yz / 2.0),
+    vec3(-xz / 2.0, -yz / 2.0, 1.0 + x_squash + y_squash),
+  ])
+  b = vec3(x, y, z).scale(0.5)
+
+  // Completing the square gives (p - c)'A(p - c) = k + b'c, where Ac = b.
+  var c = Vector.zero()
+  for pair in pairs { c += pair.vector.scale(pair.vector.dot(b) / pair.value) }
+  level = k + b.dot(c)
+
+  // A hyperboloid has a length that's NaN here, which `of` refuses.
+  Ellipsoid.of(mean + c, arrays.map(pairs, pair => {
+    SemiAxis { direction: pair.vector, length: (level / pair.value).sqrt() }
+  }))
+}
+
+fn Ellipsoid.of(center: Vector, semi_axes: [SemiAxis; 3]) -> Ellipsoid? {
+  if not semi_axes.all(axis => min_length <= axis.length <= max_length) { return none }
+  if center.length() <= max_center { Ellipsoid { center, semi_axes } } else { none }
+}
+
+// Returns the integers nearest to the correction that maps this onto a sphere of radius `field`.
+// Many matrices do that. The symmetric one is the only one that doesn't also turn the headings.
+pub fn Ellipsoid.correction(self, field: Field) -> Correction {
+  Correction {
+    offset_x: round_offset(@center.x),
+    offset_y: round_offset(@center.y),
+    offset_z: round_offset(@center.z),
+    gain_xx: @gain(0, 0, field),
+    gain_yy: @gain(1, 1, field),
+    gain_zz: @gain(2, 2, field),
+    gain_xy: @gain(0, 1, field),
+    gain_xz: @gain(0, 2, field),
+    gain_yz: @gain(1, 2, field),
+  }
+}
+
+fn round_offset(offset: F64) -> WideOffset {
+  WideOffset.of(offset.round().to_int() else panic("the center is finite"))
+    else panic("the center is within max_center")
+}
+
+fn Ellipsoid.gain(self, row: Axis, column: Axis, field: Field) -> i32 {
+  var per_count = 0.0
+  for axis in @semi_axes {
+    per_count += axis.direction.component(row) * axis.direction.component(column) / axis.length
+  }
+
+  gain = (per_count * F64(field * unit_gain)).round().to_int() else panic("lengths aren't zero")
+  i32.of(gain) else panic("no semi-axis is under min_length")
+}

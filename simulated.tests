@@ -48,3 +48,13 @@ pub fn tumble(count: Size, lowest: F64 = -1.0, highest: F64 = 1.0) -> List<Vecto
     vec3(across * angle.cos(), across * angle.sin(), z)
   })
 }
+
+// Pushes every `nth` reading from `near` to `far` counts away, in a random direction.
+pub fn disturb(edit readings: [Reading], nth: Int, near: F64, far: F64, edit rng: Rng) {
+  for i, edit reading in readings {
+    if i % nth != 0 { continue }
+    direction = vec3(rng.normal(), rng.normal(), rng.normal()).normalize_or_zero()
+    push = direction.scale(near + (far - near) * rng.float())
+    reading = to_reading(vec3(F64(reading.x), F64(reading.y), F64(reading.z)) + push)
+  }
+}

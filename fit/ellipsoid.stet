@@ -65,6 +65,18 @@ fn Ellipsoid.of(center: Vector, semi_axes: [SemiAxis; 3]) -> Ellipsoid? {
   if center.length() <= max_center { Ellipsoid { center, semi_axes } } else { none }
 }
 
+// The point's distance from the center, as a multiple of the surface's in the same direction.
+pub fn Ellipsoid.relative_length(self, point: Vector) -> F64 {
+  [x, y, z] = arrays.map(@semi_axes, axis => axis.direction.dot(point - @center) / axis.length)
+  vec3(x, y, z).length()
+}
+
+// How many counts the point is from the surface, along the line through the center. It's NaN for
+// the center itself.
+pub fn Ellipsoid.distance(self, point: Vector) -> F64 {
+  ((point - @center).length() * (1.0 - 1.0 / @relative_length(point))).abs()
+}
+
 // Returns the integers nearest to the correction that maps this onto a sphere of radius `field`.
 // Many matrices do that. The symmetric one is the only one that doesn't also turn the headings.
 pub fn Ellipsoid.correction(self, field: Field) -> Correction {

@@ -7,6 +7,8 @@ import ./arithmetic { Reading }
 
 pub type Vector = Vec3<F64>
 
+pub const undistorted = [vec3(1.0, 0.0, 0.0), vec3(0.0, 1.0, 0.0), vec3(0.0, 0.0, 1.0)]
+
 pub data Sensor {
   // The length of an undistorted reading, in counts.
   field: F64 = 3000.0,

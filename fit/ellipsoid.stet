@@ -10,7 +10,7 @@ import ./linear { LeastSquares, Vector, eigenpairs }
 data SemiAxis { direction: Vector, length: F64 }
 
 // Its semi-axes are perpendicular, and its sizes are within the limits below.
-pub type Ellipsoid { center: Vector, semi_axes: [SemiAxis; 3] }
+pub type Ellipsoid { pub readonly center: Vector, semi_axes: [SemiAxis; 3] }
 
 // Readings are whole numbers in a range of 65,536, so they can't trace a smaller or a larger
 // ellipsoid than this. Within these limits, every coefficient fits in a Correction.
@@ -58,6 +58,24 @@ pub fn Ellipsoid.fit(points: [Vector]) -> Ellipsoid? {
   Ellipsoid.of(mean + c, arrays.map(pairs, pair => {
     SemiAxis { direction: pair.vector, length: (level / pair.value).sqrt() }
   }))
+}
+
+// Returns one of the two spheres of this radius that pass through three points. Their order decides
+// which. If their circle is too large for that, the sphere has the circle's center. Returns none if
+// they're in a line.
+pub fn Ellipsoid.sphere_through(a: Vector, b: Vector, c: Vector, radius: F64) -> Ellipsoid? {
+  (u, v) = (b - a, c - a)
+  normal = u.cross(v)
+  up = try normal.normalize()
+  to_circle_center = (v.scale(u.length_squared()) - u.scale(v.length_squared())).cross(normal)
+    .scale(0.5 / normal.length_squared())
+  height = max(radius * radius - to_circle_center.length_squared(), 0.0).sqrt()
+  Ellipsoid.sphere(a + to_circle_center + up.scale(height), radius)
+}
+
+pub fn Ellipsoid.sphere(center: Vector, radius: F64) -> Ellipsoid? {
+  axes = [vec3(1.0, 0.0, 0.0), vec3(0.0, 1.0, 0.0), vec3(0.0, 0.0, 1.0)]
+  Ellipsoid.of(center, arrays.map(axes, direction => SemiAxis { direction, length: radius }))
 }
 
 fn Ellipsoid.of(center: Vector, semi_axes: [SemiAxis; 3]) -> Ellipsoid? {

@@ -46,3 +46,12 @@ test "too few points, a flat ring and a hyperboloid aren't ellipsoids" {
 
   expect Ellipsoid.fit(hyperboloid) is none
 }
+
+test "three points lie on two spheres of a radius, unless they're in a line" {
+  (a, b, c) = (vec3(310.0, 0.0, 0.0), vec3(10.0, 300.0, 0.0), vec3(-170.0, -240.0, 0.0))
+  above = Ellipsoid.sphere_through(a, b, c, 500.0) else panic("they make a triangle")
+  below = Ellipsoid.sphere_through(a, c, b, 500.0) else panic("they make a triangle")
+  expect (above.center - vec3(10.0, 0.0, 400.0)).length() < 1e-9
+  expect (below.center - vec3(10.0, 0.0, -400.0)).length() < 1e-9
+  expect Ellipsoid.sphere_through(a, a.scale(2.0), a.scale(3.0), 500.0) is none
+}

@@ -19,6 +19,9 @@ const refinements = 4
 // The most points in a pool, so that trials take the same time however long the tumble was.
 const pool_size = 400
 
+// The most that a large offset adds to a sphere's cost. It's only meant to settle near ties.
+const offset_penalty = 0.2
+
 // The seed is fixed, so that the same readings always get the same verdict.
 const seed = 1
 
@@ -78,6 +81,20 @@ pub fn Search.best_ellipsoid(self) -> Ellipsoid? {
   }
 
   best
+}
+
+// Returns the sphere of the nominal radius that fits best. A ring or a small patch lies on many
+// ellipsoids, but this still tells which way it faces.
+pub fn Search.best_sphere(self) -> Ellipsoid {
+  spheres = @candidates(3, three => Ellipsoid.sphere_through(three[0], three[1], three[2], @field))
+
+  // A ring lies on two such spheres, and the one with the smaller offset is the likelier.
+  best = spheres.min_by(sphere => {
+    offset = sphere.center.length()
+    @cost(sphere) + offset_penalty * offset / (offset + @field)
+  })
+
+  best else Ellipsoid.sphere(Vector.zero(), @field) else panic("a Field is a possible radius")
 }
 
 // Returns the ellipsoids that `fit` makes of random samples from each pool.

@@ -1,4 +1,4 @@
-import ../simulated { Sensor, disturb, tumble }
+import ../simulated { Sensor, disturb, tumble, undistorted }
 
 // Whether the readings give an ellipsoid that's within 0.3% of the default sensor's everywhere.
 fn finds_the_sensor(readings: [Reading]) -> Bool {
@@ -33,4 +33,12 @@ test "a fixture that stands still for most of the time doesn't move the fit" {
 test "no ellipsoid is found in no readings, or in one that repeats" {
   readings = List.filled(each(0, 1, 100), Reading { x: 3000, y: 0, z: 0 })
   expect Search.new(readings, Criteria { field: 3000 }).best_ellipsoid() is none
+}
+
+test "a ring or a patch gives the center of its sphere" {
+  var rng = random.new(each(0..3))
+  sensor = Sensor { distortion: undistorted }
+  readings = sensor.read(each(tumble(300, 0.6, 0.6), tumble(300, -1.0, -0.8)), edit rng)
+  found = Search.new(readings, Criteria { field: 3000 }).best_sphere()
+  expect (found.center - sensor.offset).length() < 100.0
 }

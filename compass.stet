@@ -1,9 +1,74 @@
 // Calibrates a compass module from the readings that it gave while it was tumbled.
+//
+// The code in fit/ proposes a correction, in floating point. Everything that decides a verdict then
+// works from the rounded correction, in integers.
 
 must only panic explicitly
 
-import ./arithmetic
-import ./directions
-import ./survey
-import ./coverage
-import ./verdict
+import ./arithmetic { Correction, Reading, is_module_output }
+import ./coverage { missing_directions }
+import ./criteria { Criteria }
+import ./directions { Direction, nowhere }
+import ./fit/search { Search }
+import ./survey { Survey, count_toward, error_toward, is_within }
+import ./verdict { Report, judge }
+
+// Fits a correction to a module's raw readings, which may be in any order, and judges the module.
+// If it's graded, each reading is replaced with what the programmed module would report. After a
+// retest or a refusal they're unchanged, so the station can add more and call this again.
+export fn calibrate(edit readings: [Reading], criteria: Criteria) -> Report {
+  spec raw = old readings
+
+  // `judge` has the exact rules. These say what the station can rely on, whatever the fit does.
+  claim readings.size == raw.size
+  claim if result.verdict.calibration() is some(graded) {
+    every i, reading in raw { is_module_output(graded.coefficients, reading, readings[i]) }
+  } else {
+    readings == raw
+  }
+
+  // A module that passes was seen in every direction, and was accurate in each.
+  claim if result.verdict is :passed(grade, graded) {
+    limit = if grade is :a { criteria.grade_a_error } else { criteria.grade_b_error }
+    every direction: Direction {
+      count = count_toward(direction, raw, graded.coefficients.widened(), criteria)
+      error = error_toward(direction, raw, graded.coefficients.widened(), criteria)
+      direction == nowhere or (count >= criteria.min_per_direction and error <= limit * count)
+    }
+  }
+
+  // A graded module had few readings rejected, and no bad one goes unlisted.
+  claim if result.verdict.calibration() is not none {
+    result.disturbed.size * 10_000 <= raw.size * criteria.max_disturbed_share
+  }
+
+  claim if result.verdict.calibration() is not none {
+    every i, corrected in readings {
+      result.disturbed.has(i)
+        or (is_within(corrected, criteria.field, criteria.disturbed_error)
+          and not corrected.is_clipped())
+    }
+  }
+
+  correction = propose(readings, criteria)
+  judge(edit readings, correction, criteria)
+}
+
+// Returns the best ellipsoid's correction, if the readings determine it. Otherwise the tumble was
+// poor, and a sphere is a better guide to which directions it missed.
+fn propose(readings: [Reading], criteria: Criteria) -> Correction {
+  search = Search.new(readings, criteria)
+  if search.best_ellipsoid() is some(ellipsoid) {
+    correction = ellipsoid.correction(criteria.field)
+    missing = missing_directions(Survey.of(readings, correction, criteria), criteria)
+    if is_believable(missing.size, ellipsoid.elongation()) { return correction }
+  }
+
+  search.best_sphere().correction(criteria.field)
+}
+
+// A hemisphere misses 9 directions, and a ring at least 12. Any number of ellipsoids pass through a
+// ring, and a noisy patch can pass for the whole top half of a flat one.
+fn is_believable(missing: Size, elongation: F64) -> Bool {
+  missing < 6 or (missing < 12 and elongation < 1.4)
+}

@@ -20,8 +20,9 @@ pub fn Survey.tally(self, direction: Direction) -> Tally { @tallies[direction.sl
 // so that it never flatters a module.
 pub fn strength_error(corrected: Reading, field: Field) -> Int {
   claim 0 <= result <= 600_000_000
-  claim is_within(corrected, field, result)
-  claim result == 0 or not is_within(corrected, field, result - 1)
+  claim every limit: Int {
+    limit < 0 or is_within(corrected, field, limit) == (result <= limit)
+  }
 
   (x, y, z) = (Int(corrected.x), Int(corrected.y), Int(corrected.z))
   squared = (x * x + y * y + z * z) * (whole * whole)
@@ -30,10 +31,13 @@ pub fn strength_error(corrected: Reading, field: Field) -> Int {
   wanted = field * whole
   error = max(wanted - length_down, length_up - wanted).ceil_div(field)
 
-  proof compare_by_roots(squared, length_down, length_up, field * (whole - error))
-  proof compare_by_roots(squared, length_down, length_up, field * (whole + error))
-  proof compare_by_roots(squared, length_down, length_up, field * (whole - (error - 1)))
-  proof compare_by_roots(squared, length_down, length_up, field * (whole + (error - 1)))
+  prove every limit: Int {
+    limit < 0 or is_within(corrected, field, limit) == (error <= limit)
+  } by {
+    compare_by_roots(squared, length_down, length_up, field * (whole - limit))
+    compare_by_roots(squared, length_down, length_up, field * (whole + limit))
+  }
+
   error
 }
 

@@ -83,6 +83,12 @@ fn Ellipsoid.of(center: Vector, semi_axes: [SemiAxis; 3]) -> Ellipsoid? {
   if center.length() <= max_center { Ellipsoid { center, semi_axes } } else { none }
 }
 
+// The ratio of the longest axis to the shortest, which is 1 for a sphere.
+pub fn Ellipsoid.elongation(self) -> F64 {
+  [a, b, c] = arrays.map(@semi_axes, axis => axis.length)
+  max(a, max(b, c)) / min(a, min(b, c))
+}
+
 // The point's distance from the center, as a multiple of the surface's in the same direction.
 pub fn Ellipsoid.relative_length(self, point: Vector) -> F64 {
   [x, y, z] = arrays.map(@semi_axes, axis => axis.direction.dot(point - @center) / axis.length)

@@ -19,6 +19,9 @@ const refinements = 4
 // The most points in a pool, so that trials take the same time however long the tumble was.
 const pool_size = 400
 
+// How far from a sphere an ordinary module's readings may be, as a share of the field.
+const usual_distortion = 0.25
+
 // The most that a large offset adds to a sphere's cost. It's only meant to settle near ties.
 const offset_penalty = 0.2
 
@@ -74,7 +77,7 @@ fn pool_of(readings: [Reading], edit rng: Rng) -> List<Vector> {
 // Returns none if no sample of the readings lies on an ellipsoid.
 pub fn Search.best_ellipsoid(self) -> Ellipsoid? {
   var best = try @candidates(sample_size, sample => Ellipsoid.fit(sample))
-    .min_by(candidate => @cost(candidate))
+    .min_by(candidate => @cost(candidate, reach: @tolerance * @field))
   for _ in 0..refinements {
     kept = @points.filter(point => (best.relative_length(point) - 1.0).abs() <= @tolerance)
     best = Ellipsoid.fit(kept) else break
@@ -91,7 +94,7 @@ pub fn Search.best_sphere(self) -> Ellipsoid {
   // A ring lies on two such spheres, and the one with the smaller offset is the likelier.
   best = spheres.min_by(sphere => {
     offset = sphere.center.length()
-    @cost(sphere) + offset_penalty * offset / (offset + @field)
+    @cost(sphere, reach: usual_distortion * @field) + offset_penalty * offset / (offset + @field)
   })
 
   best else Ellipsoid.sphere(Vector.zero(), @field) else panic("a Field is a possible radius")
@@ -110,10 +113,9 @@ fn Search.candidates(self, size: Size, fit: fn([Vector]) -> Ellipsoid?) -> List<
   found
 }
 
-// Each pool adds from 0, if all of its points are on the surface, to 1, if none is near. Distances
-// are in counts, since by relative error every point is near a large enough ellipsoid.
-fn Search.cost(self, candidate: Ellipsoid) -> F64 {
-  reach = @tolerance * @field
+// Each pool adds from 0, if all of its points are on the surface, to 1, if none is within `reach`.
+// That's in counts, since by relative error every point is near a large enough ellipsoid.
+fn Search.cost(self, candidate: Ellipsoid, reach: F64) -> F64 {
   var cost = 0.0
   for pool in @pools {
     for point in pool {

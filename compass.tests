@@ -1,0 +1,158 @@
+import random
+import vectors { vec3 }
+import ./simulated { Sensor, Vector, disturb, to_reading, tumble, undistorted }
+import ./verdict { Verdict }
+
+const limits = Criteria { field: 3000 }
+
+fn readings_of(sensor: Sensor, path: [Vector], seed: Int = 1) -> List<Reading> {
+  var rng = random.new(seed)
+  sensor.read(path, edit rng)
+}
+
+fn verdict_of(take readings: List<Reading>) -> Verdict { calibrate(edit readings, limits).verdict }
+
+fn missing_from(readings: [Reading]) -> List<Direction> {
+  if verdict_of(readings) is :retest(:missing_directions(missing)) { missing } else { [] }
+}
+
+// The directions that the fixture really left out.
+fn never_reached(path: [Vector]) -> List<Direction> {
+  reached = Set.of(path.map(unit => Direction.of(to_reading(unit.scale(30_000.0)))))
+  Direction.all().filter(direction => not reached.has(direction))
+}
+
+fn distance(reading: Reading, point: Vector) -> F64 {
+  (vec3(F64(reading.x), F64(reading.y), F64(reading.z)) - point).length()
+}
+
+// A module's metal, in hundredths of the field.
+type Skew = Int where -15 <= it <= 15
+type Shift = Int where -800 <= it <= 800
+
+test "a good module passes, and then reads the true field" (skews: [Skew; 6], shifts: [Shift; 3]) {
+  [xx, yy, zz, xy, xz, yz] = skews.map(skew => F64(skew) / 100.0) else panic("there are six")
+  sensor = Sensor {
+    offset: vec3(F64(shifts[0]), F64(shifts[1]), F64(shifts[2])).scale(30.0),
+    distortion: [vec3(1.0 + xx, xy, xz), vec3(xy, 1.0 + yy, yz), vec3(xz, yz, 1.0 + zz)],
+    noise: 0.001,
+  }
+
+  path = tumble(300)
+  var readings = readings_of(sensor, path)
+  report = calibrate(edit readings, limits)
+  expect report.verdict is :passed(:a, _) and report.disturbed.is_empty()
+  for i, reading in readings { expect distance(reading, path[i].scale(3000.0)) < 30.0 }
+}
+
+fn outcome(noise: F64) -> Text {
+  match verdict_of(readings_of(Sensor { noise }, tumble(2000))) {
+    :passed(grade, _) => grade.name
+    :failed(_) => "failed"
+    :refused(_) => "refused"
+    :retest(:too_many_disturbed) => "disturbed"
+    :retest(:missing_directions(_)) => "missing"
+  }
+}
+
+test outcome {
+  0.0   => "a"
+  0.008 => "a"
+  0.016 => "b"
+  0.028 => "failed"
+  0.045 => "disturbed"
+}
+
+test "the spikes are rejected, and nothing else" {
+  var rng = random.new(each(0..3)), readings = readings_of(Sensor {}, tumble(600))
+  disturb(edit readings, 15, 8000.0, 40_000.0, edit rng)
+  report = calibrate(edit readings, limits)
+  expect report.verdict is :passed(:a, _)
+  expect report.disturbed == List.filled_by(40, i => Size(i * 15))
+}
+
+test "the grade is of the rounded coefficients, even where rounding is all of the error" {
+  // This center is half a count from any offset, which is 2% of so weak a field.
+  sensor = Sensor { field: 40.0, offset: vec3(0.5, 0.5, 0.5), distortion: undistorted, noise: 0.0 }
+  var off_center = readings_of(sensor, tumble(2000))
+  var centered = readings_of(Sensor { ..sensor, offset: Vector.zero() }, tumble(2000))
+  expect calibrate(edit centered, Criteria { field: 40 }).verdict is :passed(:a, _)
+  expect calibrate(edit off_center, Criteria { field: 40 }).verdict is :failed(_)
+}
+
+test "a weak axis is refused, with the gain that it would need" {
+  z = each(0.49, 0.4, 0.1)
+  distortion = [undistorted[0], undistorted[1], vec3(0.0, 0.0, z)]
+  raw = readings_of(Sensor { distortion, noise: 0.001 }, tumble(600))
+  var readings = copy raw
+  :refused([overflow]) = calibrate(edit readings, limits).verdict else panic("not one refusal")
+  expect overflow.register == :gain_zz and (F64(overflow.value) * z).is_near(16_384.0, 50.0)
+  expect readings == raw
+}
+
+test "a tumble that left out a pole or a half is told just which directions it missed" {
+  var rng = random.new(1)
+  path = each(tumble(600, -0.8), tumble(600, -0.5, 0.5), tumble(600, 0.0), tumble(600, -1.0, 0.0))
+  var readings = readings_of(Sensor { noise: each(0.0, 0.015) }, path)
+  disturb(edit readings, 20, 300.0, 6000.0, edit rng)
+  expect missing_from(readings) == never_reached(path)
+}
+
+test "a ring, a band or a cap is told each direction that it missed, and few others" {
+  path =
+    each(tumble(300, 0.0, 0.0), tumble(300, 0.6, 0.6), tumble(300, -0.2, 0.2), tumble(300, 0.7))
+  named = missing_from(readings_of(Sensor { noise: each(0.0, 0.015) }, path))
+  expect never_reached(path).all(direction => named.has(direction))
+  expect named.size <= never_reached(path).size + 3
+}
+
+test "a fixture that never turned gets a retest, though its noise is a tiny ball" {
+  still = tumble(300, 1.0, 1.0)
+  expect missing_from(readings_of(Sensor { noise: each(0.0, 0.003) }, still)).size >= 25
+}
+
+test "poor coverage gets a retest, even from a module that would be refused" {
+  path = tumble(600, 0.0)
+  expect missing_from(readings_of(Sensor { field: 1200.0 }, path)) == never_reached(path)
+}
+
+test "disturbances that land on the ellipsoid don't cover a direction" {
+  var rng = random.new(1)
+  path = tumble(20_000, -0.8)
+  var readings = readings_of(Sensor {}, path)
+  disturb(edit readings, 12, 300.0, 6000.0, edit rng)
+  expect missing_from(readings) == never_reached(path)
+}
+
+test "a retest can be finished by adding the readings that were missing" {
+  var readings = readings_of(Sensor {}, tumble(300, 0.0))
+  expect calibrate(edit readings, limits).verdict is :retest(_)
+  readings += readings_of(Sensor {}, tumble(300, -1.0, 0.0))
+  expect calibrate(edit readings, limits).verdict is :passed(:a, _)
+}
+
+test "with no usable readings, every direction is missing" {
+  count = i16(each(0, 32_767, -32_768))
+  readings = List.filled(each(0, 1, 50), Reading { x: count, y: count, z: count })
+  expect missing_from(readings) == Direction.all()
+}
+
+type FewReadings = List<Reading> where it.size < 26
+
+test "a few readings of any kind get a retest" (readings: FewReadings, any_limits: Criteria) {
+  var edited: List<Reading> = readings
+  expect calibrate(edit edited, any_limits).verdict is :retest(:missing_directions(_))
+  expect edited == readings
+}
+
+test "a sensor of any size and place is judged without a panic" (
+  size: u16,
+  center: [i16; 3],
+  any_limits: Criteria,
+) {
+  offset = vec3(F64(center[0]), F64(center[1]), F64(center[2]))
+  raw = readings_of(Sensor { field: F64(size), offset }, tumble(150))
+  var readings = copy raw
+  report = calibrate(edit readings, any_limits)
+  expect report.verdict.calibration() is not none or readings == raw
+}

@@ -1,0 +1,63 @@
+//! A small test station. It tumbles a module, has the library judge it, and programs it if it
+//! passes. To use it on a real line, implement `Fixture` for your hardware.
+pub mod simulated;
+
+use stet_compass::{calibrate, stet::CallError, Coefficients, Criteria, Reading, Retest, Verdict};
+
+/// A module with a dead axis gets a retest every time, so the station has to stop somewhere.
+pub const MAX_TUMBLES: usize = 3;
+
+/// The hardware that holds one module.
+pub trait Fixture {
+    /// Turns the module in every direction, and returns its raw readings.
+    fn tumble(&mut self) -> Vec<Reading>;
+    /// Writes the coefficients into the module.
+    fn program(&mut self, coefficients: &Coefficients);
+}
+
+/// Tests the module in the fixture, and returns a line for the operator about each tumble.
+pub fn test_module(
+    fixture: &mut impl Fixture,
+    criteria: &Criteria,
+) -> Result<Vec<String>, CallError> {
+    let mut log = Vec::new();
+    for _ in 0..MAX_TUMBLES {
+        let mut readings = fixture.tumble();
+        let report = calibrate(&mut readings, criteria)?;
+        log.push(describe(&report.verdict));
+        match report.verdict {
+            Verdict::Retest(_) => continue,
+            Verdict::Passed { calibration, .. } => fixture.program(&calibration.coefficients),
+            Verdict::Failed(_) | Verdict::Refused(_) => {}
+        }
+        return Ok(log);
+    }
+    log.push(format!("SET ASIDE after {MAX_TUMBLES} tumbles"));
+    Ok(log)
+}
+
+fn describe(verdict: &Verdict) -> String {
+    let percent = |basis_points: i64| basis_points as f64 / 100.0;
+    match verdict {
+        Verdict::Passed { grade, calibration: c } => {
+            format!(
+                "PASS grade {grade:?}, at worst {:.2}% off, toward {}",
+                percent(c.worst_error),
+                c.worst_direction
+            )
+        }
+        Verdict::Failed(c) => {
+            format!("FAIL {:.2}% off toward {}", percent(c.worst_error), c.worst_direction)
+        }
+        Verdict::Refused(overflows) => {
+            let needs: Vec<_> =
+                overflows.iter().map(|o| format!("{:?} = {}", o.register, o.value)).collect();
+            format!("REFUSED can't store {}", needs.join(", "))
+        }
+        Verdict::Retest(Retest::MissingDirections(directions)) => {
+            let names: Vec<_> = directions.iter().map(ToString::to_string).collect();
+            format!("RETEST missing {}", names.join(" "))
+        }
+        Verdict::Retest(Retest::TooManyDisturbed) => "RETEST too many disturbed readings".into(),
+    }
+}

@@ -70,6 +70,6 @@ impl Fixture for Bench {
     }
 
     fn program(&mut self, coefficients: &Coefficients) {
-        self.programmed = Some(coefficients.clone());
+        self.programmed = Some(*coefficients);
     }
 }

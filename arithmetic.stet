@@ -96,7 +96,11 @@ inline fn to_count(sum: Int) -> i16 {
 }
 
 // Whether an axis is at the end of its range, so that its true value is unknown.
-pub fn Reading.is_clipped(self) -> Bool { is_at_limit(@x) or is_at_limit(@y) or is_at_limit(@z) }
+pub fn Reading.is_clipped(self) -> Bool {
+  claim result == not (-32_768 < min(@x, min(@y, @z)) and max(@x, max(@y, @z)) < 32_767)
+
+  is_at_limit(@x) or is_at_limit(@y) or is_at_limit(@z)
+}
 
 fn is_at_limit(count: i16) -> Bool { count == -32_768 or count == 32_767 }
 

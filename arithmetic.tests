@@ -50,3 +50,21 @@ test "the ends of a field fit, and one more is refused with its value" {
     Overflow { register: :gain_zz, value: 32_768 },
   ]
 }
+
+test "each refused value is given under its own register's name" {
+  all_too_large = Correction {
+    offset_x: 40_001,
+    offset_y: 40_002,
+    offset_z: 40_003,
+    gain_xx: 40_004,
+    gain_yy: 40_005,
+    gain_zz: 40_006,
+    gain_xy: 40_007,
+    gain_xz: 40_008,
+    gain_yz: 40_009,
+  }
+
+  names = all_too_large.overflows().map(over => "{over.register.name}={over.value - 40_000}")
+  expect names[..3].join(" ") == "offset_x=1 offset_y=2 offset_z=3"
+  expect names[3..].join(" ") == "gain_xx=4 gain_yy=5 gain_zz=6 gain_xy=7 gain_xz=8 gain_yz=9"
+}

@@ -115,6 +115,23 @@ pub fn Survey.of(readings: [Reading], correction: Correction, criteria: Criteria
 
   var disturbed = List<Size>(), tallies = [Tally {}; slot_count]
   for at, raw in readings {
+    invariant every i in disturbed { i < at }
+    invariant every i in 0..at {
+      disturbed.has(i) == is_disturbed(readings[i], correction, criteria)
+    }
+
+    invariant disturbed.size
+      == readings[..at].count(done => is_disturbed(done, correction, criteria))
+    invariant every direction: Direction {
+      tallies[direction.slot()].count
+        == count_toward(direction, readings[..at], correction, criteria)
+    }
+
+    invariant every direction: Direction {
+      tallies[direction.slot()].total_error
+        == error_toward(direction, readings[..at], correction, criteria)
+    }
+
     corrected = correction.apply(raw)
     error = strength_error(corrected, criteria.field)
     if raw.is_clipped() or corrected.is_clipped() or error > criteria.disturbed_error {

@@ -122,6 +122,8 @@ pub fn Survey.of(readings: [Reading], correction: Correction, criteria: Criteria
 
     invariant disturbed.size
       == readings[..at].count(done => is_disturbed(done, correction, criteria))
+
+    // Each tally holds the readings so far that count toward its direction.
     invariant every direction: Direction {
       tallies[direction.slot()].count
         == count_toward(direction, readings[..at], correction, criteria)

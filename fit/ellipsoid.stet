@@ -1,10 +1,9 @@
 // Fits an ellipsoid to points by least squares, and rounds the correction that makes it a sphere.
 
-import arrays
 import vectors { Axis, vec3 }
 import ../arithmetic { Correction, Reading, WideOffset, unit_gain }
 import ../criteria { Field }
-import ./linear { LeastSquares, Vector, eigenpairs }
+import ./linear { Eigenpair, LeastSquares, Vector, eigenpairs }
 
 // `direction` is a unit vector.
 data SemiAxis { direction: Vector, length: F64 }
@@ -55,9 +54,12 @@ pub fn Ellipsoid.fit(points: [Vector]) -> Ellipsoid? {
   level = k + b.dot(c)
 
   // A hyperboloid has a length that's NaN here, which `of` refuses.
-  Ellipsoid.of(mean + c, arrays.map(pairs, pair => {
-    SemiAxis { direction: pair.vector, length: (level / pair.value).sqrt() }
-  }))
+  [u, v, w] = pairs
+  Ellipsoid.of(mean + c, [semi_axis(u, level), semi_axis(v, level), semi_axis(w, level)])
+}
+
+fn semi_axis(pair: Eigenpair, level: F64) -> SemiAxis {
+  SemiAxis { direction: pair.vector, length: (level / pair.value).sqrt() }
 }
 
 // Returns one of the two spheres of this radius that pass through three points. Their order decides
@@ -74,8 +76,11 @@ pub fn Ellipsoid.sphere_through(a: Vector, b: Vector, c: Vector, radius: F64) ->
 }
 
 pub fn Ellipsoid.sphere(center: Vector, radius: F64) -> Ellipsoid? {
-  axes = [vec3(1.0, 0.0, 0.0), vec3(0.0, 1.0, 0.0), vec3(0.0, 0.0, 1.0)]
-  Ellipsoid.of(center, arrays.map(axes, direction => SemiAxis { direction, length: radius }))
+  Ellipsoid.of(center, [
+    SemiAxis { direction: vec3(1.0, 0.0, 0.0), length: radius },
+    SemiAxis { direction: vec3(0.0, 1.0, 0.0), length: radius },
+    SemiAxis { direction: vec3(0.0, 0.0, 1.0), length: radius },
+  ])
 }
 
 fn Ellipsoid.of(center: Vector, semi_axes: [SemiAxis; 3]) -> Ellipsoid? {
@@ -85,14 +90,19 @@ fn Ellipsoid.of(center: Vector, semi_axes: [SemiAxis; 3]) -> Ellipsoid? {
 
 // The ratio of the longest axis to the shortest, which is 1 for a sphere.
 pub fn Ellipsoid.elongation(self) -> F64 {
-  [a, b, c] = arrays.map(@semi_axes, axis => axis.length)
+  (a, b, c) = (@semi_axes[0].length, @semi_axes[1].length, @semi_axes[2].length)
   max(a, max(b, c)) / min(a, min(b, c))
 }
 
 // The point's distance from the center, as a multiple of the surface's in the same direction.
 pub fn Ellipsoid.relative_length(self, point: Vector) -> F64 {
-  [x, y, z] = arrays.map(@semi_axes, axis => axis.direction.dot(point - @center) / axis.length)
-  vec3(x, y, z).length()
+  var squared = 0.0
+  for axis in @semi_axes {
+    along = axis.direction.dot(point - @center) / axis.length
+    squared += along * along
+  }
+
+  squared.sqrt()
 }
 
 // How many counts the point is from the surface, along the line through the center. It's NaN for

@@ -1,6 +1,5 @@
 // The linear algebra that the fit needs.
 
-import arrays
 import vectors { Vec3, vec3 }
 
 pub type Vector = Vec3<F64>
@@ -68,7 +67,11 @@ pub fn eigenpairs(rows: [Vector; 3]) -> [Eigenpair; 3] {
     (basis[1], basis[2]) = decouple(rows, basis[1], basis[2])
   }
 
-  arrays.map(basis, vector => Eigenpair { value: entry(rows, vector, vector), vector })
+  [eigenpair(rows, basis[0]), eigenpair(rows, basis[1]), eigenpair(rows, basis[2])]
+}
+
+fn eigenpair(rows: [Vector; 3], vector: Vector) -> Eigenpair {
+  Eigenpair { value: entry(rows, vector, vector), vector }
 }
 
 // Turns two perpendicular unit vectors in their plane, until the matrix's entry for them is zero.

@@ -13,7 +13,7 @@ test "too few different rows have no solution" {
 }
 
 test "eigenvectors are perpendicular, and only scaled by their matrix" (entries: [i8; 6]) {
-  [xx, yy, zz, xy, xz, yz] = arrays.map(entries, each_entry => F64(each_entry))
+  [xx, yy, zz, xy, xz, yz] = entries.map(number => F64(number)) else panic("there are six")
   rows = [vec3(xx, xy, xz), vec3(xy, yy, yz), vec3(xz, yz, zz)]
   pairs = eigenpairs(rows)
   for i, pair in pairs {

@@ -80,6 +80,9 @@ spec fn is_nearest_count(count: Int, sum: Int) -> Bool {
 }
 
 pub fn Correction.apply(self, raw: Reading) -> Reading {
+  // Grades are worked out from this function's results, so it has to be what the module does.
+  claim if @narrowed() is some(stored) { is_module_output(stored, raw, result) }
+
   x = Int(raw.x) - @offset_x
   y = Int(raw.y) - @offset_y
   z = Int(raw.z) - @offset_z

@@ -23,3 +23,20 @@ SPEC.md leaves these open. Each has an answer for now, which the owner should co
    is listed, and too many of them mean a retest.
 6. The readings are either all corrected, as the module would correct them, or all left alone.
 7. No readings, however few or strange, crash the station.
+
+## Other rules
+- A direction also needs more undisturbed readings than a 26th of the number that were disturbed,
+  so that stray readings can't cover it. A very disturbed tumble can therefore be told that
+  directions are missing, though the fixture reached them.
+- If the readings don't determine an ellipsoid, as on a ring or a small patch, directions are
+  measured from a sphere of the nominal radius. The names can then be wrong by a few neighbors, and
+  the list of disturbed readings is only an estimate.
+- A disturbance that leaves a reading's length within the limit isn't rejected, and counts against
+  the grade.
+- Disturbed readings are corrected along with the rest.
+- Gains scale the module to the station's `field`. So an axis with half the nominal sensitivity or
+  less is refused, and one that's too sensitive is scaled down, and can pass.
+- The matrix is symmetric, so it doesn't correct a sensor that's mounted askew. A tumble can't show
+  that.
+- The order of the readings needn't mean anything, and the same list always gets the same report.
+- Criteria that are out of range or out of order are an `InvalidArgument`, and nothing runs.

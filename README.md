@@ -1,4 +1,84 @@
 # compass
 
-Calibrates compass modules, for a test station that's written in Rust. SPEC.md says what it's for,
-and NOTES.md has the rules that it keeps.
+Calibrates compass modules, for a test station that's written in Rust. The station passes in the
+raw readings of a tumbled module. The library rejects the disturbed ones, fits an ellipsoid, rounds
+its correction to the integers that the module stores, and grades the module by what those integers
+do to the readings. Turning and programming the module stay with the station.
+
+## Try it
+Build the crate, and run the small station in hosts/rust on five simulated modules:
+
+    stet release compass.stet --lib rust -o dist/rust
+    cargo run --quiet --manifest-path hosts/rust/Cargo.toml
+
+```text
+good module        PASS grade A, at worst 0.37% off, toward +y
+noisy module       PASS grade B, at worst 1.64% off, toward +y
+very noisy module  FAIL 2.91% off toward +y
+weak z axis        REFUSED can't store GainZz = 40965
+fixture jams once  RETEST missing -z
+fixture jams once  PASS grade A, at worst 0.31% off, toward +y
+```
+
+## Call it
+Add `stet_compass = { path = "dist/rust" }` to your dependencies.
+
+```rust
+use stet_compass::{calibrate, stet::CallError, Coefficients, Criteria, Reading, Verdict};
+
+/// Returns the coefficients to program, if the module passed.
+fn test(readings: &mut [Reading]) -> Result<Option<Coefficients>, CallError> {
+    // 3000 is the length that a corrected reading should have, in counts.
+    match calibrate(readings, &Criteria::with_defaults(3000))?.verdict {
+        Verdict::Passed { calibration, .. } => return Ok(Some(calibration.coefficients)),
+        Verdict::Failed(calibration) => println!("inaccurate toward {}", calibration.worst_direction),
+        Verdict::Refused(overflows) => println!("can't store {overflows:?}"),
+        Verdict::Retest(why) => println!("tumble it again: {why:?}"),
+    }
+    Ok(None)
+}
+```
+
+The first verdict that applies is the one that you get:
+
+| Verdict | When, by default | The readings |
+|-|-|-|
+| `Retest(MissingDirections)` | A direction has under 3 undisturbed readings | unchanged |
+| `Retest(TooManyDisturbed)` | Over 10% of the readings are disturbed | unchanged |
+| `Refused` | A coefficient doesn't fit in 16 bits | unchanged |
+| `Passed`, grade A or B | In every direction, the mean error is at most 1%, or 2% | corrected |
+| `Failed` | Otherwise | corrected |
+
+A reading's *error* is how far its corrected length is from the field's. It's *disturbed* if that's
+over 6%, or if an axis is clipped before or after correction. The report lists those readings. The
+26 *directions* point to a cube's faces, edges and corners, and have names such as `-z` and `+x-y`.
+`Criteria` holds all of these limits.
+
+Each output axis is `(gains · (raw - offsets) + 8192) >> 14`, summed without overflow and then
+saturated to 16 bits. `correct` applies that to any readings, so that you can check a programmed
+module against it. **This format is an assumption,** so compare it with your firmware (NOTES.md).
+
+A thousand readings take about 2 ms, and a million about 0.2 s.
+
+## What's proved
+These hold for any readings and criteria, in every call that returns.
+- A graded module's readings are replaced with exactly what the formula above gives for the
+  coefficients in the report. After a retest or a refusal, they're unchanged.
+- The grade follows from the worst direction's mean error in those corrected readings, and no error
+  is rounded down.
+- A direction with too few undisturbed readings always means a retest, which names just those
+  directions. Directions are measured after the fitted correction.
+- The coefficients that are handed out equal the rounded fit. Unless there's a retest, the module is
+  refused exactly when one doesn't fit, and each that doesn't is listed with its value.
+- A reading is rejected exactly when it's disturbed, and no module is graded with more than the
+  allowed share rejected.
+
+## What's only tested
+The fit is in floating point, and is tested on simulated modules, with spikes, a passing magnet,
+long pauses and partial tumbles. So it's only tested that a good module passes, that the fit is
+rounded to the nearest integers, that headings come out right, and that the directions after
+correction are the ones that the fixture really reached. No real module has been tried.
+
+That no readings cause a panic is also only tested. Indexes and most arithmetic are proved safe, and
+a few sums and conversions are checked at run time. A panic would reach Rust as a `CallError`.
+The Rust station is tested, and so is the built crate, against firmware arithmetic written in Rust.

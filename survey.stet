@@ -120,6 +120,7 @@ pub fn Survey.of(readings: [Reading], correction: Correction, criteria: Criteria
       disturbed.has(i) == is_disturbed(readings[i], correction, criteria)
     }
 
+    // No position is listed twice, so the list counts the disturbed readings so far.
     invariant disturbed.size
       == readings[..at].count(done => is_disturbed(done, correction, criteria))
 

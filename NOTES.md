@@ -10,7 +10,12 @@ SPEC.md leaves these open. Each has an answer for now, which the owner should co
   coverage are guesses, and have met only simulated modules.
 - **When does a retest become a reject?** A dead axis looks like a fixture that didn't turn, and a
   very noisy sensor looks like a disturbed room, so both get a retest every time. The station has
-  to limit how often it tries.
+  to limit how often it tries. The same goes for a module that's far off in one direction, which
+  looks like a magnet that was near at that moment.
+- **How many of one direction's readings may be rejected?** For now a quarter, and fewer if the rest
+  are close to grade B's limit. A fault that's smaller than that can't be told from scattered
+  spikes, and can pass with grade A. A lower limit retests more good modules, most of all on short
+  tumbles.
 
 ## Rules that must always hold
 1. A module is graded on the very coefficients that it will store, by the integer arithmetic that
@@ -20,7 +25,8 @@ SPEC.md leaves these open. Each has an answer for now, which the owner should co
 3. A coefficient that doesn't fit its field is refused, and never clamped or wrapped.
 4. A module that passes is accurate in every direction, however long the fixture lingered in one.
 5. Throwing samples out can't rescue a bad module: only those that are far off or clipped go, each
-   is listed, and too many of them mean a retest.
+   is listed, and too many of them mean a retest. Too many in any one direction mean no pass, and a
+   module that passes would still make grade B with each of them counted at the limit.
 6. The readings are either all corrected, as the module would correct them, or all left alone.
 7. No readings, however few or strange, crash the station.
 
@@ -33,6 +39,9 @@ SPEC.md leaves these open. Each has an answer for now, which the owner should co
   the list of disturbed readings is only an estimate.
 - A disturbance that leaves a reading's length within the limit isn't rejected, and counts against
   the grade.
+- A disturbed reading counts against the direction that it points in once it's corrected. So a
+  glitch that always gives the same reading counts against one direction, and can cause a retest.
+- Rejected readings can turn a pass into a retest, but don't count toward the grade or its error.
 - Disturbed readings are corrected along with the rest.
 - Gains scale the module to the station's `field`. So an axis with half the nominal sensitivity or
   less is refused, and one that's too sensitive is scaled down, and can pass.

@@ -46,12 +46,15 @@ The first verdict that applies is the one that you get:
 | `Retest(MissingDirections)` | A direction has under 3 undisturbed readings | unchanged |
 | `Retest(TooManyDisturbed)` | Over 10% of the readings are disturbed | unchanged |
 | `Refused` | A coefficient doesn't fit in 16 bits | unchanged |
-| `Passed`, grade A or B | In every direction, the mean error is at most 1%, or 2% | corrected |
-| `Failed` | Otherwise | corrected |
+| `Failed` | In some direction, the undisturbed readings' mean error is over 2% | corrected |
+| `Retest(DisturbedDirections)` | Some direction is doubtful | unchanged |
+| `Passed` | Otherwise. It's grade A if no direction's mean error is over 1%, or else B | corrected |
 
 A reading's *error* is how far its corrected length is from the field's. It's *disturbed* if that's
 over 6%, or if an axis is clipped before or after correction. The report lists those readings. The
 26 *directions* point to a cube's faces, edges and corners, and have names such as `-z` and `+x-y`.
+One is *doubtful* if over a quarter of its readings are disturbed, or if its mean error would be
+over 2% with each of those counted as 6% off. The module itself may be that far off there.
 `Criteria` holds all of these limits.
 
 Each output axis is `(gains · (raw - offsets) + 8192) >> 14`, summed without overflow and then

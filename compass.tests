@@ -51,6 +51,7 @@ fn outcome(noise: F64) -> Text {
     :failed(_) => "failed"
     :refused(_) => "refused"
     :retest(:too_many_disturbed) => "disturbed"
+    :retest(:disturbed_directions(_)) => "doubtful"
     :retest(:missing_directions(_)) => "missing"
   }
 }
@@ -69,6 +70,37 @@ test "the spikes are rejected, and nothing else" {
   report = calibrate(edit readings, limits)
   expect report.verdict is :passed(:a, _)
   expect report.disturbed == List.filled_by(40, i => Size(i * 15))
+}
+
+const perfect = Sensor { offset: Vector.zero(), distortion: undistorted, noise: 0.0 }
+const up = Direction { x: 0, y: 0, z: 1 }
+
+// A module that's perfect, except that it reads `stretch` times too long near the unit vector
+// `toward`. That's 35 of its 1,000 readings.
+fn with_bad_patch(toward: Vector, stretch: F64) -> List<Reading> {
+  readings_of(perfect, tumble(1000).map(unit => {
+    if unit.dot(toward) > 0.93 { unit.scale(stretch) } else { unit }
+  }))
+}
+
+test "a module that fails in one direction doesn't pass by being further off there" {
+  z = vec3(0.0, 0.0, 1.0)
+  expect verdict_of(with_bad_patch(z, each(0.95, 1.05))) is :failed(_)
+  expect verdict_of(with_bad_patch(z, each(0.5, 0.9, 1.1, 1.3, 20.0)))
+    == :retest(:disturbed_directions([up]))
+}
+
+test "a patch that's far off is noticed wherever it lies, even where four directions meet" {
+  where_four_meet = vec3(0.4, 0.4, 1.0).normalize_or_zero()
+  toward = each(tumble(20) + [where_four_meet])
+  expect verdict_of(with_bad_patch(toward, 1.3)) is :retest(_)
+}
+
+test "a module whose axis clips in one direction doesn't pass" {
+  sensor = Sensor { ..perfect, field: 12_000.0, offset: vec3(0.0, 0.0, 21_600.0) }
+  var readings = readings_of(sensor, tumble(1000))
+  report = calibrate(edit readings, Criteria { field: 12_000 })
+  expect report.verdict == :retest(:disturbed_directions([up])) and report.disturbed.size == 35
 }
 
 test "the grade is of the rounded coefficients, even where rounding is all of the error" {

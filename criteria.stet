@@ -25,6 +25,9 @@ pub data Criteria {
   max_disturbed_share: BasisPoints = 1000,
   // How many undisturbed readings each direction needs.
   min_per_direction: Minimum = 3,
+  // For a pass, the largest share of any one direction's readings that may be disturbed. Scattered
+  // disturbances bunch up by chance, so this needs to be well over `max_disturbed_share`.
+  max_disturbed_per_direction: BasisPoints = 2500,
 }
   // Otherwise rejection would remove every error that could fail a module.
   where grade_a_error <= grade_b_error < disturbed_error, "the limits on errors are out of order"

@@ -1,12 +1,13 @@
-// Measures readings against a correction, in exact integers. It finds which are disturbed, and how
-// many of the rest point in each direction and how far off they are.
+// Measures readings against a correction, in exact integers. It finds which are disturbed, how
+// many of each kind point in each direction, and how far off the undisturbed ones are.
 
 import ./arithmetic { Correction, Reading }
 import ./criteria { Criteria, Field, whole }
 import ./directions { Direction, slot_count }
 
-// The undisturbed readings of one direction.
-pub data Tally { count: Size = 0, total_error: i128 = 0 } where total_error >= 0
+// The readings of one direction. `count` and `total_error` leave out the disturbed ones.
+pub data Tally { count: Size = 0, total_error: i128 = 0, disturbed: Size = 0 }
+  where total_error >= 0
 
 pub data Survey {
   // The positions of the disturbed readings, in order.
@@ -101,6 +102,18 @@ pub spec fn error_toward(
   })
 }
 
+// How many disturbed readings point in a direction, once they're corrected.
+pub spec fn disturbed_toward(
+  direction: Direction,
+  readings: [Reading],
+  correction: Correction,
+  criteria: Criteria,
+) -> Int {
+  readings.count(raw => {
+    is_disturbed(raw, correction, criteria) and Direction.of(correction.apply(raw)) == direction
+  })
+}
+
 pub fn Survey.of(readings: [Reading], correction: Correction, criteria: Criteria) -> Survey {
   claim result.disturbed.size == readings.count(raw => is_disturbed(raw, correction, criteria))
   claim every i, raw in readings {
@@ -111,6 +124,10 @@ pub fn Survey.of(readings: [Reading], correction: Correction, criteria: Criteria
     result.tally(direction).count == count_toward(direction, readings, correction, criteria)
       and result.tally(direction).total_error
         == error_toward(direction, readings, correction, criteria)
+  }
+
+  claim every direction: Direction {
+    result.tally(direction).disturbed == disturbed_toward(direction, readings, correction, criteria)
   }
 
   var disturbed = List<Size>(), tallies = [Tally {}; slot_count]
@@ -135,12 +152,18 @@ pub fn Survey.of(readings: [Reading], correction: Correction, criteria: Criteria
         == error_toward(direction, readings[..at], correction, criteria)
     }
 
+    invariant every direction: Direction {
+      tallies[direction.slot()].disturbed
+        == disturbed_toward(direction, readings[..at], correction, criteria)
+    }
+
     corrected = correction.apply(raw)
     error = strength_error(corrected, criteria.field)
+    edit tally = tallies[Direction.of(corrected).slot()]
     if raw.is_clipped() or corrected.is_clipped() or error > criteria.disturbed_error {
       disturbed.push(at)
+      tally.disturbed += 1
     } else {
-      edit tally = tallies[Direction.of(corrected).slot()]
       tally.count += 1
       tally.total_error += error
     }

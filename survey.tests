@@ -31,7 +31,8 @@ test "a reading at the limit is kept, and one beyond it is disturbed" {
   readings = [on_x(1060), on_x(1061), on_x(940), on_x(939), on_x(-1010)]
   survey = Survey.of(readings, identity, Criteria { field: 1000 })
   expect survey.disturbed == [1, 3]
-  expect survey.tally(Direction { x: 1, y: 0, z: 0 }) == Tally { count: 2, total_error: 1200 }
+  expect survey.tally(Direction { x: 1, y: 0, z: 0 })
+    == Tally { count: 2, total_error: 1200, disturbed: 2 }
   expect survey.tally(Direction { x: -1, y: 0, z: 0 }) == Tally { count: 1, total_error: 100 }
 }
 

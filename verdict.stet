@@ -5,6 +5,7 @@ import ./arithmetic { Coefficients, Correction, Overflow, Reading, correct, is_m
 import ./coverage { is_enough, missing_directions }
 import ./criteria { Criteria, whole }
 import ./directions { Direction, nowhere }
+import ./doubt { doubtful_directions, is_doubtful }
 import ./survey { Survey, Tally, count_toward, error_toward, is_disturbed }
 
 pub type Grade = a | b
@@ -24,6 +25,9 @@ pub type Retest =
   | missing_directions(List<Direction>)
   // Every direction was covered, but too large a share of the readings was disturbed.
   | too_many_disturbed
+  // The module would pass, but the disturbed readings in these directions could be hiding a fault.
+  // There's at least one. If the same ones come back after another tumble, suspect the module.
+  | disturbed_directions(List<Direction>)
 
 pub type Verdict =
   // Program the module with these coefficients. The readings have been corrected.
@@ -61,7 +65,7 @@ pub fn judge(edit readings: [Reading], correction: Correction, criteria: Criteri
 
   claim if result.verdict is :retest(:missing_directions(named)) { not named.is_empty() }
   claim if result.verdict is not :retest(:missing_directions(_)) {
-    (result.verdict is :retest(_))
+    (result.verdict is :retest(:too_many_disturbed))
       == (result.disturbed.size * 10_000 > raw.size * criteria.max_disturbed_share)
   }
 
@@ -94,6 +98,22 @@ pub fn judge(edit readings: [Reading], correction: Correction, criteria: Criteri
     :passed(:b, graded) => criteria.grade_a_error < graded.worst_error <= criteria.grade_b_error
     :failed(graded) => graded.worst_error > criteria.grade_b_error
     :refused(_) | :retest(_) => true
+  }
+
+  // **Doubt.** It only ever takes the place of a pass.
+  claim if result.verdict is :passed(_, _) | :retest(:disturbed_directions(_)) {
+    every direction: Direction {
+      is_named = result.verdict is :retest(:disturbed_directions(named)) and named.has(direction)
+      is_named == (direction != nowhere and is_doubtful(direction, raw, correction, criteria))
+    }
+  }
+
+  claim if result.verdict is :retest(:disturbed_directions(named)) {
+    not named.is_empty() and correction.narrowed() is not none and every direction: Direction {
+      direction == nowhere
+        or error_toward(direction, raw, correction, criteria)
+          <= criteria.grade_b_error * count_toward(direction, raw, correction, criteria)
+    }
   }
 
   // **In place.**
@@ -130,12 +150,13 @@ fn decide(survey: Survey, total: Size, correction: Correction, criteria: Criteri
   (worst_direction, worst_error) = find_worst(survey)
   calibration = Calibration { coefficients, worst_direction, worst_error }
 
-  if worst_error <= criteria.grade_a_error { return :passed(:a, calibration) }
-  if worst_error <= criteria.grade_b_error {
-    :passed(:b, calibration)
-  } else {
-    :failed(calibration)
-  }
+  if worst_error > criteria.grade_b_error { return :failed(calibration) }
+
+  // This comes last, since every direction that fails a module is doubtful too.
+  doubtful = doubtful_directions(survey, criteria)
+  if not doubtful.is_empty() { return :retest(:disturbed_directions(doubtful)) }
+
+  :passed(if worst_error <= criteria.grade_a_error { :a } else { :b }, calibration)
 }
 
 // Returns the direction with the largest mean error, and that error. A mean over all the readings

@@ -68,8 +68,17 @@ test "missing directions are named, and the readings are left alone" {
 
 test "a tenth of the readings may be disturbed, and no more" {
   good = even_tumble() + on_z(10_000, 12)
-  expect verdict_of(good + on_z(15_000, 10)) is :passed(:a, _)
+  expect verdict_of(good + scattered(10)) is :passed(:a, _)
+  expect verdict_of(good + scattered(11)) == :retest(:too_many_disturbed)
+  expect verdict_of(good + on_z(15_000, 10)) == :retest(:disturbed_directions([up]))
   expect verdict_of(good + on_z(15_000, 11)) == :retest(:too_many_disturbed)
+}
+
+// Disturbed readings, each in a different direction.
+fn scattered(count: Size) -> List<Reading> {
+  Direction.all().first_items(count).map(toward => {
+    Reading { x: i16(toward.x * 15_000), y: i16(toward.y * 15_000), z: i16(toward.z * 15_000) }
+  })
 }
 
 test "a gain that doesn't fit is refused, unless a direction is missing" {
@@ -81,4 +90,38 @@ test "a gain that doesn't fit is refused, unless a direction is missing" {
 
 fn with_weak_y(readings: [Reading]) -> List<Reading> {
   readings.map(reading => Reading { ..reading, y: reading.y / 2 })
+}
+
+// What becomes of a module whose readings of +z are these: some that are kept, each with the same
+// error, and some that are disturbed.
+fn outcome_with(kept: Size, error: i16, disturbed: Size) -> Text {
+  pause = on_z(-10_000, 1000)
+  readings = even_tumble([up]) + pause + on_z(10_000 + error, kept) + on_z(15_000, disturbed)
+  match verdict_of(readings) {
+    :passed(grade, _) => grade.name
+    :failed(_) => "failed"
+    :retest(:disturbed_directions(named)) => "retest {named}"
+    :refused(_) | :retest(_) => "something else"
+  }
+}
+
+test outcome_with {
+  // A quarter of a direction may be disturbed, and no more.
+  30, 0, 10  => "a"
+  29, 0, 10  => "retest [+z]"
+  // Nine errors of 1.55% and one of 6% have a mean that's just under grade B's 2%.
+  9, 155, 1  => "b"
+  9, 156, 1  => "retest [+z]"
+  8, 100, 2  => "a"
+  8, 101, 2  => "retest [+z]"
+  9, 200, 0  => "b"
+  // What fails on its kept readings alone needs no retest.
+  9, 201, 1  => "failed"
+  9, 201, 30 => "failed"
+}
+
+test "a tight limit on disturbance doesn't let most of a direction be thrown out" {
+  var readings = even_tumble() + on_z(-10_000, 100) + on_z(10_500, 9)
+  report = judge(edit readings, shift, Criteria { ..limits, disturbed_error: 250 })
+  expect report.verdict == :retest(:disturbed_directions([up]))
 }

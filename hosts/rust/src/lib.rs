@@ -2,7 +2,9 @@
 //! passes. To use it on a real line, implement `Fixture` for your hardware.
 pub mod simulated;
 
-use stet_compass::{calibrate, stet::CallError, Coefficients, Criteria, Reading, Retest, Verdict};
+use stet_compass::{
+    calibrate, stet::CallError, Coefficients, Criteria, Direction, Reading, Retest, Verdict,
+};
 
 /// A module with a dead axis gets a retest every time, so the station has to stop somewhere.
 pub const MAX_TUMBLES: usize = 3;
@@ -55,9 +57,15 @@ fn describe(verdict: &Verdict) -> String {
             format!("REFUSED can't store {}", needs.join(", "))
         }
         Verdict::Retest(Retest::MissingDirections(directions)) => {
-            let names: Vec<_> = directions.iter().map(ToString::to_string).collect();
-            format!("RETEST missing {}", names.join(" "))
+            format!("RETEST missing {}", names(directions))
+        }
+        Verdict::Retest(Retest::DisturbedDirections(directions)) => {
+            format!("RETEST disturbed toward {}", names(directions))
         }
         Verdict::Retest(Retest::TooManyDisturbed) => "RETEST too many disturbed readings".into(),
     }
+}
+
+fn names(directions: &[Direction]) -> String {
+    directions.iter().map(ToString::to_string).collect::<Vec<_>>().join(" ")
 }

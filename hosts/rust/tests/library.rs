@@ -1,7 +1,11 @@
 //! Checks the built library against code that shares nothing with it.
 use station::simulated::{Bench, FIELD};
 use station::Fixture;
-use stet_compass::{calibrate, correct, Calibration, Coefficients, Criteria, Reading, Verdict};
+use std::collections::BTreeMap;
+use stet_compass::{
+    calibrate, correct, Calibration, Coefficients, Criteria, Direction, Grade, Reading, Retest,
+    Verdict,
+};
 
 /// The correction as firmware would write it.
 fn firmware(c: &Coefficients, raw: &Reading) -> Reading {
@@ -18,51 +22,87 @@ fn firmware(c: &Coefficients, raw: &Reading) -> Reading {
     }
 }
 
-/// Calibrates a module that should be graded, and works the report out again from the firmware's
-/// output, in floating point.
-fn check_report(mut bench: Bench) -> Calibration {
+/// Calibrates a module whose tumble is complete, and works the whole report out again from the
+/// firmware's output, in floating point.
+fn check_report(mut bench: Bench) -> (Coefficients, Verdict) {
     let raw = bench.tumble();
-    let mut readings = raw.clone();
-    let report = calibrate(&mut readings, &Criteria::with_defaults(FIELD)).unwrap();
-    let (Verdict::Passed { calibration, .. } | Verdict::Failed(calibration)) = report.verdict
-    else {
-        panic!("it wasn't graded")
-    };
-    assert!(raw
-        .iter()
-        .map(|r| firmware(&calibration.coefficients, r))
-        .eq(readings.iter().copied()));
+    let usual = Criteria::with_defaults(FIELD);
+    let coefficients = fitted(&raw, usual);
+    let output: Vec<_> = raw.iter().map(|r| firmware(&coefficients, r)).collect();
 
     let mut disturbed = Vec::new();
-    let mut errors = std::collections::HashMap::<[i8; 3], Vec<f64>>::new();
-    for (i, reading) in readings.iter().enumerate() {
+    let mut errors = BTreeMap::<[i64; 3], Vec<i64>>::new();
+    for (i, reading) in output.iter().enumerate() {
         let axes = [reading.x, reading.y, reading.z].map(f64::from);
         let length = axes.iter().map(|a| a * a).sum::<f64>().sqrt();
-        let error = ((length - FIELD as f64).abs() * 10_000.0 / FIELD as f64).ceil();
+        let error = ((length - FIELD as f64).abs() * 10_000.0 / FIELD as f64).ceil() as i64;
         let largest = axes.iter().fold(0.0, |most, a| a.abs().max(most));
-        let signs = axes.map(|a| if a.abs() * 2.5 > largest { a.signum() as i8 } else { 0 });
-        if error > 600.0 {
+        let signs = axes.map(|a| if a.abs() * 2.5 > largest { a.signum() as i64 } else { 0 });
+        errors.entry(signs).or_default().push(error);
+        if error > 600 {
             disturbed.push(i)
-        } else {
-            errors.entry(signs).or_default().push(error)
         }
     }
-    let means = errors.values().map(|e| (e.iter().sum::<f64>() / e.len() as f64).ceil() as i64);
+    assert_eq!(errors.len(), 26);
+
+    let mut readings = raw.clone();
+    let report = calibrate(&mut readings, &usual).unwrap();
     assert_eq!(report.disturbed, disturbed);
-    assert_eq!((errors.len(), means.max()), (26, Some(calibration.worst_error)));
-    calibration
+    assert_eq!(report.verdict, expected_verdict(coefficients, &errors));
+    assert_eq!(readings, if matches!(report.verdict, Verdict::Retest(_)) { raw } else { output });
+    (coefficients, report.verdict)
+}
+
+/// A retest has no coefficients, so this gets them by asking for a grade that no module can meet.
+fn fitted(raw: &[Reading], criteria: Criteria) -> Coefficients {
+    let impossible = Criteria { grade_a_error: 0, grade_b_error: 0, ..criteria };
+    match calibrate(&mut raw.to_vec(), &impossible).unwrap().verdict {
+        Verdict::Failed(calibration) => calibration.coefficients,
+        other => panic!("it wasn't graded: {other:?}"),
+    }
+}
+
+/// README.md's verdict on a module whose readings have these errors in each direction.
+fn expected_verdict(coefficients: Coefficients, errors: &BTreeMap<[i64; 3], Vec<i64>>) -> Verdict {
+    let mean = |e: &[i64]| (e.iter().sum::<i64>() as f64 / e.len() as f64).ceil() as i64;
+    let mut means = Vec::new();
+    let mut doubtful = Vec::new();
+    for (&[x, y, z], all) in errors {
+        let kept: Vec<_> = all.iter().copied().filter(|&error| error <= 600).collect();
+        let capped: Vec<_> = all.iter().map(|&error| error.min(600)).collect();
+        means.push((Direction { x, y, z }, mean(&kept)));
+        if kept.len() * 4 < all.len() * 3 || mean(&capped) > 200 {
+            doubtful.push(Direction { x, y, z });
+        }
+    }
+    let (worst_direction, worst_error) = means.into_iter().min_by_key(|pair| -pair.1).unwrap();
+    let calibration = Calibration { coefficients, worst_direction, worst_error };
+    match worst_error {
+        201.. => Verdict::Failed(calibration),
+        _ if !doubtful.is_empty() => Verdict::Retest(Retest::DisturbedDirections(doubtful)),
+        101.. => Verdict::Passed { grade: Grade::B, calibration },
+        _ => Verdict::Passed { grade: Grade::A, calibration },
+    }
 }
 
 #[test]
 fn reports_agree_with_the_firmware() {
-    for seed in 0..20 {
-        check_report(Bench { random_state: seed, noise: 8.0 * seed as f64, ..Bench::default() });
-    }
+    let outcomes: String = (0..20)
+        .map(|seed| Bench { random_state: seed, noise: 8.0 * seed as f64, ..Bench::default() })
+        .map(|bench| match check_report(bench).1 {
+            Verdict::Passed { grade: Grade::A, .. } => 'a',
+            Verdict::Passed { grade: Grade::B, .. } => 'b',
+            Verdict::Retest(_) => '?',
+            Verdict::Failed(_) | Verdict::Refused(_) => 'x',
+        })
+        .collect();
+    // Only a module that's barely within grade B is left in doubt by its scattered spikes.
+    assert_eq!(outcomes, "aaaaaaabbbbb?xxxxxxx");
 }
 
 #[test]
 fn a_million_readings_find_the_exact_offsets() {
-    let c = check_report(Bench { readings_per_tumble: 1_000_000, ..Bench::default() }).coefficients;
+    let (c, _) = check_report(Bench { readings_per_tumble: 1_000_000, ..Bench::default() });
     assert_eq!((c.offset_x, c.offset_y, c.offset_z), (700, -450, 260));
 }
 

@@ -34,3 +34,11 @@ fn the_station_gives_up_on_a_dead_axis_or_a_disturbed_room() {
     assert_eq!(run(with_z_gain(0.0)), gave_up);
     assert_eq!(run(Bench { disturbed_one_in: 5, ..Bench::default() }), gave_up);
 }
+
+#[test]
+fn a_module_that_clips_in_one_direction_is_never_programmed() {
+    let mut bench = Bench { offset: [0.0, 0.0, 29_950.0], ..with_z_gain(1.0) };
+    let log = test_module(&mut bench, &Criteria::with_defaults(FIELD)).unwrap();
+    assert_eq!(log[..3], ["RETEST disturbed toward +z"; 3]);
+    assert!(bench.programmed.is_none());
+}

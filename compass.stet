@@ -9,6 +9,7 @@ import ./arithmetic { Correction, Reading, is_module_output }
 import ./coverage { missing_directions }
 import ./criteria { Criteria }
 import ./directions { Direction, nowhere }
+import ./doubt { all_toward, capped_error_toward }
 import ./fit/search { Search }
 import ./survey { Survey, count_toward, error_toward, is_within }
 import ./verdict { Report, judge }
@@ -34,6 +35,16 @@ export fn calibrate(edit readings: [Reading], criteria: Criteria) -> Report {
       count = count_toward(direction, raw, graded.coefficients.widened(), criteria)
       error = error_toward(direction, raw, graded.coefficients.widened(), criteria)
       direction == nowhere or (count >= criteria.min_per_direction and error <= limit * count)
+    }
+  }
+
+  // Nor did it pass by having readings thrown out. This counts every reading that points in a
+  // direction, kept or not.
+  claim if result.verdict is :passed(_, graded) {
+    every direction: Direction {
+      count = all_toward(direction, raw, graded.coefficients.widened())
+      error = capped_error_toward(direction, raw, graded.coefficients.widened(), criteria)
+      direction == nowhere or error <= criteria.grade_b_error * count
     }
   }
 

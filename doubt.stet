@@ -4,7 +4,7 @@
 import ./arithmetic { Correction, Reading }
 import ./criteria { Criteria, whole }
 import ./directions { Direction, nowhere }
-import ./survey { Survey, Tally, count_toward, disturbed_toward, error_toward }
+import ./survey { Survey, Tally, count_toward, disturbed_toward, error_toward, strength_error }
 
 // Whether too large a share of a direction's readings is disturbed, or it would miss grade B if
 // each of those had been kept, with the largest error that a kept reading can have.
@@ -14,11 +14,59 @@ pub spec fn is_doubtful(
   correction: Correction,
   criteria: Criteria,
 ) -> Bool {
+  claim if not result {
+    capped_error_toward(direction, readings, correction, criteria)
+      <= criteria.grade_b_error * all_toward(direction, readings, correction)
+  }
+
+  proof kept_and_disturbed_are_all(direction, readings, correction, criteria)
+
   disturbed = disturbed_toward(direction, readings, correction, criteria)
   all = count_toward(direction, readings, correction, criteria) + disturbed
   error = error_toward(direction, readings, correction, criteria)
   disturbed * 10_000 > all * criteria.max_disturbed_per_direction
     or error + disturbed * criteria.disturbed_error > all * criteria.grade_b_error
+}
+
+// How many readings point in a direction once they're corrected, whether they're kept or not.
+pub spec fn all_toward(direction: Direction, readings: [Reading], correction: Correction) -> Int {
+  readings.count(raw => Direction.of(correction.apply(raw)) == direction)
+}
+
+// The sum of those readings' errors. One that's over the limit on disturbance counts as that limit,
+// so a reading that's further off never makes this smaller.
+pub spec fn capped_error_toward(
+  direction: Direction,
+  readings: [Reading],
+  correction: Correction,
+  criteria: Criteria,
+) -> Int {
+  readings.sum(raw => {
+    corrected = correction.apply(raw)
+    capped = min(strength_error(corrected, criteria.field), criteria.disturbed_error)
+    if Direction.of(corrected) == direction { capped } else { 0 }
+  })
+}
+
+// The kept and the disturbed readings of a direction make up all of its readings.
+proof fn kept_and_disturbed_are_all(
+  direction: Direction,
+  readings: [Reading],
+  correction: Correction,
+  criteria: Criteria,
+) {
+  spec disturbed = disturbed_toward(direction, readings, correction, criteria)
+
+  claim all_toward(direction, readings, correction)
+    == count_toward(direction, readings, correction, criteria) + disturbed
+
+  claim capped_error_toward(direction, readings, correction, criteria)
+    <= error_toward(direction, readings, correction, criteria)
+      + disturbed * criteria.disturbed_error
+
+  if readings.size > 0 {
+    kept_and_disturbed_are_all(direction, readings[..readings.size - 1], correction, criteria)
+  }
 }
 
 // Lists the directions that stop a module from passing, however good its kept readings are.

@@ -42,6 +42,7 @@ SPEC.md leaves these open. Each has an answer for now, which the owner should co
 - A disturbed reading counts against the direction that it points in once it's corrected. So a
   glitch that always gives the same reading counts against one direction, and can cause a retest.
 - Rejected readings can turn a pass into a retest, but don't count toward the grade or its error.
+- A reading that's corrected to zero is disturbed under any limit, and counts against no direction.
 - Disturbed readings are corrected along with the rest.
 - Gains scale the module to the station's `field`. So an axis with half the nominal sensitivity or
   less is refused, and one that's too sensitive is scaled down, and can pass.

@@ -48,7 +48,7 @@ export fn calibrate(edit readings: [Reading], criteria: Criteria) -> Report {
     }
   }
 
-  // A graded module had few readings rejected, and no bad one goes unlisted.
+  // A graded module had few readings rejected, and each that isn't listed is sound and graded.
   claim if result.verdict.calibration() is not none {
     result.disturbed.size * 10_000 <= raw.size * criteria.max_disturbed_share
   }
@@ -57,7 +57,8 @@ export fn calibrate(edit readings: [Reading], criteria: Criteria) -> Report {
     every i, corrected in readings {
       result.disturbed.has(i)
         or (is_within(corrected, criteria.field, criteria.disturbed_error)
-          and not corrected.is_clipped())
+          and not corrected.is_clipped()
+          and Direction.of(corrected) != nowhere)
     }
   }
 

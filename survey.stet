@@ -3,7 +3,7 @@
 
 import ./arithmetic { Correction, Reading }
 import ./criteria { Criteria, Field, whole }
-import ./directions { Direction, slot_count }
+import ./directions { Direction, nowhere, slot_count }
 
 // The readings of one direction. `count` and `total_error` leave out the disturbed ones.
 pub data Tally { count: Size = 0, total_error: i128 = 0, disturbed: Size = 0 }
@@ -59,11 +59,13 @@ pub spec fn is_within(reading: Reading, field: Int, error: Int) -> Bool {
   (shortest <= 0 or shortest * shortest <= squared) and squared <= longest * longest
 }
 
-// Whether a reading is left out of the grade.
+// Whether a reading is left out of the grade. One that points nowhere is in no direction's grade,
+// so it's disturbed even if the station allows an error of 100%.
 pub spec fn is_disturbed(raw: Reading, correction: Correction, criteria: Criteria) -> Bool {
   corrected = correction.apply(raw)
   raw.is_clipped()
     or corrected.is_clipped()
+    or Direction.of(corrected) == nowhere
     or strength_error(corrected, criteria.field) > criteria.disturbed_error
 }
 
@@ -159,8 +161,10 @@ pub fn Survey.of(readings: [Reading], correction: Correction, criteria: Criteria
 
     corrected = correction.apply(raw)
     error = strength_error(corrected, criteria.field)
-    edit tally = tallies[Direction.of(corrected).slot()]
-    if raw.is_clipped() or corrected.is_clipped() or error > criteria.disturbed_error {
+    pointing = Direction.of(corrected)
+    is_clipped = raw.is_clipped() or corrected.is_clipped()
+    edit tally = tallies[pointing.slot()]
+    if is_clipped or pointing == nowhere or error > criteria.disturbed_error {
       disturbed.push(at)
       tally.disturbed += 1
     } else {

@@ -125,3 +125,9 @@ test "a tight limit on disturbance doesn't let most of a direction be thrown out
   report = judge(edit readings, shift, Criteria { ..limits, disturbed_error: 250 })
   expect report.verdict == :retest(:disturbed_directions([up]))
 }
+
+test "a reading of zero is disturbed under any limit, since no direction would grade it" {
+  var readings = even_tumble() + on_z(0, 20)
+  report = judge(edit readings, shift, Criteria { ..limits, disturbed_error: each(600, 10_000) })
+  expect report.verdict == :retest(:too_many_disturbed) and report.disturbed.size == 20
+}

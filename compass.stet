@@ -11,7 +11,7 @@ import ./criteria { Criteria }
 import ./directions { Direction, nowhere }
 import ./doubt { all_toward, capped_error_toward }
 import ./fit/search { Search }
-import ./survey { Survey, count_toward, error_toward, is_within }
+import ./survey { Survey, are_in_order, count_toward, error_toward, is_within }
 import ./verdict { Report, judge }
 
 // Fits a correction to a module's raw readings, which may be in any order, and judges the module.
@@ -47,6 +47,8 @@ export fn calibrate(edit readings: [Reading], criteria: Criteria) -> Report {
       direction == nowhere or error <= criteria.grade_b_error * count
     }
   }
+
+  claim are_in_order(result.disturbed, raw.size)
 
   // A graded module had few readings rejected, and each that isn't listed is sound and graded.
   claim if result.verdict.calibration() is not none {

@@ -116,7 +116,14 @@ pub spec fn disturbed_toward(
   })
 }
 
+// Whether these are positions in a list of this size, each one later than the one before.
+pub spec fn are_in_order(positions: [Size], size: Int) -> Bool {
+  (every position in positions { position < size })
+    and every i in 1..positions.size { positions[i - 1] < positions[i] }
+}
+
 pub fn Survey.of(readings: [Reading], correction: Correction, criteria: Criteria) -> Survey {
+  claim are_in_order(result.disturbed, readings.size)
   claim result.disturbed.size == readings.count(raw => is_disturbed(raw, correction, criteria))
   claim every i, raw in readings {
     result.disturbed.has(i) == is_disturbed(raw, correction, criteria)
@@ -134,7 +141,7 @@ pub fn Survey.of(readings: [Reading], correction: Correction, criteria: Criteria
 
   var disturbed = List<Size>(), tallies = [Tally {}; slot_count]
   for at, raw in readings {
-    invariant every i in disturbed { i < at }
+    invariant are_in_order(disturbed, at)
     invariant every i in 0..at {
       disturbed.has(i) == is_disturbed(readings[i], correction, criteria)
     }

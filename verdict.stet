@@ -6,7 +6,7 @@ import ./coverage { is_enough, missing_directions }
 import ./criteria { Criteria, whole }
 import ./directions { Direction, nowhere }
 import ./doubt { doubtful_directions, is_doubtful }
-import ./survey { Survey, Tally, count_toward, error_toward, is_disturbed }
+import ./survey { Survey, Tally, are_in_order, count_toward, error_toward, is_disturbed }
 
 pub type Grade = a | b
 
@@ -51,6 +51,7 @@ pub fn judge(edit readings: [Reading], correction: Correction, criteria: Criteri
   spec raw = old readings
 
   // **Rejection.**
+  claim are_in_order(result.disturbed, raw.size)
   claim result.disturbed.size == raw.count(reading => is_disturbed(reading, correction, criteria))
   claim every i, reading in raw {
     result.disturbed.has(i) == is_disturbed(reading, correction, criteria)

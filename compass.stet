@@ -5,13 +5,14 @@
 
 must only panic explicitly
 
-import ./arithmetic { Correction, Reading, is_module_output }
+import ./arithmetic { Correction, Reading }
 import ./coverage { missing_directions }
 import ./criteria { Criteria }
 import ./directions { Direction, nowhere }
 import ./doubt { all_toward, capped_error_toward }
 import ./fit/search { Search }
-import ./survey { Survey, are_in_order, count_toward, error_toward, is_within }
+import ./rules
+import ./survey { Survey, count_toward, error_toward, is_within }
 import ./verdict { Report, judge }
 
 // Fits a correction to a module's raw readings, which may be in any order, and judges the module.
@@ -19,14 +20,18 @@ import ./verdict { Report, judge }
 // retest or a refusal they're unchanged, so the station can add more and call this again.
 export fn calibrate(edit readings: [Reading], criteria: Criteria) -> Report {
   spec raw = old readings
+  spec fitted = propose(raw, criteria)
 
-  // `judge` has the exact rules. These say what the station can rely on, whatever the fit does.
-  claim readings.size == raw.size
-  claim if result.verdict.calibration() is some(graded) {
-    every i, reading in raw { is_module_output(graded.coefficients, reading, readings[i]) }
-  } else {
-    readings == raw
-  }
+  claim rules.lists_the_disturbed(result, raw, fitted, criteria)
+  claim rules.names_the_missing(result, raw, fitted, criteria)
+  claim rules.limits_the_disturbed(result, raw, criteria)
+  claim rules.refuses_what_overflows(result, fitted)
+  claim rules.finds_the_worst(result, raw, fitted, criteria)
+  claim rules.grades_by_the_worst(result, criteria)
+  claim rules.names_the_doubtful(result, raw, fitted, criteria)
+  claim rules.corrects_all_or_none(result, raw, readings)
+
+  // The rest are about harm, and hold of the coefficients in the report whatever the fit does.
 
   // A module that passes was seen in every direction, and was accurate in each.
   claim if result.verdict is :passed(grade, graded) {
@@ -47,8 +52,6 @@ export fn calibrate(edit readings: [Reading], criteria: Criteria) -> Report {
       direction == nowhere or error <= criteria.grade_b_error * count
     }
   }
-
-  claim are_in_order(result.disturbed, raw.size)
 
   // A graded module had few readings rejected, and each that isn't listed is sound and graded.
   claim if result.verdict.calibration() is not none {

@@ -1,12 +1,13 @@
 // Decides what becomes of a module, given a correction for it. Nothing here trusts the fit: the
 // correction is checked against the readings, in the module's own arithmetic.
 
-import ./arithmetic { Coefficients, Correction, Overflow, Reading, correct, is_module_output }
-import ./coverage { is_enough, missing_directions }
+import ./arithmetic { Coefficients, Correction, Overflow, Reading, correct }
+import ./coverage { missing_directions }
 import ./criteria { Criteria, whole }
 import ./directions { Direction, nowhere }
-import ./doubt { doubtful_directions, is_doubtful }
-import ./survey { Survey, Tally, are_in_order, count_toward, error_toward, is_disturbed }
+import ./doubt { doubtful_directions }
+import ./rules
+import ./survey { Survey, Tally }
 
 pub type Grade = a | b
 
@@ -50,80 +51,14 @@ pub data Report {
 pub fn judge(edit readings: [Reading], correction: Correction, criteria: Criteria) -> Report {
   spec raw = old readings
 
-  // **Rejection.**
-  claim are_in_order(result.disturbed, raw.size)
-  claim result.disturbed.size == raw.count(reading => is_disturbed(reading, correction, criteria))
-  claim every i, reading in raw {
-    result.disturbed.has(i) == is_disturbed(reading, correction, criteria)
-  }
-
-  // **Coverage.** It comes before every other verdict.
-  claim every direction: Direction {
-    count = count_toward(direction, raw, correction, criteria)
-    is_named = result.verdict is :retest(:missing_directions(named)) and named.has(direction)
-    is_named == (direction != nowhere and not is_enough(count, result.disturbed.size, criteria))
-  }
-
-  claim if result.verdict is :retest(:missing_directions(named)) { not named.is_empty() }
-  claim if result.verdict is not :retest(:missing_directions(_)) {
-    (result.verdict is :retest(:too_many_disturbed))
-      == (result.disturbed.size * 10_000 > raw.size * criteria.max_disturbed_share)
-  }
-
-  // **Refusal.** What's handed out is the correction itself, so nothing was clamped.
-  claim if result.verdict is not :retest(_) {
-    (result.verdict is :refused(_)) == (correction.narrowed() is none)
-  }
-
-  claim if result.verdict is :refused(overflows) { overflows == correction.overflows() }
-  claim if result.verdict.calibration() is some(graded) {
-    graded.coefficients.widened() == correction
-  }
-
-  // **Grade.** It's decided by the worst direction.
-  claim if result.verdict.calibration() is some(graded) {
-    every direction: Direction {
-      direction == nowhere
-        or error_toward(direction, raw, correction, criteria)
-          <= graded.worst_error * count_toward(direction, raw, correction, criteria)
-    }
-  }
-
-  claim if result.verdict.calibration() is some(graded) {
-    error_toward(graded.worst_direction, raw, correction, criteria)
-      > (graded.worst_error - 1) * count_toward(graded.worst_direction, raw, correction, criteria)
-  }
-
-  claim match result.verdict {
-    :passed(:a, graded) => graded.worst_error <= criteria.grade_a_error
-    :passed(:b, graded) => criteria.grade_a_error < graded.worst_error <= criteria.grade_b_error
-    :failed(graded) => graded.worst_error > criteria.grade_b_error
-    :refused(_) | :retest(_) => true
-  }
-
-  // **Doubt.** It only ever takes the place of a pass.
-  claim if result.verdict is :passed(_, _) | :retest(:disturbed_directions(_)) {
-    every direction: Direction {
-      is_named = result.verdict is :retest(:disturbed_directions(named)) and named.has(direction)
-      is_named == (direction != nowhere and is_doubtful(direction, raw, correction, criteria))
-    }
-  }
-
-  claim if result.verdict is :retest(:disturbed_directions(named)) {
-    not named.is_empty() and correction.narrowed() is not none and every direction: Direction {
-      direction == nowhere
-        or error_toward(direction, raw, correction, criteria)
-          <= criteria.grade_b_error * count_toward(direction, raw, correction, criteria)
-    }
-  }
-
-  // **In place.**
-  claim readings.size == raw.size
-  claim if result.verdict.calibration() is some(graded) {
-    every i, reading in raw { is_module_output(graded.coefficients, reading, readings[i]) }
-  } else {
-    readings == raw
-  }
+  claim rules.lists_the_disturbed(result, raw, correction, criteria)
+  claim rules.names_the_missing(result, raw, correction, criteria)
+  claim rules.limits_the_disturbed(result, raw, criteria)
+  claim rules.refuses_what_overflows(result, correction)
+  claim rules.finds_the_worst(result, raw, correction, criteria)
+  claim rules.grades_by_the_worst(result, criteria)
+  claim rules.names_the_doubtful(result, raw, correction, criteria)
+  claim rules.corrects_all_or_none(result, raw, readings)
 
   survey = Survey.of(readings, correction, criteria)
   verdict = decide(survey, readings.size, correction, criteria)
@@ -168,6 +103,7 @@ fn find_worst(survey: Survey) -> (Direction, Int) {
       or survey.tally(direction).total_error <= result.1 * survey.tally(direction).count
   }
 
+  claim result.0 != nowhere
   claim survey.tally(result.0).total_error > (result.1 - 1) * survey.tally(result.0).count
 
   all = Direction.all()

@@ -7,7 +7,7 @@ import ./directions { Direction, nowhere, slot_count }
 
 // The readings of one direction. `count` and `total_error` leave out the disturbed ones.
 pub data Tally { count: Size = 0, total_error: i128 = 0, disturbed: Size = 0 }
-  where total_error >= 0
+  where 0 <= total_error <= count * whole
 
 pub data Survey {
   // The positions of the disturbed readings, in order.
@@ -123,6 +123,7 @@ pub spec fn are_in_order(positions: [Size], size: Int) -> Bool {
 }
 
 pub fn Survey.of(readings: [Reading], correction: Correction, criteria: Criteria) -> Survey {
+  claim never panics
   claim are_in_order(result.disturbed, readings.size)
   claim result.disturbed.size == readings.count(raw => is_disturbed(raw, correction, criteria))
   claim every i, raw in readings {
@@ -142,6 +143,7 @@ pub fn Survey.of(readings: [Reading], correction: Correction, criteria: Criteria
   var disturbed = List<Size>(), tallies = [Tally {}; slot_count]
   for at, raw in readings {
     invariant are_in_order(disturbed, at)
+    invariant every tally in tallies { tally.count <= at and tally.disturbed <= at }
     invariant every i in 0..at {
       disturbed.has(i) == is_disturbed(readings[i], correction, criteria)
     }

@@ -51,6 +51,7 @@ pub data Report {
 pub fn judge(edit readings: [Reading], correction: Correction, criteria: Criteria) -> Report {
   spec raw = old readings
 
+  claim never panics
   claim rules.lists_the_disturbed(result, raw, correction, criteria)
   claim rules.names_the_missing(result, raw, correction, criteria)
   claim rules.limits_the_disturbed(result, raw, criteria)
@@ -98,6 +99,10 @@ fn decide(survey: Survey, total: Size, correction: Correction, criteria: Criteri
 // Returns the direction with the largest mean error, and that error. A mean over all the readings
 // would let a long pause in a good direction hide a bad one.
 fn find_worst(survey: Survey) -> (Direction, Int) {
+  proved require every direction: Direction {
+    direction == nowhere or survey.tally(direction).count > 0
+  }
+
   claim every direction: Direction {
     direction == nowhere
       or survey.tally(direction).total_error <= result.1 * survey.tally(direction).count
@@ -114,11 +119,9 @@ fn find_worst(survey: Survey) -> (Direction, Int) {
 
 // It rounds up.
 fn mean_error(tally: Tally) -> Int {
+  proved require tally.count > 0
+
   claim (result - 1) * tally.count < tally.total_error <= result * tally.count
 
-  if tally.count == 0 {
-    panic("a direction with no readings is missing, and isn't graded")
-  }
-
-  Int.of((tally.total_error + tally.count - 1) / tally.count) else panic("no error is that large")
+  Int((tally.total_error + tally.count - 1) / tally.count)
 }

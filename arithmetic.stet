@@ -56,6 +56,7 @@ pub data Correction {
 
 // Replaces each reading with what a module that stores these coefficients would report for it.
 export fn correct(coefficients: Coefficients, edit readings: [Reading]) {
+  claim never panics
   claim readings.size == old readings.size
   claim every i, raw in old readings { is_module_output(coefficients, raw, readings[i]) }
 

@@ -22,6 +22,9 @@ export fn calibrate(edit readings: [Reading], criteria: Criteria) -> Report {
   spec raw = old readings
   spec fitted = propose(raw, criteria)
 
+  claim never panics
+  claim terminates
+
   claim rules.lists_the_disturbed(result, raw, fitted, criteria)
   claim rules.names_the_missing(result, raw, fitted, criteria)
   claim rules.limits_the_disturbed(result, raw, criteria)

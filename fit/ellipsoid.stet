@@ -8,14 +8,28 @@ import ./linear { Eigenpair, LeastSquares, Vector, eigenpairs }
 // `direction` is a unit vector.
 data SemiAxis { direction: Vector, length: F64 }
 
-// Its semi-axes are perpendicular, and its sizes are within the limits below.
+// Its semi-axes are perpendicular.
 pub type Ellipsoid { pub readonly center: Vector, semi_axes: [SemiAxis; 3] }
+  claim is_in_box(@center, max_center)
+  claim is_in_range(@semi_axes[0]) and is_in_range(@semi_axes[1]) and is_in_range(@semi_axes[2])
 
 // Readings are whole numbers in a range of 65,536, so they can't trace a smaller or a larger
 // ellipsoid than this. Within these limits, every coefficient fits in a Correction.
 const min_length = 1.0
 const max_length = 65_536.0
 const max_center = 131_072.0
+
+// Rounding can take a part of a unit vector slightly over 1.
+const max_unit = 1.001
+
+// These are false of anything that has a NaN in it.
+fn is_in_range(axis: SemiAxis) -> Bool {
+  min_length <= axis.length <= max_length and is_in_box(axis.direction, max_unit)
+}
+
+fn is_in_box(point: Vector, limit: F64) -> Bool {
+  point.x.abs() <= limit and point.y.abs() <= limit and point.z.abs() <= limit
+}
 
 pub fn position(reading: Reading) -> Vector { vec3(F64(reading.x), F64(reading.y), F64(reading.z)) }
 
@@ -72,20 +86,25 @@ pub fn Ellipsoid.sphere_through(a: Vector, b: Vector, c: Vector, radius: F64) ->
   to_circle_center = (v.scale(u.length_squared()) - u.scale(v.length_squared())).cross(normal)
     .scale(0.5 / normal.length_squared())
   height = max(radius * radius - to_circle_center.length_squared(), 0.0).sqrt()
-  Ellipsoid.sphere(a + to_circle_center + up.scale(height), radius)
+  Ellipsoid.of(a + to_circle_center + up.scale(height), sphere_axes(radius))
 }
 
-pub fn Ellipsoid.sphere(center: Vector, radius: F64) -> Ellipsoid? {
-  Ellipsoid.of(center, [
+// The sphere that a perfect module would trace.
+pub fn Ellipsoid.nominal(field: Field) -> Ellipsoid {
+  Ellipsoid { center: Vector.zero(), semi_axes: sphere_axes(F64(field)) }
+}
+
+fn sphere_axes(radius: F64) -> [SemiAxis; 3] {
+  [
     SemiAxis { direction: vec3(1.0, 0.0, 0.0), length: radius },
     SemiAxis { direction: vec3(0.0, 1.0, 0.0), length: radius },
     SemiAxis { direction: vec3(0.0, 0.0, 1.0), length: radius },
-  ])
+  ]
 }
 
 fn Ellipsoid.of(center: Vector, semi_axes: [SemiAxis; 3]) -> Ellipsoid? {
-  if not semi_axes.all(axis => min_length <= axis.length <= max_length) { return none }
-  if center.length() <= max_center { Ellipsoid { center, semi_axes } } else { none }
+  if not semi_axes.all(axis => is_in_range(axis)) { return none }
+  if is_in_box(center, max_center) { Ellipsoid { center, semi_axes } } else { none }
 }
 
 // The ratio of the longest axis to the shortest, which is 1 for a sphere.
@@ -114,6 +133,8 @@ pub fn Ellipsoid.distance(self, point: Vector) -> F64 {
 // Returns the integers nearest to the correction that maps this onto a sphere of radius `field`.
 // Many matrices do that. The symmetric one is the only one that doesn't also turn the headings.
 pub fn Ellipsoid.correction(self, field: Field) -> Correction {
+  claim never panics
+
   Correction {
     offset_x: round_offset(@center.x),
     offset_y: round_offset(@center.y),
@@ -128,16 +149,30 @@ pub fn Ellipsoid.correction(self, field: Field) -> Correction {
 }
 
 fn round_offset(offset: F64) -> WideOffset {
+  proved require offset.abs() <= max_center
+
   WideOffset.of(offset.round().to_int() else panic("the center is finite"))
     else panic("the center is within max_center")
 }
 
 fn Ellipsoid.gain(self, row: Axis, column: Axis, field: Field) -> i32 {
-  var per_count = 0.0
-  for axis in @semi_axes {
-    per_count += axis.direction.component(row) * axis.direction.component(column) / axis.length
-  }
+  [u, v, w] = @semi_axes
+  per_count = u.gain(row, column) + v.gain(row, column) + w.gain(row, column)
+  round_gain(per_count * F64(field * unit_gain))
+}
 
-  gain = (per_count * F64(field * unit_gain)).round().to_int() else panic("lengths aren't zero")
-  i32.of(gain) else panic("no semi-axis is under min_length")
+fn round_gain(gain: F64) -> i32 {
+  proved require gain.abs() <= 2e9
+
+  i32(gain.round().to_int() else panic("the gain is finite"))
+}
+
+// What one semi-axis adds to an entry of the matrix that maps the ellipsoid onto a unit sphere.
+fn SemiAxis.gain(self, row: Axis, column: Axis) -> F64 {
+  proved require is_in_range(self)
+
+  // Three of these, times the largest field and `unit_gain`, still fit in an i32.
+  claim result.abs() <= 1.01
+
+  @direction.component(row) * @direction.component(column) / @length
 }

@@ -3,7 +3,7 @@
 
 import random { Rng }
 import ../arithmetic { Reading }
-import ../criteria { Criteria, whole }
+import ../criteria { Criteria, Field, whole }
 import ./ellipsoid { Ellipsoid, position }
 import ./linear { Vector }
 
@@ -35,7 +35,7 @@ pub type Search {
   // the fixture would fill with one spot. The second has at most one point from each small region,
   // which favors scattered disturbances. Only the true ellipsoid does well in both.
   pools: [List<Vector>; 2],
-  field: F64,
+  field: Field,
   // The largest relative error of an undisturbed reading.
   tolerance: F64,
 }
@@ -47,7 +47,7 @@ pub fn Search.new(readings: [Reading], criteria: Criteria) -> Search {
   Search {
     points: usable.map(reading => position(reading)),
     pools: [pool_of(usable, edit rng), pool_of(spread, edit rng)],
-    field: F64(criteria.field),
+    field: criteria.field,
     tolerance: F64(criteria.disturbed_error) / F64(whole),
   }
 }
@@ -77,7 +77,7 @@ fn pool_of(readings: [Reading], edit rng: Rng) -> List<Vector> {
 // Returns none if no sample of the readings lies on an ellipsoid.
 pub fn Search.best_ellipsoid(self) -> Ellipsoid? {
   var best = try @candidates(sample_size, sample => Ellipsoid.fit(sample))
-    .min_by(candidate => @cost(candidate, reach: @tolerance * @field))
+    .min_by(candidate => @cost(candidate, reach: @tolerance * F64(@field)))
   for _ in 0..refinements {
     kept = @points.filter(point => (best.relative_length(point) - 1.0).abs() <= @tolerance)
     best = Ellipsoid.fit(kept) else break
@@ -89,15 +89,16 @@ pub fn Search.best_ellipsoid(self) -> Ellipsoid? {
 // Returns the sphere of the nominal radius that fits best. A ring or a small patch lies on many
 // ellipsoids, but this still tells which way it faces.
 pub fn Search.best_sphere(self) -> Ellipsoid {
-  spheres = @candidates(3, three => Ellipsoid.sphere_through(three[0], three[1], three[2], @field))
+  radius = F64(@field)
+  spheres = @candidates(3, three => Ellipsoid.sphere_through(three[0], three[1], three[2], radius))
 
   // A ring lies on two such spheres, and the one with the smaller offset is the likelier.
   best = spheres.min_by(sphere => {
     offset = sphere.center.length()
-    @cost(sphere, reach: usual_distortion * @field) + offset_penalty * offset / (offset + @field)
+    @cost(sphere, reach: usual_distortion * radius) + offset_penalty * offset / (offset + radius)
   })
 
-  best else Ellipsoid.sphere(Vector.zero(), @field) else panic("a Field is a possible radius")
+  best else Ellipsoid.nominal(@field)
 }
 
 // Returns the ellipsoids that `fit` makes of random samples from each pool.

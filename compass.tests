@@ -1,5 +1,7 @@
 import random
 import vectors { vec3 }
+import ./arithmetic { correct }
+import ./fit/ellipsoid { position }
 import ./simulated { Sensor, Vector, disturb, to_reading, tumble, undistorted }
 import ./verdict { Verdict }
 
@@ -187,4 +189,72 @@ test "a sensor of any size and place is judged without a panic" (
   var readings = copy raw
   report = calibrate(edit readings, any_limits)
   expect report.verdict.calibration() is not none or readings == raw
+}
+
+// Part of a tumble that has gone wrong. Heights are in tenths of the field.
+type Stretch =
+  | band(lowest: Height, highest: Height, skew: Skew)
+  | pause(Reading)
+  | line(from: Reading, to: Reading)
+  | cloud(center: Reading, radius: u16)
+  | patch(toward: Reading, tenths: u8)
+  | anything([Reading; 30])
+
+type Height = Int where -10 <= it <= 10
+type Stretches = List<Stretch> where 1 <= it.size <= 4
+
+fn Stretch.readings(self) -> List<Reading> {
+  match self {
+    :band(lowest, highest, skew) => {
+      sensor = Sensor { field: 3000.0 + 30.0 * F64(skew) }
+      readings_of(sensor, tumble(30, F64(lowest) / 10.0, F64(highest) / 10.0))
+    }
+    :anything(readings) => copy readings[..]
+    :pause(reading) => List.filled(30, reading)
+    :line(from, to) =>
+      List.filled_by(30, i => to_reading(position(from).mix(position(to), F64(i) / 29.0)))
+    :cloud(center, radius) => {
+      var rng = random.new(1), readings = List.filled(30, center)
+      disturb(edit readings, 1, 0.0, F64(radius), edit rng)
+      readings
+    }
+    :patch(toward, tenths) => {
+      middle = position(toward).normalize() else vec3(0.0, 0.0, 1.0)
+      near = tumble(1000).filter(unit => unit.dot(middle) > 0.93)
+      readings_of(Sensor {}, near.map(unit => unit.scale(F64(tenths) / 10.0)))
+    }
+  }
+}
+
+test "readings that aren't an ellipsoid are corrected or left alone" (
+  stretches: Stretches,
+  any_limits: Criteria,
+) {
+  raw = stretches.flat_map(stretch => stretch.readings())
+  var readings = copy raw, expected = copy raw
+  report = calibrate(edit readings, any_limits)
+  if report.verdict.calibration() is some(graded) { correct(graded.coefficients, edit expected) }
+  expect readings == expected
+}
+
+// This checks the fit, which no claim does, against what the module really is.
+test "whatever goes wrong around a full tumble, a pass means true readings" (stretches: Stretches) {
+  var readings =
+    readings_of(Sensor {}, tumble(1200)) + stretches.flat_map(stretch => stretch.readings())
+  match calibrate(edit readings, limits).verdict {
+    :passed(_, graded) => {
+      path = tumble(100)
+      var in_use = readings_of(Sensor { noise: 0.0 }, path)
+      correct(graded.coefficients, edit in_use)
+      for i, reading in in_use { expect distance(reading, path[i].scale(3000.0)) < 60.0 }
+    }
+    :refused(_) => panic("this module's coefficients fit")
+    :failed(_) | :retest(_) => {}
+  }
+}
+
+test "scattered spikes don't put a good module in doubt" (seed: Int) {
+  var rng = random.new(seed), readings = Sensor {}.read(tumble(2000), edit rng)
+  disturb(edit readings, 20, 300.0, 20_000.0, edit rng)
+  expect verdict_of(readings) is :passed(:a, _)
 }

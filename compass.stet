@@ -44,6 +44,17 @@ export fn calibrate(edit readings: [Reading], criteria: Criteria) -> Report {
       error = error_toward(direction, raw, graded.coefficients.widened(), criteria)
       direction == nowhere or (count >= criteria.min_per_direction and error <= limit * count)
     }
+  } by {
+    // The worst direction's error bounds every other's, and the grade bounds that.
+    prove if result.verdict is :passed(_, best) { best.coefficients.widened() == fitted }
+    prove if result.verdict is :passed(grade, best) {
+      rules.is_accurate(
+        if grade is :a { criteria.grade_a_error } else { criteria.grade_b_error },
+        raw,
+        fitted,
+        criteria,
+      )
+    }
   }
 
   // Nor did it pass by having readings thrown out. This counts every reading that points in a

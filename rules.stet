@@ -71,7 +71,7 @@ pub spec fn finds_the_worst(
 }
 
 // Whether the undisturbed readings of every direction have a mean error of at most `limit`.
-spec fn is_accurate(
+pub spec fn is_accurate(
   limit: Int,
   raw: [Reading],
   correction: Correction,

@@ -163,6 +163,7 @@ pub fn Survey.of(readings: [Reading], correction: Correction, criteria: Criteria
         == error_toward(direction, readings[..at], correction, criteria)
     }
 
+    // It also counts the disturbed readings so far that point its way.
     invariant every direction: Direction {
       tallies[direction.slot()].disturbed
         == disturbed_toward(direction, readings[..at], correction, criteria)

@@ -69,6 +69,10 @@ pub fn judge(edit readings: [Reading], correction: Correction, criteria: Criteri
 
 // Returns none unless the module was graded.
 pub fn Verdict.calibration(self) -> Calibration? {
+  // Many claims only apply if this returns something, so a slip here would let them off.
+  claim (result is not none) == (self is :passed(_, _) | :failed(_))
+  claim if self is :passed(_, graded) | :failed(graded) { result == graded }
+
   match self {
     :passed(_, calibration) | :failed(calibration) => calibration
     :refused(_) | :retest(_) => none

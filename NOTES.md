@@ -16,6 +16,11 @@ SPEC.md leaves these open. Each has an answer for now, which the owner should co
   are close to grade B's limit. A fault that's smaller than that can't be told from scattered
   spikes, and can pass with grade A. A lower limit retests more good modules, most of all on short
   tumbles.
+- **Does the fixture pause?** Rules 4 and 5 are kept for each of the 26 directions as a whole. A
+  pause can't hide another direction, but it can outweigh a bad part of its own: 100 readings at a
+  good spot of +z let a module pass whose 35 readings nearest +z are 30% off. Counting each spot
+  once would instead let a few spikes outweigh a fixture that stops at set poses. So for now every
+  reading counts the same, and a station whose fixture pauses should leave out the repeats.
 
 ## Rules that must always hold
 1. A module is graded on the very coefficients that it will store, by the integer arithmetic that
@@ -42,7 +47,7 @@ SPEC.md leaves these open. Each has an answer for now, which the owner should co
 - A disturbed reading counts against the direction that it points in once it's corrected. So a
   glitch that always gives the same reading counts against one direction, and can cause a retest.
 - Rejected readings can turn a pass into a retest, but don't count toward the grade or its error.
-- A reading that's corrected to zero is disturbed under any limit, and counts against no direction.
+- A reading that's corrected to zero counts toward the overall share, and against no direction.
 - Disturbed readings are corrected along with the rest.
 - Gains scale the module to the station's `field`. So an axis with half the nominal sensitivity or
   less is refused, and one that's too sensitive is scaled down, and can pass.

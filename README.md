@@ -51,8 +51,10 @@ The first verdict that applies is the one that you get:
 | `Passed` | Otherwise. It's grade A if no direction's mean error is over 1%, or else B | corrected |
 
 A reading's *error* is how far its corrected length is from the field's. It's *disturbed* if that's
-over 6%, or if an axis is clipped before or after correction. The report lists those readings. The
-26 *directions* point to a cube's faces, edges and corners, and have names such as `-z` and `+x-y`.
+over 6%, if an axis is clipped before or after correction, or if it's corrected to zero. The report
+lists those readings.
+
+The 26 *directions* point to a cube's faces, edges and corners, with names such as `-z` and `+x-y`.
 One is *doubtful* if over a quarter of its readings are disturbed, or if its mean error would be
 over 2% with each of those counted as 6% off. The module itself may be that far off there.
 `Criteria` holds all of these limits.
@@ -64,24 +66,39 @@ module against it. **This format is an assumption,** so compare it with your fir
 A thousand readings take about 2 ms, and a million about 0.2 s.
 
 ## What's proved
-These hold for any readings and criteria, in every call that returns.
+These hold of `calibrate`, for any readings and criteria. rules.stet has the exact rules.
+- It returns, and neither it nor `correct` ever panics, unless memory runs out.
 - A graded module's readings are replaced with exactly what the formula above gives for the
   coefficients in the report. After a retest or a refusal, they're unchanged.
-- The grade follows from the worst direction's mean error in those corrected readings, and no error
-  is rounded down.
+- `worst_error` is the largest mean error of any direction's undisturbed readings, once they're
+  corrected, and `worst_direction` has it. The grade follows from that, and no error is rounded down.
 - A direction with too few undisturbed readings always means a retest, which names just those
   directions. Directions are measured after the fitted correction.
 - The coefficients that are handed out equal the rounded fit. Unless there's a retest, the module is
   refused exactly when one doesn't fit, and each that doesn't is listed with its value.
-- A reading is rejected exactly when it's disturbed, and no module is graded with more than the
-  allowed share rejected.
+- A reading is rejected exactly when it's disturbed, and the rejected positions are listed once
+  each, in order. No module is graded with more than the allowed share rejected.
+- A module never passes with a doubtful direction. If it otherwise would, the retest names just
+  those directions. So one that passes would still make grade B with no reading thrown out, if
+  errors over the limit on disturbance counted as that limit.
+
+### Where the proofs stop
+- They're about a direction's mean and its share of disturbed readings, and not about each reading.
+  A fault in a small part of a direction can pass, with grade A. So can a larger one if the fixture
+  paused in a good part of the same direction, so **turn the module evenly** (NOTES.md).
+- A rejected reading counts against the direction that it points in, which needn't be where the
+  fixture was. A fault that scatters its readings looks like spikes.
+- Of the fit, they only say that it returns. A fit that had every module retested would meet them.
+  It's kept from panicking by a check on every ellipsoid, which discards one that's out of range.
 
 ## What's only tested
 The fit is in floating point, and is tested on simulated modules, with spikes, a passing magnet,
-long pauses and partial tumbles. So it's only tested that a good module passes, that the fit is
-rounded to the nearest integers, that headings come out right, and that the directions after
-correction are the ones that the fixture really reached. No real module has been tried.
+long pauses, partial tumbles, bad patches, a clipping axis and generated junk. So it's only tested
+that a good module passes, that the fit is rounded to the nearest integers, that headings come out
+right, and that the directions after correction are the ones that the fixture really reached. No
+real module has been tried.
 
-That no readings cause a panic is also only tested. Indexes and most arithmetic are proved safe, and
-a few sums and conversions are checked at run time. A panic would reach Rust as a `CallError`.
-The Rust station is tested, and so is the built crate, against firmware arithmetic written in Rust.
+It's only tested that a refusal gives each value under the right register's name, and that a
+correction that's too large to store is applied by the same formula when coverage is measured.
+The Rust station is tested, and so is the built crate, against firmware arithmetic and verdicts
+written in Rust. Criteria that come from Rust are checked on every call.

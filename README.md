@@ -48,7 +48,7 @@ The first verdict that applies is the one that you get:
 | `Refused` | A coefficient doesn't fit in 16 bits | unchanged |
 | `Failed` | In some direction, the undisturbed readings' mean error is over 2% | corrected |
 | `Retest(DisturbedDirections)` | Some direction is doubtful | unchanged |
-| `Passed` | Otherwise. It's grade A if no direction's mean error is over 1%, or else B | corrected |
+| `Passed` | Otherwise: grade A if no direction's mean error is over 1%, or else B | corrected |
 
 A reading's *error* is how far its corrected length is from the field's. It's *disturbed* if that's
 over 6%, if an axis is clipped before or after correction, or if it's corrected to zero. The report
@@ -71,7 +71,8 @@ These hold of `calibrate`, for any readings and criteria. rules.stet has the exa
 - A graded module's readings are replaced with exactly what the formula above gives for the
   coefficients in the report. After a retest or a refusal, they're unchanged.
 - `worst_error` is the largest mean error of any direction's undisturbed readings, once they're
-  corrected, and `worst_direction` has it. The grade follows from that, and no error is rounded down.
+  corrected, and `worst_direction` has it. The grade follows from that, and errors are only ever
+  rounded up.
 - A direction with too few undisturbed readings always means a retest, which names just those
   directions. Directions are measured after the fitted correction.
 - The coefficients that are handed out equal the rounded fit. Unless there's a retest, the module is

@@ -145,6 +145,12 @@ test "a fixture that never turned gets a retest, though its noise is a tiny ball
   expect missing_from(readings_of(Sensor { noise: each(0.0, 0.003) }, still)).size >= 25
 }
 
+test "a fixture that never turned gets a retest, even if the station rejects no readings" {
+  var readings = readings_of(Sensor {}, tumble(300, 1.0, 1.0), seed: each(1..4))
+  report = calibrate(edit readings, Criteria { ..limits, disturbed_error: 10_000 })
+  expect report.verdict is :retest(:missing_directions(named)) and named.size >= 22
+}
+
 test "poor coverage gets a retest, even from a module that would be refused" {
   path = tumble(600, 0.0)
   expect missing_from(readings_of(Sensor { field: 1200.0 }, path)) == never_reached(path)

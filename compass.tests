@@ -156,6 +156,35 @@ test "poor coverage gets a retest, even from a module that would be refused" {
   expect missing_from(readings_of(Sensor { field: 1200.0 }, path)) == never_reached(path)
 }
 
+// In tenths of a percent of the field.
+type Noise = Int where 0 <= it <= 20
+type UpperHeight = Int where 0 <= it <= 10
+type PoorTumble = still | ring(UpperHeight) | cap(UpperHeight) | band(UpperHeight)
+
+fn PoorTumble.path(self) -> List<Vector> {
+  match self {
+    :still => tumble(300, 1.0, 1.0)
+    :ring(height) => tumble(300, F64(height) / 10.0, F64(height) / 10.0)
+    :cap(lowest) => tumble(300, F64(lowest) / 10.0, 1.0)
+    :band(highest) => tumble(300, 0.0, F64(highest) / 10.0)
+  }
+}
+
+// The claims measure coverage after the fit. This goes by where the fixture really went.
+test "whatever the limits, a tumble that stayed in one half is told that it missed directions" (
+  poor: PoorTumble,
+  noise: Noise,
+  seed: Int,
+  any_limits: Criteria,
+) {
+  raw = readings_of(Sensor { noise: F64(noise) / 1000.0 }, poor.path(), seed)
+  for disturbed_error in [any_limits.disturbed_error, 10_000] {
+    var readings = copy raw
+    report = calibrate(edit readings, Criteria { ..any_limits, field: 3000, disturbed_error })
+    expect report.verdict is :retest(:missing_directions(_))
+  }
+}
+
 test "disturbances that land on the ellipsoid don't cover a direction" {
   var rng = random.new(1)
   path = tumble(20_000, -0.8)

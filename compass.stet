@@ -91,11 +91,19 @@ fn propose(readings: [Reading], criteria: Criteria) -> Correction {
   search = Search.new(readings, criteria)
   if search.best_ellipsoid() is some(ellipsoid) {
     correction = ellipsoid.correction(criteria.field)
-    missing = missing_directions(Survey.of(readings, correction, criteria), criteria)
+    close = close_to_surface(criteria)
+    missing = missing_directions(Survey.of(readings, correction, close), close)
     if is_believable(missing.size, ellipsoid.elongation()) { return correction }
   }
 
   search.best_sphere().correction(criteria.field)
+}
+
+// Only readings that are close to an ellipsoid bear it out, however loose the station's limit is.
+// Otherwise the noise of a still module would pass for a tiny one, and a ring's for a flat one.
+fn close_to_surface(criteria: Criteria) -> Criteria {
+  usual = Criteria { field: criteria.field, min_per_direction: criteria.min_per_direction }
+  if criteria.disturbed_error > usual.disturbed_error { usual } else { criteria }
 }
 
 // A hemisphere misses 9 directions, and a ring at least 12. Any number of ellipsoids pass through a

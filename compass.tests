@@ -151,6 +151,12 @@ test "a fixture that never turned gets a retest, even if the station rejects no 
   expect report.verdict is :retest(:missing_directions(named)) and named.size >= 22
 }
 
+test "a ring gets a retest, though under a loose limit its noise fits a flat ellipsoid" {
+  var readings = readings_of(Sensor { noise: 0.015 }, tumble(1000, 0.0, 0.0), seed: each(0..3))
+  report = calibrate(edit readings, Criteria { ..limits, disturbed_error: 10_000 })
+  expect report.verdict is :retest(:missing_directions(named)) and named.has(up)
+}
+
 test "poor coverage gets a retest, even from a module that would be refused" {
   path = tumble(600, 0.0)
   expect missing_from(readings_of(Sensor { field: 1200.0 }, path)) == never_reached(path)

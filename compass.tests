@@ -199,6 +199,14 @@ test "disturbances that land on the ellipsoid don't cover a direction" {
   expect missing_from(readings) == never_reached(path)
 }
 
+test "a good module isn't failed for what a passing magnet put in a direction that was missed" {
+  // The fixture never gets to -z, but a magnet shifts one of its lowest turns across there.
+  magnet = vec3(1900.0, 0.0, -650.0)
+  turn = readings_of(Sensor { ..perfect, offset: magnet }, tumble(40, -0.75, -0.75))
+  readings = readings_of(perfect, tumble(1000, -0.85)) + turn
+  expect verdict_of(readings) == :retest(:disturbed_directions([Direction { x: 0, y: 0, z: -1 }]))
+}
+
 test "a retest can be finished by adding the readings that were missing" {
   var readings = readings_of(Sensor {}, tumble(300, 0.0))
   expect calibrate(edit readings, limits).verdict is :retest(_)

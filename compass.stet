@@ -9,7 +9,7 @@ import ./arithmetic { Correction, Reading }
 import ./coverage { missing_directions }
 import ./criteria { Criteria }
 import ./directions { Direction, nowhere }
-import ./doubt { all_toward, capped_error_toward }
+import ./doubt { all_toward, capped_error_toward, count_failing }
 import ./fit/search { Search }
 import ./rules
 import ./survey { Survey, count_toward, error_toward, is_within }
@@ -65,6 +65,11 @@ export fn calibrate(edit readings: [Reading], criteria: Criteria) -> Report {
       error = capped_error_toward(direction, raw, graded.coefficients.widened(), criteria)
       direction == nowhere or error <= criteria.grade_b_error * count
     }
+  }
+
+  // A module isn't failed on so few readings that they could be the edge of a disturbance.
+  claim if result.verdict is :failed(graded) {
+    count_failing(raw, graded.coefficients.widened(), criteria) > result.disturbed.size
   }
 
   // A graded module had few readings rejected, and each that isn't listed is sound and graded.

@@ -25,13 +25,19 @@ pub const nowhere = Direction { x: 0, y: 0, z: 0 }
 
 pub fn Direction.slot(self) -> Slot { (@x + 1) * 9 + (@y + 1) * 3 + @z + 1 }
 
+pub fn Direction.at(slot: Slot) -> Direction {
+  claim result.slot() == slot
+
+  Direction { x: slot / 9 - 1, y: slot / 3 % 3 - 1, z: slot % 3 - 1 }
+}
+
 // Lists the 26 directions.
 pub fn Direction.all() -> List<Direction> {
   claim every direction: Direction { result.has(direction) == (direction != nowhere) }
 
   var all = List<Direction>()
   for slot in 0..slot_count {
-    direction = Direction { x: slot / 9 - 1, y: slot / 3 % 3 - 1, z: slot % 3 - 1 }
+    direction = Direction.at(slot)
     if direction != nowhere { all.push(direction) }
   }
 

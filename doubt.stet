@@ -3,7 +3,7 @@
 
 import ./arithmetic { Correction, Reading }
 import ./criteria { Criteria, whole }
-import ./directions { Direction, nowhere }
+import ./directions { Direction, nowhere, slot_count }
 import ./survey { Survey, Tally, count_toward, disturbed_toward, error_toward, strength_error }
 
 // Whether too large a share of a direction's readings is disturbed, or it would miss grade B if
@@ -84,4 +84,14 @@ fn raises_doubt(tally: Tally, criteria: Criteria) -> Bool {
   all = disturbed + tally.count
   disturbed * whole > all * criteria.max_disturbed_per_direction
     or tally.total_error > all * criteria.grade_b_error - disturbed * criteria.disturbed_error
+}
+
+// How many undisturbed readings there are in the directions that miss grade B.
+pub spec fn count_failing(readings: [Reading], correction: Correction, criteria: Criteria) -> Int {
+  range_list(0, slot_count).sum(slot => {
+    direction = Direction.at(slot)
+    count = count_toward(direction, readings, correction, criteria)
+    error = error_toward(direction, readings, correction, criteria)
+    if error > criteria.grade_b_error * count { count } else { 0 }
+  })
 }

@@ -46,7 +46,7 @@ SPEC.md leaves these open. Each has an answer for now, which the owner should co
   the grade.
 - A disturbed reading counts against the direction that it points in once it's corrected. So a
   glitch that always gives the same reading counts against one direction, and can cause a retest.
-- Rejected readings can turn a pass into a retest, but don't count toward the grade or its error.
+- Rejected readings can turn a pass or a failure into a retest, but don't count toward the grade or its error.
 - A reading that's corrected to zero counts toward the overall share, and against no direction.
 - Disturbed readings are corrected along with the rest.
 - Gains scale the module to the station's `field`. So an axis with half the nominal sensitivity or

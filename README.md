@@ -46,7 +46,7 @@ The first verdict that applies is the one that you get:
 | `Retest(MissingDirections)` | A direction has under 3 undisturbed readings | unchanged |
 | `Retest(TooManyDisturbed)` | Over 10% of the readings are disturbed | unchanged |
 | `Refused` | A coefficient doesn't fit in 16 bits | unchanged |
-| `Failed` | In some direction, the undisturbed readings' mean error is over 2% | corrected |
+| `Failed` | The directions that miss grade B have more undisturbed readings than were disturbed in all | corrected |
 | `Retest(DisturbedDirections)` | Some direction is doubtful | unchanged |
 | `Passed` | Otherwise: grade A if no direction's mean error is over 1%, or else B | corrected |
 
@@ -55,9 +55,9 @@ over 6%, if an axis is clipped before or after correction, or if it's corrected 
 lists those readings.
 
 The 26 *directions* point to a cube's faces, edges and corners, with names such as `-z` and `+x-y`.
-One is *doubtful* if over a quarter of its readings are disturbed, or if its mean error would be
-over 2% with each of those counted as 6% off. The module itself may be that far off there.
-`Criteria` holds all of these limits.
+One *misses grade B* if its undisturbed readings' mean error is over 2%. It's *doubtful* if over a
+quarter of its readings are disturbed, or if it would miss grade B with each of those counted as 6%
+off. The module itself may be that far off there. `Criteria` holds all of these limits.
 
 Each output axis is `(gains · (raw - offsets) + 8192) >> 14`, summed without overflow and then
 saturated to 16 bits. `correct` applies that to any readings, so that you can check a programmed
@@ -79,8 +79,9 @@ These hold of `calibrate`, for any readings and criteria. rules.stet has the exa
   refused exactly when one doesn't fit, and each that doesn't is listed with its value.
 - A reading is rejected exactly when it's disturbed, and the rejected positions are listed once
   each, in order. No module is graded with more than the allowed share rejected.
-- A module never passes with a doubtful direction. If it otherwise would, the retest names just
-  those directions. So one that passes would still make grade B with no reading thrown out, if
+- A module fails only if it misses grade B on more readings than were rejected.
+- A module never passes with a doubtful direction. If no earlier verdict applies, the retest names
+  just those directions. So one that passes would still make grade B with no reading thrown out, if
   errors over the limit on disturbance counted as that limit.
 
 ### Where the proofs stop

@@ -31,6 +31,7 @@ export fn calibrate(edit readings: [Reading], criteria: Criteria) -> Report {
   claim rules.refuses_what_overflows(result, fitted)
   claim rules.finds_the_worst(result, raw, fitted, criteria)
   claim rules.grades_by_the_worst(result, criteria)
+  claim rules.fails_the_clearly_bad(result, raw, fitted, criteria)
   claim rules.names_the_doubtful(result, raw, fitted, criteria)
   claim rules.corrects_all_or_none(result, raw, readings)
 

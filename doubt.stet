@@ -3,7 +3,7 @@
 
 import ./arithmetic { Correction, Reading }
 import ./criteria { Criteria, whole }
-import ./directions { Direction, nowhere, slot_count }
+import ./directions { Direction, Slot, nowhere, slot_count }
 import ./survey { Survey, Tally, count_toward, disturbed_toward, error_toward, strength_error }
 
 // Whether too large a share of a direction's readings is disturbed, or it would miss grade B if
@@ -80,6 +80,8 @@ pub fn doubtful_directions(survey: Survey, criteria: Criteria) -> List<Direction
 }
 
 fn raises_doubt(tally: Tally, criteria: Criteria) -> Bool {
+  claim if misses_b(tally, criteria) { result }
+
   disturbed = i128(tally.disturbed)
   all = disturbed + tally.count
   disturbed * whole > all * criteria.max_disturbed_per_direction
@@ -89,9 +91,58 @@ fn raises_doubt(tally: Tally, criteria: Criteria) -> Bool {
 // How many undisturbed readings there are in the directions that miss grade B.
 pub spec fn count_failing(readings: [Reading], correction: Correction, criteria: Criteria) -> Int {
   range_list(0, slot_count).sum(slot => {
-    direction = Direction.at(slot)
-    count = count_toward(direction, readings, correction, criteria)
-    error = error_toward(direction, readings, correction, criteria)
-    if error > criteria.grade_b_error * count { count } else { 0 }
+    count = count_toward(Direction.at(slot), readings, correction, criteria)
+    error = error_toward(Direction.at(slot), readings, correction, criteria)
+    if Direction.at(slot) != nowhere and error > criteria.grade_b_error * count { count } else { 0 }
   })
+}
+
+// Whether the directions that miss grade B have more undisturbed readings than `disturbed`. Fewer
+// could be the edge of a disturbance, in a direction that the fixture never reached.
+pub fn is_clear_failure(survey: Survey, disturbed: Size, criteria: Criteria) -> Bool {
+  claim result
+    == (range_list(0, slot_count).sum(slot => failing_at(slot, survey, criteria)) > disturbed)
+  claim if result {
+    any direction: Direction {
+      direction != nowhere and misses_b(survey.tally(direction), criteria)
+    }
+  }
+
+  var failing: i128 = 0
+  for slot in 0..slot_count {
+    invariant failing == range_list(0, slot).sum(done => failing_at(done, survey, criteria))
+    invariant failing == 0 or any direction: Direction {
+      direction != nowhere and misses_b(survey.tally(direction), criteria)
+    }
+
+    failing += failing_at(slot, survey, criteria)
+  }
+
+  failing > disturbed
+}
+
+fn failing_at(slot: Slot, survey: Survey, criteria: Criteria) -> Size {
+  tally = survey.tally(Direction.at(slot))
+  if Direction.at(slot) != nowhere and misses_b(tally, criteria) { tally.count } else { 0 }
+}
+
+fn misses_b(tally: Tally, criteria: Criteria) -> Bool {
+  tally.total_error > i128(tally.count) * criteria.grade_b_error
+}
+
+// The survey's count of failing readings is the true one.
+pub proof fn failing_is_surveyed(
+  survey: Survey,
+  readings: [Reading],
+  correction: Correction,
+  criteria: Criteria,
+) {
+  require every direction: Direction {
+    survey.tally(direction).count == count_toward(direction, readings, correction, criteria)
+      and survey.tally(direction).total_error
+        == error_toward(direction, readings, correction, criteria)
+  }
+
+  claim range_list(0, slot_count).sum(slot => failing_at(slot, survey, criteria))
+    == count_failing(readings, correction, criteria)
 }

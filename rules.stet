@@ -5,7 +5,7 @@ import ./arithmetic { Correction, Reading, is_module_output }
 import ./coverage { is_enough }
 import ./criteria { Criteria }
 import ./directions { Direction, nowhere }
-import ./doubt { is_doubtful }
+import ./doubt { count_failing, is_doubtful }
 import ./survey { are_in_order, count_toward, error_toward, is_disturbed }
 import ./verdict { Report }
 
@@ -93,7 +93,22 @@ pub spec fn grades_by_the_worst(report: Report, criteria: Criteria) -> Bool {
   }
 }
 
-// A module with a doubtful direction never passes. If it would have, the retest names just those.
+// Next, a module fails if it misses grade B on more readings than were disturbed.
+pub spec fn fails_the_clearly_bad(
+  report: Report,
+  raw: [Reading],
+  correction: Correction,
+  criteria: Criteria,
+) -> Bool {
+  is_clear = count_failing(raw, correction, criteria) > report.disturbed.size
+  match report.verdict {
+    :failed(_) => is_clear
+    :passed(_, _) | :retest(:disturbed_directions(_)) => not is_clear
+    :refused(_) | :retest(:missing_directions(_) | :too_many_disturbed) => true
+  }
+}
+
+// Last, a module with a doubtful direction never passes, and the retest names just those.
 pub spec fn names_the_doubtful(
   report: Report,
   raw: [Reading],
@@ -102,12 +117,10 @@ pub spec fn names_the_doubtful(
 ) -> Bool {
   if report.verdict is not :passed(_, _) | :retest(:disturbed_directions(_)) { return true }
 
-  report.verdict is not :retest(:disturbed_directions([]))
-    and is_accurate(criteria.grade_b_error, raw, correction, criteria)
-    and every direction: Direction {
-      is_named = report.verdict is :retest(:disturbed_directions(named)) and named.has(direction)
-      is_named == (direction != nowhere and is_doubtful(direction, raw, correction, criteria))
-    }
+  report.verdict is not :retest(:disturbed_directions([])) and every direction: Direction {
+    is_named = report.verdict is :retest(:disturbed_directions(named)) and named.has(direction)
+    is_named == (direction != nowhere and is_doubtful(direction, raw, correction, criteria))
+  }
 }
 
 // A graded module's readings are all corrected, and any other's are all left alone.

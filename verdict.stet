@@ -5,7 +5,7 @@ import ./arithmetic { Coefficients, Correction, Overflow, Reading, correct }
 import ./coverage { missing_directions }
 import ./criteria { Criteria, whole }
 import ./directions { Direction, nowhere }
-import ./doubt { doubtful_directions }
+import ./doubt { doubtful_directions, failing_is_surveyed, is_clear_failure }
 import ./rules
 import ./survey { Survey, Tally }
 
@@ -26,7 +26,7 @@ pub type Retest =
   | missing_directions(List<Direction>)
   // Every direction was covered, but too large a share of the readings was disturbed.
   | too_many_disturbed
-  // The module would pass, but the disturbed readings in these directions could be hiding a fault.
+  // In these directions, the disturbed readings could be hiding a fault, or could explain one.
   // There's at least one. If the same ones come back after another tumble, suspect the module.
   | disturbed_directions(List<Direction>)
 
@@ -58,10 +58,12 @@ pub fn judge(edit readings: [Reading], correction: Correction, criteria: Criteri
   claim rules.refuses_what_overflows(result, correction)
   claim rules.finds_the_worst(result, raw, correction, criteria)
   claim rules.grades_by_the_worst(result, criteria)
+  claim rules.fails_the_clearly_bad(result, raw, correction, criteria)
   claim rules.names_the_doubtful(result, raw, correction, criteria)
   claim rules.corrects_all_or_none(result, raw, readings)
 
   survey = Survey.of(readings, correction, criteria)
+  proof failing_is_surveyed(survey, readings, correction, criteria)
   verdict = decide(survey, readings.size, correction, criteria)
   if verdict.calibration() is some(graded) { correct(graded.coefficients, edit readings) }
   Report { verdict, disturbed: survey.disturbed }
@@ -80,6 +82,9 @@ pub fn Verdict.calibration(self) -> Calibration? {
 }
 
 fn decide(survey: Survey, total: Size, correction: Correction, criteria: Criteria) -> Verdict {
+  claim if result is :passed(_, graded) { graded.worst_error <= criteria.grade_b_error }
+  claim if result is :failed(graded) { graded.worst_error > criteria.grade_b_error }
+
   missing = missing_directions(survey, criteria)
   if not missing.is_empty() { return :retest(:missing_directions(missing)) }
   if i128(survey.disturbed.size) * whole > i128(total) * criteria.max_disturbed_share {
@@ -91,9 +96,9 @@ fn decide(survey: Survey, total: Size, correction: Correction, criteria: Criteri
   (worst_direction, worst_error) = find_worst(survey)
   calibration = Calibration { coefficients, worst_direction, worst_error }
 
-  if worst_error > criteria.grade_b_error { return :failed(calibration) }
+  if is_clear_failure(survey, survey.disturbed.size, criteria) { return :failed(calibration) }
 
-  // This comes last, since every direction that fails a module is doubtful too.
+  // This comes last, since every direction that misses grade B is doubtful too.
   doubtful = doubtful_directions(survey, criteria)
   if not doubtful.is_empty() { return :retest(:disturbed_directions(doubtful)) }
 

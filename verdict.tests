@@ -115,9 +115,11 @@ test outcome_with {
   8, 100, 2  => "a"
   8, 101, 2  => "retest [+z]"
   9, 200, 0  => "b"
-  // What fails on its kept readings alone needs no retest.
+  // A failure needs no retest if it rests on more readings than were disturbed.
   9, 201, 1  => "failed"
-  9, 201, 30 => "failed"
+  9, 201, 8  => "failed"
+  9, 201, 9  => "retest [+z]"
+  9, 201, 30 => "retest [+z]"
 }
 
 test "a tight limit on disturbance doesn't let most of a direction be thrown out" {

@@ -67,10 +67,13 @@ fn expected_verdict(coefficients: Coefficients, errors: &BTreeMap<[i64; 3], Vec<
     let mean = |e: &[i64]| (e.iter().sum::<i64>() as f64 / e.len() as f64).ceil() as i64;
     let mut means = Vec::new();
     let mut doubtful = Vec::new();
+    let (mut failing, mut disturbed) = (0, 0);
     for (&[x, y, z], all) in errors {
         let kept: Vec<_> = all.iter().copied().filter(|&error| error <= 600).collect();
         let capped: Vec<_> = all.iter().map(|&error| error.min(600)).collect();
         means.push((Direction { x, y, z }, mean(&kept)));
+        failing += if mean(&kept) > 200 { kept.len() } else { 0 };
+        disturbed += all.len() - kept.len();
         if kept.len() * 4 < all.len() * 3 || mean(&capped) > 200 {
             doubtful.push(Direction { x, y, z });
         }
@@ -78,7 +81,7 @@ fn expected_verdict(coefficients: Coefficients, errors: &BTreeMap<[i64; 3], Vec<
     let (worst_direction, worst_error) = means.into_iter().min_by_key(|pair| -pair.1).unwrap();
     let calibration = Calibration { coefficients, worst_direction, worst_error };
     match worst_error {
-        201.. => Verdict::Failed(calibration),
+        _ if failing > disturbed => Verdict::Failed(calibration),
         _ if !doubtful.is_empty() => Verdict::Retest(Retest::DisturbedDirections(doubtful)),
         101.. => Verdict::Passed { grade: Grade::B, calibration },
         _ => Verdict::Passed { grade: Grade::A, calibration },

@@ -98,6 +98,13 @@ test "a patch that's far off is noticed wherever it lies, even where four direct
   expect verdict_of(with_bad_patch(toward, 1.3)) is :retest(_)
 }
 
+test "a pause at a good spot doesn't hide a bad patch in the same direction" {
+  pause = List.filled(each(100, 1000), vec3(0.36, 0.36, 1.0).normalize_or_zero())
+  (z, paused) = (vec3(0.0, 0.0, 1.0), readings_of(perfect, pause))
+  expect verdict_of(with_bad_patch(z, 1.3) + paused) == :retest(:disturbed_directions([up]))
+  expect verdict_of(with_bad_patch(z, 1.05) + paused) is :failed(_)
+}
+
 test "a module whose axis clips in one direction doesn't pass" {
   sensor = Sensor { ..perfect, field: 12_000.0, offset: vec3(0.0, 0.0, 21_600.0) }
   var readings = readings_of(sensor, tumble(1000))

@@ -18,9 +18,11 @@ fn missing_from(readings: [Reading]) -> List<Direction> {
   if verdict_of(readings) is :retest(:missing_directions(missing)) { missing } else { [] }
 }
 
+fn direction_of(unit: Vector) -> Direction { Direction.of(to_reading(unit.scale(30_000.0))) }
+
 // The directions that the fixture really left out.
 fn never_reached(path: [Vector]) -> List<Direction> {
-  reached = Set.of(path.map(unit => Direction.of(to_reading(unit.scale(30_000.0)))))
+  reached = Set.of(path.map(unit => direction_of(unit)))
   Direction.all().filter(direction => not reached.has(direction))
 }
 
@@ -103,6 +105,40 @@ test "a pause at a good spot doesn't hide a bad patch in the same direction" {
   (z, paused) = (vec3(0.0, 0.0, 1.0), readings_of(perfect, pause))
   expect verdict_of(with_bad_patch(z, 1.3) + paused) == :retest(:disturbed_directions([up]))
   expect verdict_of(with_bad_patch(z, 1.05) + paused) is :failed(_)
+}
+
+// The fixture rests for `count` readings at one point of the tumble.
+type Rest { at: Point, count: RestCount }
+type Point = Int where 0 <= it < 1000
+type RestCount = Int where 0 <= it <= 2000
+type Rests = List<Rest> where it.size <= 2
+
+fn resting(rests: [Rest]) -> List<Vector> {
+  rests.flat_map(rest => List.filled(rest.count, tumble(1000)[rest.at]))
+}
+
+table Fault | stretch: F64 {
+  far_short | 0.7
+  short     | 0.95
+  long      | 1.05
+  far_long  | 1.3
+}
+
+test "however the fixture pauses, a module that's bad in most of a direction never passes" (
+  good: Rest,
+  others: Rests,
+  fault: Fault,
+  noise: Noise,
+) {
+  // The module is only right within 4 degrees of where the fixture rests.
+  spot = tumble(1000)[good.at]
+  path = (tumble(1000) + resting([good] + others)).map(unit => {
+    is_bad = direction_of(unit) == direction_of(spot) and unit.dot(spot) < 0.9975
+    if is_bad { unit.scale(fault.stretch) } else { unit }
+  })
+
+  sensor = Sensor { noise: F64(noise) / 1000.0 }
+  expect verdict_of(readings_of(sensor, path)) is not :passed(_, _)
 }
 
 test "a module whose axis clips in one direction doesn't pass" {

@@ -108,6 +108,11 @@ pub fn Reading.is_clipped(self) -> Bool {
 
 fn is_at_limit(count: i16) -> Bool { count == -32_768 or count == 32_767 }
 
+// How far from zero the furthest axis is.
+pub inline fn Reading.largest_axis(self) -> Int {
+  max(Int(@x).abs(), max(Int(@y).abs(), Int(@z).abs()))
+}
+
 pub fn Coefficients.widened(self) -> Correction {
   Correction {
     offset_x: @offset_x,

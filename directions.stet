@@ -51,7 +51,7 @@ pub fn Direction.of(reading: Reading) -> Direction {
   claim agrees(result.y, reading.y, reading.x, reading.z)
   claim agrees(result.z, reading.z, reading.x, reading.y)
 
-  largest = max(Int(reading.x).abs(), max(Int(reading.y).abs(), Int(reading.z).abs()))
+  largest = reading.largest_axis()
   Direction {
     x: sign_if_large(reading.x, largest),
     y: sign_if_large(reading.y, largest),

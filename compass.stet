@@ -11,6 +11,7 @@ import ./criteria { Criteria }
 import ./directions { Direction, nowhere }
 import ./doubt { all_toward, capped_error_toward, count_failing }
 import ./fit/search { Search }
+import ./pauses { without_pauses }
 import ./rules
 import ./survey { Survey, count_toward, error_toward, is_within }
 import ./verdict { Report, judge }
@@ -21,6 +22,7 @@ import ./verdict { Report, judge }
 export fn calibrate(edit readings: [Reading], criteria: Criteria) -> Report {
   spec raw = old readings
   spec fitted = propose(raw, criteria)
+  spec even = without_pauses(raw, fitted)
 
   claim never panics
   claim terminates
@@ -29,10 +31,10 @@ export fn calibrate(edit readings: [Reading], criteria: Criteria) -> Report {
   claim rules.names_the_missing(result, raw, fitted, criteria)
   claim rules.limits_the_disturbed(result, raw, criteria)
   claim rules.refuses_what_overflows(result, fitted)
-  claim rules.finds_the_worst(result, raw, fitted, criteria)
+  claim rules.finds_the_worst(result, raw, even, fitted, criteria)
   claim rules.grades_by_the_worst(result, criteria)
-  claim rules.fails_the_clearly_bad(result, raw, fitted, criteria)
-  claim rules.names_the_doubtful(result, raw, fitted, criteria)
+  claim rules.fails_the_clearly_bad(result, raw, even, fitted, criteria)
+  claim rules.names_the_doubtful(result, raw, even, fitted, criteria)
   claim rules.corrects_all_or_none(result, raw, readings)
 
   // The rest are about harm, and hold of the coefficients in the report whatever the fit does.
@@ -68,9 +70,23 @@ export fn calibrate(edit readings: [Reading], criteria: Criteria) -> Report {
     }
   }
 
+  // Nor by a pause. Both of those still hold once the pauses are cut out.
+  claim if result.verdict is :passed(grade, _) {
+    limit = if grade is :a { criteria.grade_a_error } else { criteria.grade_b_error }
+    rules.is_accurate(limit, even, fitted, criteria)
+  }
+
+  claim if result.verdict is :passed(_, _) {
+    every direction: Direction {
+      error = capped_error_toward(direction, even, fitted, criteria)
+      direction == nowhere or error <= criteria.grade_b_error * all_toward(direction, even, fitted)
+    }
+  }
+
   // A module isn't failed on so few readings that they could be the edge of a disturbance.
-  claim if result.verdict is :failed(graded) {
-    count_failing(raw, graded.coefficients.widened(), criteria) > result.disturbed.size
+  claim if result.verdict is :failed(_) {
+    max(count_failing(raw, fitted, criteria), count_failing(even, fitted, criteria))
+      > result.disturbed.size
   }
 
   // A graded module had few readings rejected, and each that isn't listed is sound and graded.

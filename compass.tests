@@ -141,6 +141,17 @@ test "however the fixture pauses, a module that's bad in most of a direction nev
   expect verdict_of(readings_of(sensor, path)) is not :passed(_, _)
 }
 
+test "a fixture that only reads at one pose in each direction passes, despite spikes" {
+  var rng = random.new(each(0..5))
+  path = Direction.all().flat_map(pose => {
+    List.filled(40, vec3(F64(pose.x), F64(pose.y), F64(pose.z)).normalize_or_zero())
+  })
+
+  var readings = Sensor {}.read(path, edit rng)
+  disturb(edit readings, 20, 300.0, 6000.0, edit rng)
+  expect verdict_of(readings) is :passed(:a, _)
+}
+
 test "a module whose axis clips in one direction doesn't pass" {
   sensor = Sensor { ..perfect, field: 12_000.0, offset: vec3(0.0, 0.0, 21_600.0) }
   var readings = readings_of(sensor, tumble(1000))

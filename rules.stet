@@ -1,5 +1,6 @@
 // The exact rules for a report on the raw readings `raw`, given the correction that was fitted.
-// `judge` claims each of them, and so does `calibrate`, which is what the station calls.
+// `even` is those readings without the fixture's pauses. `judge` claims each of the rules, and so
+// does `calibrate`, which is what the station calls.
 
 import ./arithmetic { Correction, Reading, is_module_output }
 import ./coverage { is_enough }
@@ -7,7 +8,7 @@ import ./criteria { Criteria }
 import ./directions { Direction, nowhere }
 import ./doubt { count_failing, is_doubtful }
 import ./survey { are_in_order, count_toward, error_toward, is_disturbed }
-import ./verdict { Report }
+import ./verdict { Calibration, Report }
 
 // The disturbed readings are listed, and no others.
 pub spec fn lists_the_disturbed(
@@ -55,19 +56,32 @@ pub spec fn refuses_what_overflows(report: Report, correction: Correction) -> Bo
   }
 }
 
-// No direction's mean error is over `worst_error`, and the worst direction's rounds up to it.
+// No direction's mean error is over `worst_error`, with the pauses or without, and one of the worst
+// direction's rounds up to it.
 pub spec fn finds_the_worst(
   report: Report,
   raw: [Reading],
+  even: [Reading],
   correction: Correction,
   criteria: Criteria,
 ) -> Bool {
   graded = report.verdict.calibration() else return true
-  count = count_toward(graded.worst_direction, raw, correction, criteria)
-  error = error_toward(graded.worst_direction, raw, correction, criteria)
   graded.worst_direction != nowhere
-    and error > (graded.worst_error - 1) * count
+    and (reaches_worst(graded, raw, correction, criteria)
+      or reaches_worst(graded, even, correction, criteria))
     and is_accurate(graded.worst_error, raw, correction, criteria)
+    and is_accurate(graded.worst_error, even, correction, criteria)
+}
+
+spec fn reaches_worst(
+  graded: Calibration,
+  readings: [Reading],
+  correction: Correction,
+  criteria: Criteria,
+) -> Bool {
+  error_toward(graded.worst_direction, readings, correction, criteria)
+    > (graded.worst_error - 1)
+      * count_toward(graded.worst_direction, readings, correction, criteria)
 }
 
 // Whether the undisturbed readings of every direction have a mean error of at most `limit`.
@@ -97,10 +111,12 @@ pub spec fn grades_by_the_worst(report: Report, criteria: Criteria) -> Bool {
 pub spec fn fails_the_clearly_bad(
   report: Report,
   raw: [Reading],
+  even: [Reading],
   correction: Correction,
   criteria: Criteria,
 ) -> Bool {
   is_clear = count_failing(raw, correction, criteria) > report.disturbed.size
+    or count_failing(even, correction, criteria) > report.disturbed.size
   match report.verdict {
     :failed(_) => is_clear
     :passed(_, _) | :retest(:disturbed_directions(_)) => not is_clear
@@ -112,6 +128,7 @@ pub spec fn fails_the_clearly_bad(
 pub spec fn names_the_doubtful(
   report: Report,
   raw: [Reading],
+  even: [Reading],
   correction: Correction,
   criteria: Criteria,
 ) -> Bool {
@@ -119,7 +136,9 @@ pub spec fn names_the_doubtful(
 
   report.verdict is not :retest(:disturbed_directions([])) and every direction: Direction {
     is_named = report.verdict is :retest(:disturbed_directions(named)) and named.has(direction)
-    is_named == (direction != nowhere and is_doubtful(direction, raw, correction, criteria))
+    is_in_doubt = is_doubtful(direction, raw, correction, criteria)
+      or is_doubtful(direction, even, correction, criteria)
+    is_named == (direction != nowhere and is_in_doubt)
   }
 }
 

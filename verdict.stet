@@ -6,6 +6,7 @@ import ./coverage { missing_directions }
 import ./criteria { Criteria, whole }
 import ./directions { Direction, nowhere }
 import ./doubt { doubtful_directions, failing_is_surveyed, is_clear_failure }
+import ./pauses { without_pauses }
 import ./rules
 import ./survey { Survey, Tally }
 
@@ -14,7 +15,8 @@ pub type Grade = a | b
 // A module's coefficients, and how well they work.
 pub data Calibration {
   coefficients: Coefficients,
-  // The direction whose undisturbed readings have the largest mean error.
+  // The direction whose undisturbed readings have the largest mean error, with the fixture's pauses
+  // or without.
   worst_direction: Direction,
   // That mean error, in basis points of the field, rounded up.
   worst_error: Int,
@@ -50,21 +52,24 @@ pub data Report {
 // Judges a module by this correction, and corrects the readings if the module is graded.
 pub fn judge(edit readings: [Reading], correction: Correction, criteria: Criteria) -> Report {
   spec raw = old readings
+  spec even = without_pauses(raw, correction)
 
   claim never panics
   claim rules.lists_the_disturbed(result, raw, correction, criteria)
   claim rules.names_the_missing(result, raw, correction, criteria)
   claim rules.limits_the_disturbed(result, raw, criteria)
   claim rules.refuses_what_overflows(result, correction)
-  claim rules.finds_the_worst(result, raw, correction, criteria)
+  claim rules.finds_the_worst(result, raw, even, correction, criteria)
   claim rules.grades_by_the_worst(result, criteria)
-  claim rules.fails_the_clearly_bad(result, raw, correction, criteria)
-  claim rules.names_the_doubtful(result, raw, correction, criteria)
+  claim rules.fails_the_clearly_bad(result, raw, even, correction, criteria)
+  claim rules.names_the_doubtful(result, raw, even, correction, criteria)
   claim rules.corrects_all_or_none(result, raw, readings)
 
   survey = Survey.of(readings, correction, criteria)
-  proof failing_is_surveyed(survey, readings, correction, criteria)
-  verdict = decide(survey, readings.size, correction, criteria)
+  even_survey = Survey.of(without_pauses(readings, correction), correction, criteria)
+  proof failing_is_surveyed(survey, raw, correction, criteria)
+  proof failing_is_surveyed(even_survey, even, correction, criteria)
+  verdict = decide(survey, even_survey, readings.size, correction, criteria)
   if verdict.calibration() is some(graded) { correct(graded.coefficients, edit readings) }
   Report { verdict, disturbed: survey.disturbed }
 }
@@ -81,7 +86,19 @@ pub fn Verdict.calibration(self) -> Calibration? {
   }
 }
 
-fn decide(survey: Survey, total: Size, correction: Correction, criteria: Criteria) -> Verdict {
+// `even` leaves out the fixture's pauses, which could outweigh a bad part of their own direction.
+// What was cut from it could be bad too, so a module has to do well in both surveys.
+fn decide(
+  survey: Survey,
+  even: Survey,
+  total: Size,
+  correction: Correction,
+  criteria: Criteria,
+) -> Verdict {
+  claim if result.calibration() is some(graded) {
+    is_at_most(survey, graded.worst_error) and is_at_most(even, graded.worst_error)
+  }
+
   claim if result is :passed(_, graded) { graded.worst_error <= criteria.grade_b_error }
   claim if result is :failed(graded) { graded.worst_error > criteria.grade_b_error }
 
@@ -93,13 +110,17 @@ fn decide(survey: Survey, total: Size, correction: Correction, criteria: Criteri
 
   coefficients = correction.narrowed() else return :refused(correction.overflows())
 
-  (worst_direction, worst_error) = find_worst(survey)
+  (with_pauses, without) = (find_worst(survey), find_worst(even))
+  (worst_direction, worst_error) = if without.1 > with_pauses.1 { without } else { with_pauses }
   calibration = Calibration { coefficients, worst_direction, worst_error }
 
-  if is_clear_failure(survey, survey.disturbed.size, criteria) { return :failed(calibration) }
+  disturbed = survey.disturbed.size
+  if is_clear_failure(survey, disturbed, criteria) or is_clear_failure(even, disturbed, criteria) {
+    return :failed(calibration)
+  }
 
   // This comes last, since every direction that misses grade B is doubtful too.
-  doubtful = doubtful_directions(survey, criteria)
+  doubtful = doubtful_directions(survey, even, criteria)
   if not doubtful.is_empty() { return :retest(:disturbed_directions(doubtful)) }
 
   :passed(if worst_error <= criteria.grade_a_error { :a } else { :b }, calibration)
@@ -108,17 +129,12 @@ fn decide(survey: Survey, total: Size, correction: Correction, criteria: Criteri
 // Returns the direction with the largest mean error, and that error. A mean over all the readings
 // would let a long pause in a good direction hide a bad one.
 fn find_worst(survey: Survey) -> (Direction, Int) {
-  proved require every direction: Direction {
-    direction == nowhere or survey.tally(direction).count > 0
-  }
-
-  claim every direction: Direction {
-    direction == nowhere
-      or survey.tally(direction).total_error <= result.1 * survey.tally(direction).count
-  }
-
+  claim is_at_most(survey, result.1)
   claim result.0 != nowhere
-  claim survey.tally(result.0).total_error > (result.1 - 1) * survey.tally(result.0).count
+  claim result.1 >= 0
+  claim if result.1 > 0 or survey.tally(result.0).count > 0 {
+    survey.tally(result.0).total_error > (result.1 - 1) * survey.tally(result.0).count
+  }
 
   all = Direction.all()
   errors = all.map(direction => mean_error(survey.tally(direction)))
@@ -126,11 +142,24 @@ fn find_worst(survey: Survey) -> (Direction, Int) {
   (all[worst], errors[worst])
 }
 
-// It rounds up.
+// Whether no direction's mean error is over `limit`.
+spec fn is_at_most(survey: Survey, limit: Int) -> Bool {
+  every direction: Direction {
+    direction == nowhere
+      or survey.tally(direction).total_error <= limit * survey.tally(direction).count
+  }
+}
+
+// It rounds up. Cutting pauses can leave a direction with only disturbed readings, which has no
+// error here, and is doubtful.
 fn mean_error(tally: Tally) -> Int {
-  proved require tally.count > 0
+  claim result >= 0
+  claim if tally.count == 0 {
+    result == 0
+  } else {
+    (result - 1) * tally.count < tally.total_error <= result * tally.count
+  }
 
-  claim (result - 1) * tally.count < tally.total_error <= result * tally.count
-
+  if tally.count == 0 { return 0 }
   Int((tally.total_error + tally.count - 1) / tally.count)
 }

@@ -60,6 +60,25 @@ test "a long pause in a good direction doesn't hide a bad one" {
   expect verdict_of(even_tumble([up]) + on_z(10_300, 3) + on_z(-10_000, 5000)) is :failed(_)
 }
 
+// Three readings of +z that are this long, in a spot beside the one that `on_z` fills.
+fn beside_z(length: i16) -> List<Reading> {
+  List.filled(3, Reading { x: 100, y: length / 25 * 7, z: length / 25 * 24 })
+}
+
+test "a pause doesn't improve the grade of its own direction" {
+  readings = even_tumble() + beside_z(10_300) + on_z(10_000, each(0, 5000))
+  expect verdict_of(readings) is :passed(:b, Calibration { worst_error: 150, .. })
+}
+
+test "what's cut from a pause still counts against the module" {
+  expect verdict_of(even_tumble() + on_z(10_300, 50)) is :failed(_)
+}
+
+test "a direction whose only pause starts with disturbed readings is doubtful" {
+  readings = even_tumble([up]) + on_z(15_000, 3) + on_z(10_000, 50)
+  expect verdict_of(readings) == :retest(:disturbed_directions([up]))
+}
+
 test "missing directions are named, and the readings are left alone" {
   var readings = even_tumble([up, down])
   expect judge(edit readings, shift, limits).verdict == :retest(:missing_directions([down, up]))

@@ -1,7 +1,7 @@
 //! Checks the built library against code that shares nothing with it.
 use station::simulated::{Bench, FIELD};
 use station::Fixture;
-use std::collections::BTreeMap;
+use std::collections::{BTreeMap, BTreeSet};
 use stet_compass::{
     calibrate, correct, Calibration, Coefficients, Criteria, Direction, Grade, Reading, Retest,
     Verdict,
@@ -30,27 +30,55 @@ fn check_report(mut bench: Bench) -> (Coefficients, Verdict) {
     let coefficients = fitted(&raw, usual);
     let output: Vec<_> = raw.iter().map(|r| firmware(&coefficients, r)).collect();
 
-    let mut disturbed = Vec::new();
-    let mut errors = BTreeMap::<[i64; 3], Vec<i64>>::new();
-    for (i, reading) in output.iter().enumerate() {
-        let axes = [reading.x, reading.y, reading.z].map(f64::from);
-        let length = axes.iter().map(|a| a * a).sum::<f64>().sqrt();
-        let error = ((length - FIELD as f64).abs() * 10_000.0 / FIELD as f64).ceil() as i64;
-        let largest = axes.iter().fold(0.0, |most, a| a.abs().max(most));
-        let signs = axes.map(|a| if a.abs() * 2.5 > largest { a.signum() as i64 } else { 0 });
-        errors.entry(signs).or_default().push(error);
-        if error > 600 {
-            disturbed.push(i)
-        }
-    }
-    assert_eq!(errors.len(), 26);
+    let disturbed: Vec<_> = (0..raw.len()).filter(|&i| error_of(&output[i]) > 600).collect();
+    let views = [errors_by_direction(&output), errors_by_direction(&without_pauses(&output))];
+    assert_eq!(views[0].len(), 26);
 
     let mut readings = raw.clone();
     let report = calibrate(&mut readings, &usual).unwrap();
     assert_eq!(report.disturbed, disturbed);
-    assert_eq!(report.verdict, expected_verdict(coefficients, &errors));
+    assert_eq!(report.verdict, expected_verdict(coefficients, &views, disturbed.len()));
     assert_eq!(readings, if matches!(report.verdict, Verdict::Retest(_)) { raw } else { output });
     (coefficients, report.verdict)
+}
+
+fn axes(reading: &Reading) -> [f64; 3] {
+    [reading.x, reading.y, reading.z].map(f64::from)
+}
+
+fn largest_axis(reading: &Reading) -> f64 {
+    axes(reading).iter().fold(0.0, |most, a| a.abs().max(most))
+}
+
+fn error_of(reading: &Reading) -> i64 {
+    let length = axes(reading).iter().map(|a| a * a).sum::<f64>().sqrt();
+    ((length - FIELD as f64).abs() * 10_000.0 / FIELD as f64).ceil() as i64
+}
+
+type Errors = BTreeMap<[i64; 3], Vec<i64>>;
+
+fn errors_by_direction(output: &[Reading]) -> Errors {
+    let mut errors = Errors::new();
+    for reading in output {
+        let largest = largest_axis(reading);
+        let signs =
+            axes(reading).map(|a| if a.abs() * 2.5 > largest { a.signum() as i64 } else { 0 });
+        errors.entry(signs).or_default().push(error_of(reading));
+    }
+    errors
+}
+
+/// Each spot keeps as many readings as the twentieth busiest has, or three.
+fn without_pauses(output: &[Reading]) -> Vec<Reading> {
+    let mut spots = BTreeMap::<[i64; 3], Vec<Reading>>::new();
+    for reading in output {
+        let steps = |a: f64| (a.abs() * 3.75 / largest_axis(reading) - 0.5).ceil() * a.signum();
+        spots.entry(axes(reading).map(|a| steps(a) as i64)).or_default().push(*reading);
+    }
+    let mut busiest: Vec<_> = spots.into_values().collect();
+    busiest.sort_by_key(|spot| std::cmp::Reverse(spot.len()));
+    let limit = busiest[19].len().max(3);
+    busiest.into_iter().flat_map(|spot| spot.into_iter().take(limit)).collect()
 }
 
 /// A retest has no coefficients, so this gets them by asking for a grade that no module can meet.
@@ -62,26 +90,28 @@ fn fitted(raw: &[Reading], criteria: Criteria) -> Coefficients {
     }
 }
 
-/// README.md's verdict on a module whose readings have these errors in each direction.
-fn expected_verdict(coefficients: Coefficients, errors: &BTreeMap<[i64; 3], Vec<i64>>) -> Verdict {
+/// README.md's verdict on a module whose readings have these errors, with its pauses and without.
+fn expected_verdict(coefficients: Coefficients, views: &[Errors; 2], disturbed: usize) -> Verdict {
     let mean = |e: &[i64]| (e.iter().sum::<i64>() as f64 / e.len() as f64).ceil() as i64;
     let mut means = Vec::new();
-    let mut doubtful = Vec::new();
-    let (mut failing, mut disturbed) = (0, 0);
-    for (&[x, y, z], all) in errors {
-        let kept: Vec<_> = all.iter().copied().filter(|&error| error <= 600).collect();
-        let capped: Vec<_> = all.iter().map(|&error| error.min(600)).collect();
-        means.push((Direction { x, y, z }, mean(&kept)));
-        failing += if mean(&kept) > 200 { kept.len() } else { 0 };
-        disturbed += all.len() - kept.len();
-        if kept.len() * 4 < all.len() * 3 || mean(&capped) > 200 {
-            doubtful.push(Direction { x, y, z });
+    let mut doubtful = BTreeSet::new();
+    let mut failing = [0, 0];
+    for (view, errors) in views.iter().enumerate() {
+        for (&[x, y, z], all) in errors {
+            let kept: Vec<_> = all.iter().copied().filter(|&error| error <= 600).collect();
+            let capped: Vec<_> = all.iter().map(|&error| error.min(600)).collect();
+            means.push((Direction { x, y, z }, mean(&kept)));
+            failing[view] += if mean(&kept) > 200 { kept.len() } else { 0 };
+            if kept.len() * 4 < all.len() * 3 || mean(&capped) > 200 {
+                doubtful.insert([x, y, z]);
+            }
         }
     }
+    let doubtful: Vec<_> = doubtful.into_iter().map(|[x, y, z]| Direction { x, y, z }).collect();
     let (worst_direction, worst_error) = means.into_iter().min_by_key(|pair| -pair.1).unwrap();
     let calibration = Calibration { coefficients, worst_direction, worst_error };
     match worst_error {
-        _ if failing > disturbed => Verdict::Failed(calibration),
+        _ if failing[0].max(failing[1]) > disturbed => Verdict::Failed(calibration),
         _ if !doubtful.is_empty() => Verdict::Retest(Retest::DisturbedDirections(doubtful)),
         101.. => Verdict::Passed { grade: Grade::B, calibration },
         _ => Verdict::Passed { grade: Grade::A, calibration },

@@ -141,6 +141,11 @@ test "however the fixture pauses, a module that's bad in most of a direction nev
   expect verdict_of(readings_of(sensor, path)) is not :passed(_, _)
 }
 
+test "a long rest doesn't cost a good module its grade" {
+  path = tumble(500) + List.filled(60_000, vec3(0.6, 0.0, 0.8))
+  expect verdict_of(readings_of(Sensor { noise: 0.008 }, path)) is :passed(:a, _)
+}
+
 test "a fixture that only reads at one pose in each direction passes, despite spikes" {
   var rng = random.new(each(0..5))
   path = Direction.all().flat_map(pose => {

@@ -1,6 +1,6 @@
 import random
 import vectors { vec3 }
-import ./arithmetic { correct }
+import ./arithmetic { Coefficients, correct }
 import ./fit/ellipsoid { position }
 import ./simulated { Sensor, Vector, disturb, to_reading, tumble, undistorted }
 import ./verdict { Verdict }
@@ -28,6 +28,18 @@ fn never_reached(path: [Vector]) -> List<Direction> {
 
 fn distance(reading: Reading, point: Vector) -> F64 {
   (vec3(F64(reading.x), F64(reading.y), F64(reading.z)) - point).length()
+}
+
+// How many counts from the true field the default sensor can read, once it stores these.
+fn furthest_from_true(coefficients: Coefficients) -> F64 {
+  path = tumble(100)
+  var in_use = readings_of(Sensor { noise: 0.0 }, path), furthest = 0.0
+  correct(coefficients, edit in_use)
+  for i, reading in in_use {
+    furthest = max(furthest, distance(reading, path[i].scale(3000.0)))
+  }
+
+  furthest
 }
 
 // A module's metal, in hundredths of the field.
@@ -144,6 +156,17 @@ test "however the fixture pauses, a module that's bad in most of a direction nev
 test "a long rest doesn't cost a good module its grade" {
   path = tumble(500) + List.filled(60_000, vec3(0.6, 0.0, 0.8))
   expect verdict_of(readings_of(Sensor { noise: 0.008 }, path)) is :passed(:a, _)
+}
+
+type LowNoise = Int where 0 <= it <= 10
+
+test "however the fixture pauses, a good module passes, and then reads the true field" (
+  rests: Rests,
+  noise: LowNoise,
+) {
+  path = tumble(500) + resting(rests).flat_map(unit => List.filled(30, unit))
+  verdict = verdict_of(readings_of(Sensor { noise: F64(noise) / 1000.0 }, path))
+  expect verdict is :passed(_, graded) and furthest_from_true(graded.coefficients) < 30.0
 }
 
 test "a fixture that only reads at one pose in each direction passes, despite spikes" {
@@ -350,12 +373,7 @@ test "whatever goes wrong around a full tumble, a pass means true readings" (str
   var readings =
     readings_of(Sensor {}, tumble(1200)) + stretches.flat_map(stretch => stretch.readings())
   match calibrate(edit readings, limits).verdict {
-    :passed(_, graded) => {
-      path = tumble(100)
-      var in_use = readings_of(Sensor { noise: 0.0 }, path)
-      correct(graded.coefficients, edit in_use)
-      for i, reading in in_use { expect distance(reading, path[i].scale(3000.0)) < 60.0 }
-    }
+    :passed(_, graded) => expect furthest_from_true(graded.coefficients) < 60.0
     :refused(_) => panic("this module's coefficients fit")
     :failed(_) | :retest(_) => {}
   }

@@ -4,6 +4,7 @@
 import random { Rng }
 import ../arithmetic { Reading }
 import ../criteria { Criteria, Field, whole }
+import ../pauses { without_pauses }
 import ./ellipsoid { Ellipsoid, position }
 import ./linear { Vector }
 
@@ -30,7 +31,7 @@ const seed = 1
 
 pub type Search {
   // The readings that aren't clipped.
-  points: List<Vector>,
+  usable: List<Reading>,
   // Trials draw on, and are scored by, two pools. The first is a fair sample, which a long pause of
   // the fixture would fill with one spot. The second has at most one point from each small region,
   // which favors scattered disturbances. Only the true ellipsoid does well in both.
@@ -44,9 +45,10 @@ pub fn Search.new(readings: [Reading], criteria: Criteria) -> Search {
   var rng = random.new(seed)
   usable = readings.filter(reading => not reading.is_clipped())
   spread = one_per_cube(usable, side: criteria.field.ceil_div(8))
+  pools = [pool_of(usable, edit rng), pool_of(spread, edit rng)]
   Search {
-    points: usable.map(reading => position(reading)),
-    pools: [pool_of(usable, edit rng), pool_of(spread, edit rng)],
+    usable,
+    pools,
     field: criteria.field,
     tolerance: F64(criteria.disturbed_error) / F64(whole),
   }
@@ -78,8 +80,11 @@ fn pool_of(readings: [Reading], edit rng: Rng) -> List<Vector> {
 pub fn Search.best_ellipsoid(self) -> Ellipsoid? {
   var best = try @candidates(sample_size, sample => Ellipsoid.fit(sample))
     .min_by(candidate => @cost(candidate, reach: @tolerance * F64(@field)))
+
+  // Least squares would bend the whole ellipsoid to suit the noise of a long pause.
+  points = without_pauses(@usable, best.correction(@field)).map(reading => position(reading))
   for _ in 0..refinements {
-    kept = @points.filter(point => (best.relative_length(point) - 1.0).abs() <= @tolerance)
+    kept = points.filter(point => (best.relative_length(point) - 1.0).abs() <= @tolerance)
     best = Ellipsoid.fit(kept) else break
   }
 

@@ -17,7 +17,7 @@ pub data Criteria {
   field: Field,
   // For grade A, the largest mean error that any one direction may have.
   grade_a_error: BasisPoints = 100,
-  // The same for grade B. A module with a larger error fails.
+  // The same for grade B. A module with a larger error doesn't pass.
   grade_b_error: BasisPoints = 200,
   // A reading with a larger error than this is rejected as disturbed.
   disturbed_error: BasisPoints = 600,

@@ -114,14 +114,7 @@ pub fn is_clear_failure(survey: Survey, disturbed: Size, criteria: Criteria) -> 
   }
 
   var failing: i128 = 0
-  for slot in 0..slot_count {
-    invariant failing == range_list(0, slot).sum(done => failing_at(done, survey, criteria))
-    invariant failing == 0 or any direction: Direction {
-      direction != nowhere and misses_b(survey.tally(direction), criteria)
-    }
-
-    failing += failing_at(slot, survey, criteria)
-  }
+  for slot in 0..slot_count { failing += failing_at(slot, survey, criteria) }
 
   failing > disturbed
 }

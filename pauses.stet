@@ -27,6 +27,7 @@ pub fn without_pauses(readings: [Reading], correction: Correction) -> List<Readi
   limit = spot_limit(readings, correction)
   var taken = [0; spot_count], even = List<Reading>()
   for at, raw in readings {
+    // `taken` counts what each spot has kept, which is all of its readings so far, up to the limit.
     invariant every spot: Spot { taken[spot] == count_at(spot, even, correction) }
     invariant every spot: Spot {
       taken[spot] == min(count_at(spot, readings[..at], correction), limit)
@@ -46,16 +47,12 @@ spec fn count_at(spot: Spot, readings: [Reading], correction: Correction) -> Int
   readings.count(raw => spot_of(correction.apply(raw)) == spot)
 }
 
-// Returns the most readings that each of the `usual_spots` busiest spots has.
+// Returns how many readings a spot may keep: as many as the least of the `usual_spots` busiest has.
 fn spot_limit(readings: [Reading], correction: Correction) -> Int {
   claim result >= min_limit
 
   var counts = [0; spot_count]
-  for at, raw in readings {
-    invariant every count in counts { count <= at }
-
-    counts[spot_of(correction.apply(raw))] += 1
-  }
+  for raw in readings { counts[spot_of(correction.apply(raw))] += 1 }
 
   counts.sort()
   max(counts[spot_count - usual_spots], min_limit)

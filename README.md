@@ -14,8 +14,8 @@ Build the crate, and run the small station in hosts/rust on five simulated modul
 ```text
 good module        PASS grade A, at worst 0.37% off, toward +y
 noisy module       PASS grade B, at worst 1.64% off, toward +y
-very noisy module  FAIL 2.91% off toward +y
-weak z axis        REFUSED can't store GainZz = 40965
+very noisy module  FAIL 2.90% off toward +y
+weak z axis        REFUSED can't store GainZz = 40959
 fixture jams once  RETEST missing -z
 fixture jams once  PASS grade A, at worst 0.31% off, toward +y
 ```
@@ -59,11 +59,16 @@ One *misses grade B* if its undisturbed readings' mean error is over 2%. It's *d
 quarter of its readings are disturbed, or if it would miss grade B with each of those counted as 6%
 off. The module itself may be that far off there. `Criteria` holds all of these limits.
 
+A pause of the fixture could outweigh a bad part of its own direction. So errors and doubt are
+measured twice, and the worse result counts: on all the readings, and with the *pauses cut out*. For
+that, the sphere is divided into 386 spots. Each keeps its first readings, up to as many as the
+twentieth busiest spot has, or three if that's more.
+
 Each output axis is `(gains · (raw - offsets) + 8192) >> 14`, summed without overflow and then
 saturated to 16 bits. `correct` applies that to any readings, so that you can check a programmed
 module against it. **This format is an assumption,** so compare it with your firmware (NOTES.md).
 
-A thousand readings take about 2 ms, and a million about 0.2 s.
+A thousand readings take about 4 ms, and a million about 0.4 s.
 
 ## What's proved
 These hold of `calibrate`, for any readings and criteria. rules.stet has the exact rules.
@@ -71,23 +76,30 @@ These hold of `calibrate`, for any readings and criteria. rules.stet has the exa
 - A graded module's readings are replaced with exactly what the formula above gives for the
   coefficients in the report. After a retest or a refusal, they're unchanged.
 - `worst_error` is the largest mean error of any direction's undisturbed readings, once they're
-  corrected, and `worst_direction` has it. The grade follows from that, and errors are only ever
-  rounded up.
+  corrected, with the pauses or without, and `worst_direction` has it. A pass's grade follows from
+  that, and errors are only ever rounded up.
 - A direction with too few undisturbed readings always means a retest, which names just those
   directions. Directions are measured after the fitted correction.
 - The coefficients that are handed out equal the rounded fit. Unless there's a retest, the module is
   refused exactly when one doesn't fit, and each that doesn't is listed with its value.
 - A reading is rejected exactly when it's disturbed, and the rejected positions are listed once
   each, in order. No module is graded with more than the allowed share rejected.
-- A module fails only if it misses grade B on more readings than were rejected.
+- Unless an earlier verdict applies, a module fails exactly when it misses grade B on more readings
+  than were rejected, with the pauses or without.
 - A module never passes with a doubtful direction. If no earlier verdict applies, the retest names
   just those directions. So one that passes would still make grade B with no reading thrown out, if
-  errors over the limit on disturbance counted as that limit.
+  errors over the limit on disturbance counted as that limit. That too holds with the pauses and
+  without.
+- Cutting the pauses out leaves each spot as many readings as it had, up to one limit for all spots.
 
 ### Where the proofs stop
 - They're about a direction's mean and its share of disturbed readings, and not about each reading.
-  A fault in a small part of a direction can pass, with grade A. So can a larger one if the fixture
-  paused in a good part of the same direction, so **turn the module evenly** (NOTES.md).
+  A fault in a small part of a direction can pass, with grade A. So can a larger one, between the
+  poses of a fixture that stops at twenty spots or more (NOTES.md).
+- The spots' shapes and the limit on their readings are only tested. With too high a limit, nothing
+  would be cut, and the proofs would still hold.
+- A disturbed reading that still has the right length is taken for a true one. So a passing magnet
+  can, rarely, cover a direction that the fixture missed (NOTES.md).
 - A rejected reading counts against the direction that it points in, which needn't be where the
   fixture was. A fault that scatters its readings looks like spikes.
 - Of the fit, they only say that it returns. A fit that had every module retested would meet them.
@@ -96,9 +108,9 @@ These hold of `calibrate`, for any readings and criteria. rules.stet has the exa
 ## What's only tested
 The fit is in floating point, and is tested on simulated modules, with spikes, a passing magnet,
 long pauses, partial tumbles, bad patches, a clipping axis and generated junk. So it's only tested
-that a good module passes, that the fit is rounded to the nearest integers, that headings come out
-right, and that the directions after correction are the ones that the fixture really reached. No
-real module has been tried.
+that a good module passes, that the fit is rounded to the nearest integers and isn't clamped on the
+way, that headings come out right, and that the directions after correction are the ones that the
+fixture really reached. No real module has been tried.
 
 It's only tested that a refusal gives each value under the right register's name, and that a
 correction that's too large to store is applied by the same formula when coverage is measured.

@@ -2,7 +2,9 @@ import random
 import vectors { vec3 }
 import ./arithmetic { Coefficients, correct }
 import ./fit/ellipsoid { position }
-import ./simulated { Sensor, Vector, disturb, to_reading, tumble, undistorted }
+import ./simulated {
+  Sensor, Vector, cube_poses, disturb, to_reading, tumble, undistorted, with_stops,
+}
 import ./verdict { Verdict }
 
 const limits = Criteria { field: 3000 }
@@ -171,12 +173,44 @@ test "however the fixture pauses, a good module passes, and then reads the true 
 
 test "a fixture that only reads at one pose in each direction passes, despite spikes" {
   var rng = random.new(each(0..5))
-  path = Direction.all().flat_map(pose => {
-    List.filled(40, vec3(F64(pose.x), F64(pose.y), F64(pose.z)).normalize_or_zero())
-  })
-
-  var readings = Sensor {}.read(path, edit rng)
+  var readings = Sensor {}.read(cube_poses().flat_map(pose => List.filled(40, pose)), edit rng)
   disturb(edit readings, 20, 300.0, 6000.0, edit rng)
+  expect verdict_of(readings) is :passed(:a, _)
+}
+
+// A module that reads `stretch` times too long over most of +z, though not at the pose there.
+fn bad_around_up(path: [Vector], stretch: F64) -> List<Reading> {
+  readings_of(perfect, path.map(unit => if 0.93 < unit.z < 0.9975 {
+    unit.scale(stretch)
+  } else {
+    unit
+  }))
+}
+
+test "stops at 26 poses don't hide a patch that's far off between them" {
+  raw = bad_around_up(with_stops(tumble(1000), cube_poses(), each(200, 2000)), 1.3)
+  var readings = copy raw
+  report = calibrate(edit readings, limits)
+  expect report.verdict == :retest(:disturbed_directions([up])) and readings == raw
+  expect report.disturbed.size == 34
+  expect report.disturbed.all(at => position(raw[at]).length() > 3800.0)
+}
+
+test "stops at 26 poses don't hide a patch that fails between them" {
+  readings = bad_around_up(with_stops(tumble(1000), cube_poses(), each(200, 2000)), 1.05)
+  expect verdict_of(readings) is :failed(graded) and graded.worst_direction == up
+}
+
+test "a good module with spikes passes, whether or not it's read between the poses" {
+  var rng = random.new(each(0..3))
+  path = each(
+    with_stops(tumble(1000), cube_poses(), 200),
+    cube_poses().flat_map(pose => List.filled(40, pose)),
+  )
+
+  // At the poses alone, the spikes include each stop's first reading, or its last, or neither.
+  var readings = Sensor { ..perfect, noise: 0.003 }.read(path, edit rng)
+  disturb(edit readings[each(0, 19, 7)..], 20, 900.0, 9000.0, edit rng)
   expect verdict_of(readings) is :passed(:a, _)
 }
 

@@ -4,6 +4,7 @@ import math { tau }
 import random { Rng }
 import vectors { Vec3, vec3 }
 import ./arithmetic { Reading }
+import ./directions { Direction }
 
 pub type Vector = Vec3<F64>
 
@@ -49,6 +50,22 @@ pub fn tumble(count: Size, lowest: F64 = -1.0, highest: F64 = 1.0) -> List<Vecto
     across = (1.0 - z * z).sqrt()
     vec3(across * angle.cos(), across * angle.sin(), z)
   })
+}
+
+// The unit vectors toward a cube's faces, edges and corners.
+pub fn cube_poses() -> List<Vector> {
+  Direction.all().map(pose => vec3(F64(pose.x), F64(pose.y), F64(pose.z)).normalize_or_zero())
+}
+
+// Adds a stop of `count` readings at each pose, just after the point of the path that's nearest.
+pub fn with_stops(path: [Vector], poses: [Vector], count: Size) -> List<Vector> {
+  var legs = path.map(point => List.filled(1, point))
+  for pose in poses {
+    nearest = path.find_max_by(point => point.dot(pose)) else panic("the path is empty")
+    legs[nearest].grow_by(count, pose)
+  }
+
+  legs.flat_map(leg => leg)
 }
 
 // Pushes every `nth` reading from `near` to `far` counts away, in a random direction.

@@ -3,7 +3,7 @@ import vectors { vec3 }
 import ./arithmetic { Coefficients, correct }
 import ./fit/ellipsoid { position }
 import ./simulated {
-  Sensor, Vector, cube_poses, disturb, to_reading, tumble, undistorted, with_stops,
+  Sensor, Vector, cube_poses, disturb, to_reading, tumble, undistorted, winding, with_stops,
 }
 import ./verdict { Verdict }
 
@@ -212,6 +212,75 @@ test "a good module with spikes passes, whether or not it's read between the pos
   var readings = Sensor { ..perfect, noise: 0.003 }.read(path, edit rng)
   disturb(edit readings[each(0, 19, 7)..], 20, 900.0, 9000.0, edit rng)
   expect verdict_of(readings) is :passed(:a, _)
+}
+
+// How the fixture gets around the sphere: in jumps, in jumps that are each read three times, or
+// along a track at about 5 or 1 degrees a reading.
+type Sweep = jumps | hops | turn | slow_turn
+
+fn Sweep.path(self) -> List<Vector> {
+  match self {
+    :jumps => tumble(1000)
+    :hops => tumble(1000).flat_map(unit => List.filled(3, unit))
+    :turn => winding(2000)
+    :slow_turn => winding(10_000)
+  }
+}
+
+// During its sweep, the fixture stops at the cube's poses and some more. Then it goes round them
+// again `returns` times. All of those stops together take about `hundreds` hundred readings.
+data Stops { more_poses: PoseCount, returns: Returns, hundreds: Hundreds }
+type PoseCount = Int where 0 <= it <= 120
+type Returns = Int where 0 <= it <= 20
+type Hundreds = Int where 1 <= it <= 300
+
+fn Stops.poses(self) -> List<Vector> { cube_poses() + tumble(@more_poses) }
+
+fn Stops.added_to(self, sweep: Sweep) -> List<Vector> {
+  length = max(100 * @hundreds / (@poses().size * (@returns + 1)), 2)
+  round = @poses().flat_map(pose => List.filled(length, pose))
+  with_stops(sweep.path(), @poses(), length) + round.repeat(@returns)
+}
+
+test "however the fixture stops, a module that's bad in most of a swept direction never passes" (
+  sweep: Sweep,
+  stops: Stops,
+  toward: Point,
+  fault: Fault,
+  noise: Noise,
+) {
+  // In that direction, the module is only right within 4 degrees of a pose.
+  (bad, poses) = (direction_of(tumble(1000)[toward]), stops.poses())
+  path = stops.added_to(sweep).map(unit => {
+    is_bad = direction_of(unit) == bad and poses.all(pose => unit.dot(pose) < 0.9975)
+    if is_bad { unit.scale(fault.stretch) } else { unit }
+  })
+
+  sensor = Sensor { noise: F64(noise) / 1000.0 }
+  expect verdict_of(readings_of(sensor, path)) is not :passed(_, _)
+}
+
+test "however the fixture stops, a good module with scattered spikes passes" (
+  sweep: Sweep,
+  stops: Stops,
+  seed: Int,
+) {
+  expect with_spikes(stops.added_to(sweep), seed) is :passed(:a, _)
+}
+
+test "so does one that's only read at its poses, though each stop begins with a spike" (
+  more_poses: u8,
+  seed: Int,
+) {
+  path = (cube_poses() + tumble(more_poses)).flat_map(pose => List.filled(40, pose))
+  expect with_spikes(path, seed) is :passed(:a, _)
+}
+
+// The verdict on a good module, one in 20 of whose readings is a spike.
+fn with_spikes(path: [Vector], seed: Int) -> Verdict {
+  var rng = random.new(seed), readings = Sensor {}.read(path, edit rng)
+  disturb(edit readings, 20, 900.0, 9000.0, edit rng)
+  verdict_of(readings)
 }
 
 test "a module whose axis clips in one direction doesn't pass" {

@@ -52,6 +52,15 @@ pub fn tumble(count: Size, lowest: F64 = -1.0, highest: F64 = 1.0) -> List<Vecto
   })
 }
 
+// Unit vectors along one unbroken track, which winds 30 times around z on its way up.
+pub fn winding(count: Size) -> List<Vector> {
+  List.filled_by(count, i => {
+    done = (F64(i) + 0.5) / F64(count)
+    (from_bottom, angle) = (done * tau / 2.0, done * 30.0 * tau)
+    vec3(from_bottom.sin() * angle.cos(), from_bottom.sin() * angle.sin(), -from_bottom.cos())
+  })
+}
+
 // The unit vectors toward a cube's faces, edges and corners.
 pub fn cube_poses() -> List<Vector> {
   Direction.all().map(pose => vec3(F64(pose.x), F64(pose.y), F64(pose.z)).normalize_or_zero())

@@ -1,0 +1,177 @@
+// Tells a fixture's stops from the way between them, by the order of the readings, so that no
+// number or length of stops can outweigh what was read on the way.
+
+import ./arithmetic { Correction, Reading }
+import ./criteria { Criteria }
+import ./directions { Direction, Slot, slot_count }
+import ./survey { strength_error }
+
+// A stop goes on through this many spikes in a row.
+const max_spikes = 4
+
+// Without the weight of its stops, a direction may have so few readings that a spike or two would
+// decide it. So it's let off its worst readings on the way, and its worst place.
+const spare_readings = 2
+const spare_places = 1
+
+// Two selections from a tumble's readings. Neither keeps their order.
+pub data Motion {
+  // The readings that aren't part of a stop, in each direction that was swept that way.
+  on_the_way: List<Reading>,
+  // All of the readings on the way, and one for each place where the fixture stopped, however often
+  // and however long. A slow turn is taken for a row of stops, so it's judged here.
+  stops_once: List<Reading>,
+}
+
+// A raw reading, with what the correction makes of it.
+data Sample { raw: Reading, corrected: Reading, error: i32 }
+
+fn Sample.slot(self) -> Slot { Direction.of(@corrected).slot() }
+
+pub fn Motion.of(readings: [Reading], correction: Correction, criteria: Criteria) -> Motion {
+  claim never panics
+
+  samples = readings.map(raw => {
+    corrected = correction.apply(raw)
+    Sample { raw, corrected, error: i32(strength_error(corrected, criteria.field)) }
+  })
+
+  parts = Parts.of(samples, criteria)
+  var typical = by_direction()
+  for _, stopped in parts.places {
+    if median(stopped) is some(sample) { typical[sample.slot()].push(sample) }
+  }
+
+  var motion = Motion { on_the_way: [], stops_once: [] }
+  for slot in 0..slot_count {
+    strays = without_worst(parts.strays[slot], parts.strays_by_chance(slot))
+    way = parts.moving[slot] + strays
+    kept = without_worst(way, spare_readings).map(sample => sample.raw)
+    places = without_worst(typical[slot], spare_places).map(sample => sample.raw)
+
+    // Where the fixture turned slowly, the few readings that are left are spikes from elsewhere.
+    if way.size * 4 >= typical[slot].size { motion.on_the_way.extend(kept) }
+    motion.stops_once.extend(kept)
+    motion.stops_once.extend(places)
+  }
+
+  motion
+}
+
+// Each sample of a tumble is in one of these. The arrays have a list for each direction.
+type Parts {
+  // The samples of each stop, under the place where it began.
+  places: Map<Place, List<Sample>>,
+  // Those that miss grade B, and have so few others between the same two stops that they could be
+  // spikes at a stop's edge.
+  strays: [List<Sample>; slot_count],
+  moving: [List<Sample>; slot_count],
+}
+
+fn by_direction() -> [List<Sample>; slot_count] { [List<Sample>(); slot_count] }
+
+fn Parts.of(samples: [Sample], criteria: Criteria) -> Parts {
+  var parts = Parts { places: Map(), strays: by_direction(), moving: by_direction() }
+  var way_start = 0, first = 0
+  while first < samples.size {
+    last = last_of_stop(samples, first)
+    if last > first {
+      parts.add_way(samples[way_start..first], criteria)
+      place = place_of(samples[first].corrected)
+      parts.places.get_or_insert(place, []).extend(samples[first..=last])
+      way_start = last + 1
+    }
+
+    first = last + 1
+  }
+
+  parts.add_way(samples[way_start..], criteria)
+  parts
+}
+
+fn Parts.add_way(edit self, way: [Sample], criteria: Criteria) {
+  for sample in way {
+    if way.size <= max_spikes and sample.error > criteria.grade_b_error {
+      @strays[sample.slot()].push(sample)
+    } else {
+      @moving[sample.slot()].push(sample)
+    }
+  }
+}
+
+// How many of a direction's strays are taken for spikes. Spikes scatter, and a fault doesn't, so
+// it's a fair share of the strays in other directions, with a margin for chance.
+fn Parts.strays_by_chance(self, slot: Slot) -> Int {
+  claim result >= 0
+
+  var elsewhere = 0
+  for other in 0..slot_count {
+    if other != slot { elsewhere += @strays[other].size }
+  }
+
+  elsewhere / 26 + (2 * elsewhere).isqrt()
+}
+
+// Returns the position of the last sample of the stop that begins at `first`. That's `first` itself
+// if the fixture moved straight on.
+fn last_of_stop(samples: [Sample], first: Size) -> Size {
+  proved require first < samples.size
+
+  // The fixture was still there at the end, and didn't come back soon after.
+  claim first <= result < samples.size
+  claim is_near(samples[first].corrected, samples[result].corrected)
+  claim every at in result + 1..min(result + 6, samples.size) {
+    not is_near(samples[first].corrected, samples[at].corrected)
+  }
+
+  var last = first
+  for at in first + 1..samples.size {
+    if at - last - 1 > max_spikes { break }
+    if is_near(samples[first].corrected, samples[at].corrected) { last = at }
+  }
+
+  last
+}
+
+// Whether `b` is within a sixteenth of the length of `a`, which is about 3.6 degrees. Any more
+// would blur a slow turn, and any less would let a grade B module's noise break up its stops.
+fn is_near(a: Reading, b: Reading) -> Bool {
+  (x, y, z) = (Int(a.x), Int(a.y), Int(a.z))
+  (dx, dy, dz) = (x - b.x, y - b.y, z - b.z)
+  256 * (dx * dx + dy * dy + dz * dz) <= x * x + y * y + z * z
+}
+
+// A part of the sphere that's at most 4 degrees wide.
+type Place = (Int, Int, Int)
+
+fn place_of(corrected: Reading) -> Place {
+  largest = max(corrected.largest_axis(), 1)
+  (step(corrected.x, largest), step(corrected.y, largest), step(corrected.z, largest))
+}
+
+// Rounds an axis to the nearest fifteenth of the largest.
+fn step(axis: i16, largest: Int) -> Int {
+  proved require 1 <= largest <= 32_768
+
+  (30 * Int(axis) + largest).floor_div(2 * largest)
+}
+
+// Returns the sample with the middle error, which neither spikes nor noise can move far.
+fn median(samples: [Sample]) -> Sample? { without_worst(samples, samples.size / 2).last() }
+
+// Returns the samples from best to worst, except for the `spare` that have the largest errors.
+fn without_worst(take samples: List<Sample>, spare: Int) -> List<Sample> {
+  proved require spare >= 0
+
+  claim result.size == max(old samples.size - spare, 0)
+
+  // However "bad" is defined, no more than `spare` bad samples go.
+  claim every limit: Int {
+    result.count(sample => sample.error > limit) + spare
+      >= (old samples).count(sample => sample.error > limit)
+  }
+
+  samples.sort_by_int(sample => sample.error)
+  samples.truncate(max(samples.size - spare, 0))
+  samples
+}

@@ -9,20 +9,22 @@ import ./arithmetic { Correction, Reading }
 import ./coverage { missing_directions }
 import ./criteria { Criteria }
 import ./directions { Direction, nowhere }
-import ./doubt { all_toward, capped_error_toward, count_failing }
+import ./doubt { all_toward, capped_error_toward, count_failing, is_doubtful }
 import ./fit/search { Search }
-import ./pauses { without_pauses }
 import ./rules
 import ./survey { Survey, count_toward, error_toward, is_within }
 import ./verdict { Report, judge }
+import ./views { views_of }
 
-// Fits a correction to a module's raw readings, which may be in any order, and judges the module.
+// Fits a correction to a module's raw readings, and judges the module. They should be in the order
+// that they were taken, since that's how the fixture's stops are told from its turns.
+//
 // If it's graded, each reading is replaced with what the programmed module would report. After a
 // retest or a refusal they're unchanged, so the station can add more and call this again.
 export fn calibrate(edit readings: [Reading], criteria: Criteria) -> Report {
   spec raw = old readings
   spec fitted = propose(raw, criteria)
-  spec even = without_pauses(raw, fitted)
+  spec views = views_of(raw, fitted, criteria)
 
   claim never panics
   claim terminates
@@ -31,10 +33,10 @@ export fn calibrate(edit readings: [Reading], criteria: Criteria) -> Report {
   claim rules.names_the_missing(result, raw, fitted, criteria)
   claim rules.limits_the_disturbed(result, raw, criteria)
   claim rules.refuses_what_overflows(result, fitted)
-  claim rules.finds_the_worst(result, raw, even, fitted, criteria)
+  claim rules.finds_the_worst(result, views, fitted, criteria)
   claim rules.grades_by_the_worst(result, criteria)
-  claim rules.fails_the_clearly_bad(result, raw, even, fitted, criteria)
-  claim rules.names_the_doubtful(result, raw, even, fitted, criteria)
+  claim rules.fails_the_clearly_bad(result, views, fitted, criteria)
+  claim rules.names_the_doubtful(result, views, fitted, criteria)
   claim rules.corrects_all_or_none(result, raw, readings)
 
   // The rest are about harm, and hold of the coefficients in the report whatever the fit does.
@@ -68,25 +70,36 @@ export fn calibrate(edit readings: [Reading], criteria: Criteria) -> Report {
       error = capped_error_toward(direction, raw, graded.coefficients.widened(), criteria)
       direction == nowhere or error <= criteria.grade_b_error * count
     }
+  } by {
+    prove if result.verdict is :passed(_, best) { best.coefficients.widened() == fitted }
+    prove if result.verdict is :passed(_, _) {
+      every direction: Direction {
+        direction == nowhere or not is_doubtful(direction, views[0], fitted, criteria)
+      }
+    }
   }
 
-  // Nor by a pause. Both of those still hold once the pauses are cut out.
+  // Nor by the fixture's stops. Both of those still hold in each view that takes their weight away.
   claim if result.verdict is :passed(grade, _) {
     limit = if grade is :a { criteria.grade_a_error } else { criteria.grade_b_error }
-    rules.is_accurate(limit, even, fitted, criteria)
+    every view in views { rules.is_accurate(limit, view, fitted, criteria) }
   }
 
   claim if result.verdict is :passed(_, _) {
-    every direction: Direction {
-      error = capped_error_toward(direction, even, fitted, criteria)
-      direction == nowhere or error <= criteria.grade_b_error * all_toward(direction, even, fitted)
+    every view in views {
+      every direction: Direction {
+        error = capped_error_toward(direction, view, fitted, criteria)
+        direction == nowhere
+          or error <= criteria.grade_b_error * all_toward(direction, view, fitted)
+      }
     }
   }
 
   // A module isn't failed on so few readings that they could be the edge of a disturbance.
   claim if result.verdict is :failed(_) {
-    max(count_failing(raw, fitted, criteria), count_failing(even, fitted, criteria))
-      > result.disturbed.size
+    any view in views {
+      count_failing(view, fitted, criteria) > result.disturbed.size
+    }
   }
 
   // A graded module had few readings rejected, and each that isn't listed is sound and graded.

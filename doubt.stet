@@ -70,17 +70,15 @@ proof fn kept_and_disturbed_are_all(
 }
 
 // Lists the directions that stop a module from passing, however good its kept readings are.
-// `even` is the survey without the fixture's pauses.
-pub fn doubtful_directions(survey: Survey, even: Survey, criteria: Criteria) -> List<Direction> {
+pub fn doubtful_directions(surveys: [Survey], criteria: Criteria) -> List<Direction> {
   claim every direction: Direction {
     result.has(direction)
       == (direction != nowhere
-        and (raises_doubt(survey.tally(direction), criteria)
-          or raises_doubt(even.tally(direction), criteria)))
+        and any survey in surveys { raises_doubt(survey.tally(direction), criteria) })
   }
 
   Direction.all().filter(direction => {
-    raises_doubt(survey.tally(direction), criteria) or raises_doubt(even.tally(direction), criteria)
+    surveys.any(survey => raises_doubt(survey.tally(direction), criteria))
   })
 }
 

@@ -1,6 +1,6 @@
 // The exact rules for a report on the raw readings `raw`, given the correction that was fitted.
-// `even` is those readings without the fixture's pauses. `judge` claims each of the rules, and so
-// does `calibrate`, which is what the station calls.
+// `views` are the ways of looking at those readings. `judge` claims each of the rules, and so does
+// `calibrate`, which is what the station calls.
 
 import ./arithmetic { Correction, Reading, is_module_output }
 import ./coverage { is_enough }
@@ -9,6 +9,7 @@ import ./directions { Direction, nowhere }
 import ./doubt { count_failing, is_doubtful }
 import ./survey { are_in_order, count_toward, error_toward, is_disturbed }
 import ./verdict { Calibration, Report }
+import ./views { Views }
 
 // The disturbed readings are listed, and no others.
 pub spec fn lists_the_disturbed(
@@ -56,21 +57,18 @@ pub spec fn refuses_what_overflows(report: Report, correction: Correction) -> Bo
   }
 }
 
-// No direction's mean error is over `worst_error`, with the pauses or without, and one of the worst
-// direction's rounds up to it.
+// No direction's mean error is over `worst_error`, in any view, and one of the worst direction's
+// rounds up to it.
 pub spec fn finds_the_worst(
   report: Report,
-  raw: [Reading],
-  even: [Reading],
+  views: Views,
   correction: Correction,
   criteria: Criteria,
 ) -> Bool {
   graded = report.verdict.calibration() else return true
   graded.worst_direction != nowhere
-    and (reaches_worst(graded, raw, correction, criteria)
-      or reaches_worst(graded, even, correction, criteria))
-    and is_accurate(graded.worst_error, raw, correction, criteria)
-    and is_accurate(graded.worst_error, even, correction, criteria)
+    and (any view in views { reaches_worst(graded, view, correction, criteria) })
+    and every view in views { is_accurate(graded.worst_error, view, correction, criteria) }
 }
 
 spec fn reaches_worst(
@@ -110,13 +108,14 @@ pub spec fn grades_by_the_worst(report: Report, criteria: Criteria) -> Bool {
 // Next, a module fails if it misses grade B on more readings than were disturbed.
 pub spec fn fails_the_clearly_bad(
   report: Report,
-  raw: [Reading],
-  even: [Reading],
+  views: Views,
   correction: Correction,
   criteria: Criteria,
 ) -> Bool {
-  is_clear = count_failing(raw, correction, criteria) > report.disturbed.size
-    or count_failing(even, correction, criteria) > report.disturbed.size
+  is_clear = any view in views {
+    count_failing(view, correction, criteria) > report.disturbed.size
+  }
+
   match report.verdict {
     :failed(_) => is_clear
     :passed(_, _) | :retest(:disturbed_directions(_)) => not is_clear
@@ -127,8 +126,7 @@ pub spec fn fails_the_clearly_bad(
 // Last, a module with a doubtful direction never passes, and the retest names just those.
 pub spec fn names_the_doubtful(
   report: Report,
-  raw: [Reading],
-  even: [Reading],
+  views: Views,
   correction: Correction,
   criteria: Criteria,
 ) -> Bool {
@@ -136,8 +134,7 @@ pub spec fn names_the_doubtful(
 
   report.verdict is not :retest(:disturbed_directions([])) and every direction: Direction {
     is_named = report.verdict is :retest(:disturbed_directions(named)) and named.has(direction)
-    is_in_doubt = is_doubtful(direction, raw, correction, criteria)
-      or is_doubtful(direction, even, correction, criteria)
+    is_in_doubt = any view in views { is_doubtful(direction, view, correction, criteria) }
     is_named == (direction != nowhere and is_in_doubt)
   }
 }

@@ -1,22 +1,23 @@
 // Decides what becomes of a module, given a correction for it. Nothing here trusts the fit: the
 // correction is checked against the readings, in the module's own arithmetic.
 
+import arrays
 import ./arithmetic { Coefficients, Correction, Overflow, Reading, correct }
 import ./coverage { missing_directions }
 import ./criteria { Criteria, whole }
 import ./directions { Direction, nowhere }
 import ./doubt { doubtful_directions, failing_is_surveyed, is_clear_failure }
-import ./pauses { without_pauses }
 import ./rules
 import ./survey { Survey, Tally }
+import ./views { view_count, views_of }
 
 pub type Grade = a | b
 
 // A module's coefficients, and how well they work.
 pub data Calibration {
   coefficients: Coefficients,
-  // The direction whose undisturbed readings have the largest mean error, with the fixture's pauses
-  // or without.
+  // The direction whose undisturbed readings have the largest mean error, in any view of the
+  // tumble.
   worst_direction: Direction,
   // That mean error, in basis points of the field, rounded up.
   worst_error: Int,
@@ -52,26 +53,30 @@ pub data Report {
 // Judges a module by this correction, and corrects the readings if the module is graded.
 pub fn judge(edit readings: [Reading], correction: Correction, criteria: Criteria) -> Report {
   spec raw = old readings
-  spec even = without_pauses(raw, correction)
+  spec views = views_of(raw, correction, criteria)
 
   claim never panics
   claim rules.lists_the_disturbed(result, raw, correction, criteria)
   claim rules.names_the_missing(result, raw, correction, criteria)
   claim rules.limits_the_disturbed(result, raw, criteria)
   claim rules.refuses_what_overflows(result, correction)
-  claim rules.finds_the_worst(result, raw, even, correction, criteria)
+  claim rules.finds_the_worst(result, views, correction, criteria)
   claim rules.grades_by_the_worst(result, criteria)
-  claim rules.fails_the_clearly_bad(result, raw, even, correction, criteria)
-  claim rules.names_the_doubtful(result, raw, even, correction, criteria)
+  claim rules.fails_the_clearly_bad(result, views, correction, criteria)
+  claim rules.names_the_doubtful(result, views, correction, criteria)
   claim rules.corrects_all_or_none(result, raw, readings)
 
-  survey = Survey.of(readings, correction, criteria)
-  even_survey = Survey.of(without_pauses(readings, correction), correction, criteria)
-  proof failing_is_surveyed(survey, raw, correction, criteria)
-  proof failing_is_surveyed(even_survey, even, correction, criteria)
-  verdict = decide(survey, even_survey, readings.size, correction, criteria)
+  surveys = arrays.map(
+    views_of(readings, correction, criteria),
+    view => Survey.of(view, correction, criteria),
+  )
+  proof failing_is_surveyed(surveys[0], views[0], correction, criteria)
+  proof failing_is_surveyed(surveys[1], views[1], correction, criteria)
+  proof failing_is_surveyed(surveys[2], views[2], correction, criteria)
+  proof failing_is_surveyed(surveys[3], views[3], correction, criteria)
+  verdict = decide(surveys, readings.size, correction, criteria)
   if verdict.calibration() is some(graded) { correct(graded.coefficients, edit readings) }
-  Report { verdict, disturbed: survey.disturbed }
+  Report { verdict, disturbed: surveys[0].disturbed }
 }
 
 // Returns none unless the module was graded.
@@ -86,41 +91,40 @@ pub fn Verdict.calibration(self) -> Calibration? {
   }
 }
 
-// `even` leaves out the fixture's pauses, which could outweigh a bad part of their own direction.
-// What was cut from it could be bad too, so a module has to do well in both surveys.
+// There's a survey of each view of the tumble, and the first has all of its readings.
 fn decide(
-  survey: Survey,
-  even: Survey,
+  surveys: [Survey; view_count],
   total: Size,
   correction: Correction,
   criteria: Criteria,
 ) -> Verdict {
   claim if result.calibration() is some(graded) {
-    is_at_most(survey, graded.worst_error) and is_at_most(even, graded.worst_error)
+    every survey in surveys { is_at_most(survey, graded.worst_error) }
   }
 
   claim if result is :passed(_, graded) { graded.worst_error <= criteria.grade_b_error }
   claim if result is :failed(graded) { graded.worst_error > criteria.grade_b_error }
 
-  missing = missing_directions(survey, criteria)
+  missing = missing_directions(surveys[0], criteria)
   if not missing.is_empty() { return :retest(:missing_directions(missing)) }
-  if i128(survey.disturbed.size) * whole > i128(total) * criteria.max_disturbed_share {
+
+  disturbed = surveys[0].disturbed.size
+  if i128(disturbed) * whole > i128(total) * criteria.max_disturbed_share {
     return :retest(:too_many_disturbed)
   }
 
   coefficients = correction.narrowed() else return :refused(correction.overflows())
 
-  (with_pauses, without) = (find_worst(survey), find_worst(even))
-  (worst_direction, worst_error) = if without.1 > with_pauses.1 { without } else { with_pauses }
+  worsts = surveys.map(survey => find_worst(survey))
+  (worst_direction, worst_error) = worsts.max_by(worst => worst.1) else panic("there are views")
   calibration = Calibration { coefficients, worst_direction, worst_error }
 
-  disturbed = survey.disturbed.size
-  if is_clear_failure(survey, disturbed, criteria) or is_clear_failure(even, disturbed, criteria) {
+  if surveys.any(survey => is_clear_failure(survey, disturbed, criteria)) {
     return :failed(calibration)
   }
 
   // This comes last, since every direction that misses grade B is doubtful too.
-  doubtful = doubtful_directions(survey, even, criteria)
+  doubtful = doubtful_directions(surveys, criteria)
   if not doubtful.is_empty() { return :retest(:disturbed_directions(doubtful)) }
 
   :passed(if worst_error <= criteria.grade_a_error { :a } else { :b }, calibration)
@@ -150,8 +154,8 @@ spec fn is_at_most(survey: Survey, limit: Int) -> Bool {
   }
 }
 
-// It rounds up. Cutting pauses can leave a direction with only disturbed readings, which has no
-// error here, and is doubtful.
+// It rounds up. A view can leave a direction with no undisturbed readings, which has no error here.
+// It's doubtful if it has any others.
 fn mean_error(tally: Tally) -> Int {
   claim result >= 0
   claim if tally.count == 0 {

@@ -25,13 +25,18 @@ fn firmware(c: &Coefficients, raw: &Reading) -> Reading {
 /// Calibrates a module whose tumble is complete, and works the whole report out again from the
 /// firmware's output, in floating point.
 fn check_report(mut bench: Bench) -> (Coefficients, Verdict) {
-    let raw = bench.tumble();
+    check_report_on(bench.tumble())
+}
+
+fn check_report_on(raw: Vec<Reading>) -> (Coefficients, Verdict) {
     let usual = Criteria::with_defaults(FIELD);
     let coefficients = fitted(&raw, usual);
     let output: Vec<_> = raw.iter().map(|r| firmware(&coefficients, r)).collect();
 
     let disturbed: Vec<_> = (0..raw.len()).filter(|&i| error_of(&output[i]) > 600).collect();
-    let views = [errors_by_direction(&output), errors_by_direction(&without_pauses(&output))];
+    let [on_the_way, stops_once] = without_stops(&output);
+    let views = [&output, &without_pauses(&output), &on_the_way, &stops_once]
+        .map(|view| errors_by_direction(view));
     assert_eq!(views[0].len(), 26);
 
     let mut readings = raw.clone();
@@ -55,15 +60,17 @@ fn error_of(reading: &Reading) -> i64 {
     ((length - FIELD as f64).abs() * 10_000.0 / FIELD as f64).ceil() as i64
 }
 
+fn direction_of(reading: &Reading) -> [i64; 3] {
+    let largest = largest_axis(reading);
+    axes(reading).map(|a| if a.abs() * 2.5 > largest { a.signum() as i64 } else { 0 })
+}
+
 type Errors = BTreeMap<[i64; 3], Vec<i64>>;
 
 fn errors_by_direction(output: &[Reading]) -> Errors {
     let mut errors = Errors::new();
     for reading in output {
-        let largest = largest_axis(reading);
-        let signs =
-            axes(reading).map(|a| if a.abs() * 2.5 > largest { a.signum() as i64 } else { 0 });
-        errors.entry(signs).or_default().push(error_of(reading));
+        errors.entry(direction_of(reading)).or_default().push(error_of(reading));
     }
     errors
 }
@@ -81,6 +88,59 @@ fn without_pauses(output: &[Reading]) -> Vec<Reading> {
     busiest.into_iter().flat_map(|spot| spot.into_iter().take(limit)).collect()
 }
 
+/// Returns what was read on the way between stops, and then that with each place of a stop once.
+fn without_stops(output: &[Reading]) -> [Vec<Reading>; 2] {
+    let is_near = |a: &Reading, b: &Reading| {
+        let (a, b) = (axes(a), axes(b));
+        (0..3).map(|i| 256.0 * (a[i] - b[i]).powi(2) - a[i] * a[i]).sum::<f64>() <= 0.0
+    };
+    let (mut places, mut ways) = (BTreeMap::<[i64; 3], Vec<Reading>>::new(), vec![vec![]]);
+    let mut rest = output;
+    while let Some(first) = rest.first() {
+        let mut length = 1;
+        while let Some(i) = rest[length..].iter().take(5).position(|r| is_near(first, r)) {
+            length += i + 1;
+        }
+        if length == 1 {
+            ways.last_mut().unwrap().push(*first);
+        } else {
+            let place = axes(first).map(|a| (a * 15.0 / largest_axis(first) + 0.5).floor() as i64);
+            places.entry(place).or_default().extend(&rest[..length]);
+            ways.push(vec![]);
+        }
+        rest = &rest[length..];
+    }
+
+    let best = |mut readings: Vec<Reading>, spare: usize| {
+        readings.sort_by_cached_key(error_of);
+        readings.truncate(readings.len().saturating_sub(spare));
+        readings
+    };
+    let medians: Vec<_> =
+        places.values().map(|all| *best(all.clone(), all.len() / 2).last().unwrap()).collect();
+    let (mut strays, mut moving) = (vec![], vec![]);
+    for way in &ways {
+        for r in way {
+            if way.len() <= 4 && error_of(r) > 200 { &mut strays } else { &mut moving }.push(*r);
+        }
+    }
+
+    let [mut on_the_way, mut stops_once] = [vec![], vec![]];
+    for direction in errors_by_direction(output).into_keys() {
+        let here = |all: &[Reading]| -> Vec<_> {
+            all.iter().copied().filter(|r| direction_of(r) == direction).collect()
+        };
+        let elsewhere = strays.len() - here(&strays).len();
+        let by_chance = elsewhere / 26 + (2.0 * elsewhere as f64).sqrt() as usize;
+        let way = [here(&moving), best(here(&strays), by_chance)].concat();
+        if way.len() * 4 >= here(&medians).len() {
+            on_the_way.extend(best(way.clone(), 2));
+        }
+        stops_once.extend([best(way, 2), best(here(&medians), 1)].concat());
+    }
+    [on_the_way, stops_once]
+}
+
 /// A retest has no coefficients, so this gets them by asking for a grade that no module can meet.
 fn fitted(raw: &[Reading], criteria: Criteria) -> Coefficients {
     let impossible = Criteria { grade_a_error: 0, grade_b_error: 0, ..criteria };
@@ -90,12 +150,12 @@ fn fitted(raw: &[Reading], criteria: Criteria) -> Coefficients {
     }
 }
 
-/// README.md's verdict on a module whose readings have these errors, with its pauses and without.
-fn expected_verdict(coefficients: Coefficients, views: &[Errors; 2], disturbed: usize) -> Verdict {
+/// README.md's verdict on a module whose readings have these errors in each view.
+fn expected_verdict(coefficients: Coefficients, views: &[Errors; 4], disturbed: usize) -> Verdict {
     let mean = |e: &[i64]| (e.iter().sum::<i64>() as f64 / e.len() as f64).ceil() as i64;
     let mut means = Vec::new();
     let mut doubtful = BTreeSet::new();
-    let mut failing = [0, 0];
+    let mut failing = [0; 4];
     for (view, errors) in views.iter().enumerate() {
         for (&[x, y, z], all) in errors {
             let kept: Vec<_> = all.iter().copied().filter(|&error| error <= 600).collect();
@@ -111,7 +171,7 @@ fn expected_verdict(coefficients: Coefficients, views: &[Errors; 2], disturbed: 
     let (worst_direction, worst_error) = means.into_iter().min_by_key(|pair| -pair.1).unwrap();
     let calibration = Calibration { coefficients, worst_direction, worst_error };
     match worst_error {
-        _ if failing[0].max(failing[1]) > disturbed => Verdict::Failed(calibration),
+        _ if failing.iter().any(|&count| count > disturbed) => Verdict::Failed(calibration),
         _ if !doubtful.is_empty() => Verdict::Retest(Retest::DisturbedDirections(doubtful)),
         101.. => Verdict::Passed { grade: Grade::B, calibration },
         _ => Verdict::Passed { grade: Grade::A, calibration },
@@ -131,6 +191,30 @@ fn reports_agree_with_the_firmware() {
         .collect();
     // Only a module that's barely within grade B is left in doubt by its scattered spikes.
     assert_eq!(outcomes, "aaaaaaabbbbb?xxxxxxx");
+}
+
+#[test]
+fn stops_hide_no_fault_and_cost_a_good_module_nothing() {
+    let quiet = || Bench { disturbed_one_in: usize::MAX, ..Bench::default() };
+    let distortion = quiet().distortion.map(|row| row.map(|gain| gain * 1.05));
+    let (tumble, longer) = (quiet().tumble(), Bench { distortion, ..quiet() }.tumble());
+    let (c, _) = check_report_on(tumble.clone());
+    let is_up = |i: usize| direction_of(&firmware(&c, &tumble[i])) == [0, 0, 1];
+
+    // The fixture stops at every tenth reading. The bad module is off between those, toward +z.
+    let with_stops = |is_bad: bool| -> Vec<_> {
+        let stay = |i: usize| match i % 10 {
+            0 => vec![tumble[i]; 200],
+            _ if is_bad && is_up(i) => vec![longer[i]],
+            _ => vec![tumble[i]],
+        };
+        (0..tumble.len()).flat_map(stay).collect()
+    };
+    assert!(matches!(
+        check_report_on(with_stops(false)).1,
+        Verdict::Passed { grade: Grade::A, .. }
+    ));
+    assert!(matches!(check_report_on(with_stops(true)).1, Verdict::Failed(_)));
 }
 
 #[test]

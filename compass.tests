@@ -272,8 +272,22 @@ test "so does one that's only read at its poses, though each stop begins with a 
   more_poses: u8,
   seed: Int,
 ) {
-  path = (cube_poses() + tumble(more_poses)).flat_map(pose => List.filled(40, pose))
-  expect with_spikes(path, seed) is :passed(:a, _)
+  expect with_spikes(poses_only(more_poses), seed) is :passed(:a, _)
+}
+
+// Each direction has enough readings that the spikes of other poses won't be a quarter of them.
+fn poses_only(more_poses: Size) -> List<Vector> {
+  cube_poses().flat_map(pose => List.filled(100, pose))
+    + tumble(more_poses).flat_map(pose => List.filled(40, pose))
+}
+
+test "a direction that draws six times its share of the stops' first readings isn't doubtful" {
+  expect with_spikes(poses_only(34), seed: -32_767) is :passed(:a, _)
+}
+
+test "three spikes that land near the ellipsoid in one direction don't cost a module grade A" {
+  path = (cube_poses() + tumble(196)).flat_map(pose => List.filled(40, pose))
+  expect with_spikes(path, seed: 493_912_073_154) is :passed(:a, _)
 }
 
 // The verdict on a good module, one in 20 of whose readings is a spike.

@@ -44,7 +44,7 @@ pub fn Motion.of(readings: [Reading], correction: Correction, criteria: Criteria
 
   var motion = Motion { on_the_way: [], stops_once: [] }
   for slot in 0..slot_count {
-    strays = without_worst(parts.strays[slot], parts.strays_by_chance(slot))
+    strays = without_worst(parts.strays[slot], parts.strays_by_chance(slot, criteria))
     way = parts.moving[slot] + strays
     kept = without_worst(way, spare_readings).map(sample => sample.raw)
     places = without_worst(typical[slot], spare_places).map(sample => sample.raw)
@@ -62,7 +62,7 @@ pub fn Motion.of(readings: [Reading], correction: Correction, criteria: Criteria
 type Parts {
   // The samples of each stop, under the place where it began.
   places: Map<Place, List<Sample>>,
-  // Those that miss grade B, and have so few others between the same two stops that they could be
+  // Those that miss grade A, and have so few others between the same two stops that they could be
   // spikes at a stop's edge.
   strays: [List<Sample>; slot_count],
   moving: [List<Sample>; slot_count],
@@ -91,7 +91,7 @@ fn Parts.of(samples: [Sample], criteria: Criteria) -> Parts {
 
 fn Parts.add_way(edit self, way: [Sample], criteria: Criteria) {
   for sample in way {
-    if way.size <= max_spikes and sample.error > criteria.grade_b_error {
+    if way.size <= max_spikes and sample.error > criteria.grade_a_error {
       @strays[sample.slot()].push(sample)
     } else {
       @moving[sample.slot()].push(sample)
@@ -100,16 +100,20 @@ fn Parts.add_way(edit self, way: [Sample], criteria: Criteria) {
 }
 
 // How many of a direction's strays are taken for spikes. Spikes scatter, and a fault doesn't, so
-// it's a fair share of the strays in other directions, with a margin for chance.
-fn Parts.strays_by_chance(self, slot: Slot) -> Int {
+// it's twice a fair share of those in other directions, which differ in size, and a margin for
+// chance.
+fn Parts.strays_by_chance(self, slot: Slot, criteria: Criteria) -> Int {
   claim result >= 0
 
+  // Plain noise can miss grade A, so it takes a larger error to show that there were spikes.
   var elsewhere = 0
-  for other in 0..slot_count {
-    if other != slot { elsewhere += @strays[other].size }
+  for other, strays in @strays {
+    if other != slot {
+      elsewhere += strays.count(stray => stray.error > criteria.grade_b_error)
+    }
   }
 
-  elsewhere / 26 + (2 * elsewhere).isqrt()
+  elsewhere / 13 + (2 * elsewhere).isqrt()
 }
 
 // Returns the position of the last sample of the stop that begins at `first`. That's `first` itself

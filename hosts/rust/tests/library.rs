@@ -121,7 +121,7 @@ fn without_stops(output: &[Reading]) -> [Vec<Reading>; 2] {
     let (mut strays, mut moving) = (vec![], vec![]);
     for way in &ways {
         for r in way {
-            if way.len() <= 4 && error_of(r) > 200 { &mut strays } else { &mut moving }.push(*r);
+            if way.len() <= 4 && error_of(r) > 100 { &mut strays } else { &mut moving }.push(*r);
         }
     }
 
@@ -130,8 +130,9 @@ fn without_stops(output: &[Reading]) -> [Vec<Reading>; 2] {
         let here = |all: &[Reading]| -> Vec<_> {
             all.iter().copied().filter(|r| direction_of(r) == direction).collect()
         };
-        let elsewhere = strays.len() - here(&strays).len();
-        let by_chance = elsewhere / 26 + (2.0 * elsewhere as f64).sqrt() as usize;
+        let elsewhere =
+            strays.iter().filter(|r| direction_of(r) != direction && error_of(r) > 200).count();
+        let by_chance = elsewhere / 13 + (2.0 * elsewhere as f64).sqrt() as usize;
         let way = [here(&moving), best(here(&strays), by_chance)].concat();
         if way.len() * 4 >= here(&medians).len() {
             on_the_way.extend(best(way.clone(), 2));

@@ -1,3 +1,4 @@
+import math { tau }
 import random
 import vectors { vec3 }
 import ./arithmetic { Coefficients, correct }
@@ -329,6 +330,27 @@ test "a tumble that left out a pole or a half is told just which directions it m
   var readings = readings_of(Sensor { noise: each(0.0, 0.015) }, path)
   disturb(edit readings, 20, 300.0, 6000.0, edit rng)
   expect missing_from(readings) == never_reached(path)
+}
+
+test "a ring is told to repeat the whole tumble, since its center could be on either side" {
+  ring = List.filled_by(300, i => {
+    angle = F64(i) * tau / 300.0
+    vec3(0.75.sqrt() * angle.cos(), 0.75.sqrt() * angle.sin(), 0.5)
+  })
+
+  raw = readings_of(Sensor { ..perfect, offset: vec3(0.0, 0.0, -2400.0) }, ring)
+  var readings = copy raw
+  expect calibrate(edit readings, limits).verdict == :retest(:missing_directions(Direction.all()))
+  expect readings == raw
+}
+
+test "one reading that repeats doesn't cover even its own direction" {
+  expect missing_from(List.filled(300, Reading { x: 0, y: 0, z: 3000 })) == Direction.all()
+}
+
+test "a hemisphere is told just the nine directions of the other half" {
+  readings = readings_of(perfect, tumble(1000).filter(unit => unit.z > 0.0))
+  expect missing_from(readings) == Direction.all().filter(direction => direction.z < 0)
 }
 
 test "a ring, a band or a cap is told each direction that it missed, and few others" {

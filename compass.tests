@@ -4,7 +4,7 @@ import vectors { vec3 }
 import ./arithmetic { Coefficients, correct }
 import ./fit/ellipsoid { position }
 import ./simulated {
-  Sensor, Vector, cube_poses, disturb, to_reading, tumble, undistorted, winding, with_stops,
+  Sensor, Vector, cube_poses, disturb, tilted, to_reading, tumble, undistorted, winding, with_stops,
 }
 import ./verdict { Verdict }
 
@@ -49,14 +49,17 @@ fn furthest_from_true(coefficients: Coefficients) -> F64 {
 type Skew = Int where -15 <= it <= 15
 type Shift = Int where -800 <= it <= 800
 
-test "a good module passes, and then reads the true field" (skews: [Skew; 6], shifts: [Shift; 3]) {
-  [xx, yy, zz, xy, xz, yz] = skews.map(skew => F64(skew) / 100.0) else panic("there are six")
-  sensor = Sensor {
-    offset: vec3(F64(shifts[0]), F64(shifts[1]), F64(shifts[2])).scale(30.0),
-    distortion: [vec3(1.0 + xx, xy, xz), vec3(xy, 1.0 + yy, yz), vec3(xz, yz, 1.0 + zz)],
-    noise: 0.001,
-  }
+fn offset_of(shifts: [Shift; 3]) -> Vector {
+  vec3(F64(shifts[0]), F64(shifts[1]), F64(shifts[2])).scale(30.0)
+}
 
+fn distortion_of(skews: [Skew; 6]) -> [Vector; 3] {
+  [xx, yy, zz, xy, xz, yz] = skews.map(skew => F64(skew) / 100.0) else panic("there are six")
+  [vec3(1.0 + xx, xy, xz), vec3(xy, 1.0 + yy, yz), vec3(xz, yz, 1.0 + zz)]
+}
+
+test "a good module passes, and then reads the true field" (skews: [Skew; 6], shifts: [Shift; 3]) {
+  sensor = Sensor { offset: offset_of(shifts), distortion: distortion_of(skews), noise: 0.001 }
   path = tumble(300)
   var readings = readings_of(sensor, path)
   report = calibrate(edit readings, limits)
@@ -409,6 +412,68 @@ test "whatever the limits, a tumble that stayed in one half is told that it miss
     var readings = copy raw
     report = calibrate(edit readings, Criteria { ..any_limits, field: 3000, disturbed_error })
     expect report.verdict is :retest(:missing_directions(_))
+  }
+}
+
+// Paths that lie on more than one ellipsoid, or very nearly. Heights are in tenths of the field.
+type Undetermined =
+  | ring(Height)
+  | two_rings(Height, Height, second_top: Point)
+  | narrow_band(Height)
+  | patch(radius: PatchRadius)
+  | poses(FewPoses)
+
+type PatchRadius = Int where 0 <= it <= 45
+type FewPoses = Int where 1 <= it <= 8
+
+fn ring_at(height: Height) -> List<Vector> { tumble(300, F64(height) / 10.0, F64(height) / 10.0) }
+
+fn Undetermined.path(self) -> List<Vector> {
+  match self {
+    :ring(height) => ring_at(height)
+    :two_rings(first, second, top) => ring_at(first) + tilted(ring_at(second), tumble(1000)[top])
+    :narrow_band(middle) =>
+      tumble(300, max(F64(middle - 1) / 10.0, -1.0), min(F64(middle + 1) / 10.0, 1.0))
+    :patch(degrees) => tumble(300, F64(degrees).to_radians().cos())
+    :poses(count) => tumble(count).flat_map(pose => List.filled(40, pose))
+  }
+}
+
+test "readings that don't determine an ellipsoid are told to repeat the whole tumble" (
+  shape: Undetermined,
+  top: Point,
+  shifts: [Shift; 3],
+  noise: Noise,
+  has_spikes: Bool,
+  seed: Int,
+  any_limits: Criteria,
+) {
+  sensor = Sensor { offset: offset_of(shifts), noise: F64(noise) / 1000.0 }
+  var rng = random.new(seed), raw = sensor.read(tilted(shape.path(), tumble(1000)[top]), edit rng)
+  if has_spikes { disturb(edit raw, 20, 900.0, 9000.0, edit rng) }
+  for criteria in [limits, Criteria { ..any_limits, field: 3000 }] {
+    var readings = copy raw
+    expect calibrate(edit readings, criteria).verdict
+      == :retest(:missing_directions(Direction.all()))
+  }
+}
+
+type LowerHeight = Int where -7 <= it <= 0
+
+test "half a tumble or more is told what it missed, whatever the module's metal" (
+  lowest: LowerHeight,
+  top: Point,
+  skews: [Skew; 6],
+  shifts: [Shift; 3],
+) {
+  path = tilted(tumble(1000, F64(lowest) / 10.0), tumble(1000)[top])
+  sensor = Sensor { offset: offset_of(shifts), distortion: distortion_of(skews), noise: 0.001 }
+  named = missing_from(readings_of(sensor, path))
+
+  // Noise can carry a reading or two over a direction's edge.
+  for direction in Direction.all() {
+    reached = path.count(unit => direction_of(unit) == direction)
+    expect if named.has(direction) { reached < 6 } else { reached > 0 }
   }
 }
 

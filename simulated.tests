@@ -61,6 +61,12 @@ pub fn winding(count: Size) -> List<Vector> {
   })
 }
 
+// Turns a path, so that what was +z is toward `top`.
+pub fn tilted(path: [Vector], top: Vector) -> List<Vector> {
+  across = top.cross(vec3(0.0, 1.0, 0.0)).normalize() else vec3(1.0, 0.0, 0.0)
+  path.map(unit => across.scale(unit.x) + top.cross(across).scale(unit.y) + top.scale(unit.z))
+}
+
 // The unit vectors toward a cube's faces, edges and corners.
 pub fn cube_poses() -> List<Vector> {
   Direction.all().map(pose => vec3(F64(pose.x), F64(pose.y), F64(pose.z)).normalize_or_zero())

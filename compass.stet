@@ -1,19 +1,19 @@
 // Calibrates a compass module from the readings that it gave while it was tumbled.
 //
-// The code in fit/ proposes a correction, in floating point. Everything that decides a verdict then
-// works from the rounded correction, in integers.
+// The code in fit/ proposes a correction, in floating point, and says whether the readings
+// determine it. Everything that decides a verdict then works from the rounded one, in integers.
 
 must only panic explicitly
 
-import ./arithmetic { Correction, Reading }
-import ./coverage { missing_directions }
+import ./arithmetic { Reading }
 import ./criteria { Criteria }
 import ./directions { Direction, nowhere }
 import ./doubt { all_toward, capped_error_toward, count_failing, is_doubtful }
 import ./fit/search { Search }
+import ./fit/support { is_determined }
 import ./rules
-import ./survey { Survey, count_toward, error_toward, is_within }
-import ./verdict { Report, judge }
+import ./survey { count_toward, error_toward, is_within }
+import ./verdict { Fit, Report, judge }
 import ./views { views_of }
 
 // Fits a correction to a module's raw readings, and judges the module. They should be in the order
@@ -23,14 +23,15 @@ import ./views { views_of }
 // retest or a refusal they're unchanged, so the station can add more and call this again.
 export fn calibrate(edit readings: [Reading], criteria: Criteria) -> Report {
   spec raw = old readings
-  spec fitted = propose(raw, criteria)
+  spec fit = propose(raw, criteria)
+  spec fitted = fit.correction
   spec views = views_of(raw, fitted, criteria)
 
   claim never panics
   claim terminates
 
   claim rules.lists_the_disturbed(result, raw, fitted, criteria)
-  claim rules.names_the_missing(result, raw, fitted, criteria)
+  claim rules.names_the_missing(result, raw, fit, criteria)
   claim rules.limits_the_disturbed(result, raw, criteria)
   claim rules.refuses_what_overflows(result, fitted)
   claim rules.finds_the_worst(result, views, fitted, criteria)
@@ -40,6 +41,13 @@ export fn calibrate(edit readings: [Reading], criteria: Criteria) -> Report {
   claim rules.corrects_all_or_none(result, raw, readings)
 
   // The rest are about harm, and hold of the coefficients in the report whatever the fit does.
+
+  // Nothing is graded, refused or named on a guess.
+  claim if not fit.is_determined {
+    readings == raw
+      and result.verdict is :retest(:missing_directions(named))
+      and every direction: Direction { direction == nowhere or named.has(direction) }
+  }
 
   // A module that passes was seen in every direction, and was accurate in each.
   claim if result.verdict is :passed(grade, graded) {
@@ -52,6 +60,10 @@ export fn calibrate(edit readings: [Reading], criteria: Criteria) -> Report {
   } by {
     // The worst direction's error bounds every other's, and the grade bounds that.
     prove if result.verdict is :passed(_, best) { best.coefficients.widened() == fitted }
+    prove if result.verdict is :passed(_, best) {
+      rules.is_accurate(best.worst_error, views[0], fitted, criteria)
+    }
+
     prove if result.verdict is :passed(grade, best) {
       rules.is_accurate(
         if grade is :a { criteria.grade_a_error } else { criteria.grade_b_error },
@@ -116,33 +128,14 @@ export fn calibrate(edit readings: [Reading], criteria: Criteria) -> Report {
     }
   }
 
-  correction = propose(readings, criteria)
-  judge(edit readings, correction, criteria)
+  judge(edit readings, propose(readings, criteria), criteria)
 }
 
-// Returns the best ellipsoid's correction, if the readings determine it. Otherwise the tumble was
-// poor, and a sphere is a better guide to which directions it missed.
-fn propose(readings: [Reading], criteria: Criteria) -> Correction {
+fn propose(readings: [Reading], criteria: Criteria) -> Fit {
   search = Search.new(readings, criteria)
-  if search.best_ellipsoid() is some(ellipsoid) {
-    correction = ellipsoid.correction(criteria.field)
-    close = close_to_surface(criteria)
-    missing = missing_directions(Survey.of(readings, correction, close), close)
-    if is_believable(missing.size, ellipsoid.elongation()) { return correction }
+  if search.best_ellipsoid() is some(ellipsoid) and is_determined(ellipsoid, readings, criteria) {
+    return Fit { correction: ellipsoid.correction(criteria.field), is_determined: true }
   }
 
-  search.best_sphere().correction(criteria.field)
-}
-
-// Only readings that are close to an ellipsoid bear it out, however loose the station's limit is.
-// Otherwise the noise of a still module would pass for a tiny one, and a ring's for a flat one.
-fn close_to_surface(criteria: Criteria) -> Criteria {
-  usual = Criteria { field: criteria.field, min_per_direction: criteria.min_per_direction }
-  if criteria.disturbed_error > usual.disturbed_error { usual } else { criteria }
-}
-
-// A hemisphere misses 9 directions, and a ring at least 12. Any number of ellipsoids pass through a
-// ring, and a noisy patch can pass for the whole top half of a flat one.
-fn is_believable(missing: Size, elongation: F64) -> Bool {
-  missing < 6 or (missing < 12 and elongation < 1.4)
+  Fit { correction: search.best_sphere().correction(criteria.field), is_determined: false }
 }

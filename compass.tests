@@ -1,3 +1,4 @@
+import arrays
 import math { tau }
 import random
 import vectors { vec3 }
@@ -356,29 +357,47 @@ test "a hemisphere is told just the nine directions of the other half" {
   expect missing_from(readings) == Direction.all().filter(direction => direction.z < 0)
 }
 
-test "a ring, a band or a cap is told each direction that it missed, and few others" {
+test "a ring, a narrow band or a small cap is told that every direction is missing" {
   path =
     each(tumble(300, 0.0, 0.0), tumble(300, 0.6, 0.6), tumble(300, -0.2, 0.2), tumble(300, 0.7))
-  named = missing_from(readings_of(Sensor { noise: each(0.0, 0.015) }, path))
-  expect never_reached(path).all(direction => named.has(direction))
-  expect named.size <= never_reached(path).size + 3
+  expect missing_from(readings_of(Sensor { noise: each(0.0, 0.015) }, path)) == Direction.all()
 }
 
 test "a fixture that never turned gets a retest, though its noise is a tiny ball" {
   still = tumble(300, 1.0, 1.0)
-  expect missing_from(readings_of(Sensor { noise: each(0.0, 0.003) }, still)).size >= 25
+  expect missing_from(readings_of(Sensor { noise: each(0.0, 0.003) }, still)) == Direction.all()
 }
+
+type Flicker = Int where 0 <= it <= 4
+
+// A still module, each of whose axes reads up to this many counts high.
+fn flickering(flicker: [Flicker; 3], seed: Int) -> List<Reading> {
+  var rng = random.new(seed)
+  List.filled_by(300, _ => {
+    [x, y, z] = arrays.map(flicker, most => i16(rng.below(most + 1)))
+    Reading { x, y, z: 3000 + z }
+  })
+}
+
+test "a fixture that never turned gets a retest, though its last digits lie on a sphere" (
+  flicker: [Flicker; 3],
+  seed: Int,
+) {
+  expect missing_from(flickering(flicker, seed)) == Direction.all()
+}
+
+expect missing_from(flickering([2, 3, 2], seed: 30)) == Direction.all()
 
 test "a fixture that never turned gets a retest, even if the station rejects no readings" {
   var readings = readings_of(Sensor {}, tumble(300, 1.0, 1.0), seed: each(1..4))
   report = calibrate(edit readings, Criteria { ..limits, disturbed_error: 10_000 })
-  expect report.verdict is :retest(:missing_directions(named)) and named.size >= 22
+  expect report.verdict == :retest(:missing_directions(Direction.all()))
 }
 
 test "a ring gets a retest, though under a loose limit its noise fits a flat ellipsoid" {
   var readings = readings_of(Sensor { noise: 0.015 }, tumble(1000, 0.0, 0.0), seed: each(0..3))
   report = calibrate(edit readings, Criteria { ..limits, disturbed_error: 10_000 })
-  expect report.verdict is :retest(:missing_directions(named)) and named.has(up)
+  expect report.verdict == :retest(:missing_directions(Direction.all()))
 }
 
 test "poor coverage gets a retest, even from a module that would be refused" {
@@ -456,6 +475,16 @@ test "readings that don't determine an ellipsoid are told to repeat the whole tu
     expect calibrate(edit readings, criteria).verdict
       == :retest(:missing_directions(Direction.all()))
   }
+}
+
+test "spikes don't determine a narrow band's ellipsoid, even if one reading covers a direction" {
+  sensor = Sensor { offset: vec3(60.0, 0.0, 0.0), noise: 0.001 }
+  path = tilted(Undetermined.narrow_band(2).path(), tumble(1000)[0])
+  var rng = random.new(3), readings = sensor.read(path, edit rng)
+  disturb(edit readings, 20, 900.0, 9000.0, edit rng)
+  tight = Criteria { ..limits, grade_a_error: 0, grade_b_error: 0, disturbed_error: 2 }
+  report = calibrate(edit readings, Criteria { ..tight, min_per_direction: 1 })
+  expect report.verdict == :retest(:missing_directions(Direction.all()))
 }
 
 type LowerHeight = Int where -7 <= it <= 0

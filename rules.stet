@@ -8,7 +8,7 @@ import ./criteria { Criteria }
 import ./directions { Direction, nowhere }
 import ./doubt { count_failing, is_doubtful }
 import ./survey { are_in_order, count_toward, error_toward, is_disturbed }
-import ./verdict { Calibration, Report }
+import ./verdict { Calibration, Fit, Report }
 import ./views { Views }
 
 // The disturbed readings are listed, and no others.
@@ -25,17 +25,19 @@ pub spec fn lists_the_disturbed(
     }
 }
 
-// A missing direction comes before every other verdict, and the retest names just those.
+// A missing direction comes before every other verdict, and the retest names just those. All of
+// them are missing if the readings don't determine an ellipsoid.
 pub spec fn names_the_missing(
   report: Report,
   raw: [Reading],
-  correction: Correction,
+  fit: Fit,
   criteria: Criteria,
 ) -> Bool {
   report.verdict is not :retest(:missing_directions([])) and every direction: Direction {
-    count = count_toward(direction, raw, correction, criteria)
+    count = count_toward(direction, raw, fit.correction, criteria)
+    is_covered = fit.is_determined and is_enough(count, report.disturbed.size, criteria)
     is_named = report.verdict is :retest(:missing_directions(named)) and named.has(direction)
-    is_named == (direction != nowhere and not is_enough(count, report.disturbed.size, criteria))
+    is_named == (direction != nowhere and not is_covered)
   }
 }
 

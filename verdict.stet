@@ -25,7 +25,8 @@ pub data Calibration {
 
 // Why a module has to be tumbled again.
 pub type Retest =
-  // These directions have too few undisturbed readings. There's at least one.
+  // These directions have too few undisturbed readings. There's at least one. If the readings don't
+  // determine an ellipsoid, all 26 are named, and the whole tumble has to be repeated.
   | missing_directions(List<Direction>)
   // Every direction was covered, but too large a share of the readings was disturbed.
   | too_many_disturbed
@@ -45,27 +46,33 @@ pub type Verdict =
 
 pub data Report {
   verdict: Verdict,
-  // The positions of the readings that were rejected, in order. When directions are missing this
-  // is only an estimate, since the readings may not determine the ellipsoid.
+  // The positions of the readings that were rejected, in order. If they don't determine an
+  // ellipsoid, this is only an estimate.
   disturbed: List<Size>,
 }
 
-// Judges a module by this correction, and corrects the readings if the module is graded.
-pub fn judge(edit readings: [Reading], correction: Correction, criteria: Criteria) -> Report {
+// What the fit makes of a tumble. Unless the readings determine it, the correction is a guess,
+// which only serves to list the disturbed ones.
+pub data Fit { correction: Correction, is_determined: Bool }
+
+// Judges a module by this fit, and corrects the readings if the module is graded.
+pub fn judge(edit readings: [Reading], fit: Fit, criteria: Criteria) -> Report {
   spec raw = old readings
-  spec views = views_of(raw, correction, criteria)
+  spec views = views_of(raw, fit.correction, criteria)
 
   claim never panics
-  claim rules.lists_the_disturbed(result, raw, correction, criteria)
-  claim rules.names_the_missing(result, raw, correction, criteria)
+  claim rules.lists_the_disturbed(result, raw, fit.correction, criteria)
+  claim rules.names_the_missing(result, raw, fit, criteria)
   claim rules.limits_the_disturbed(result, raw, criteria)
-  claim rules.refuses_what_overflows(result, correction)
-  claim rules.finds_the_worst(result, views, correction, criteria)
+  claim rules.refuses_what_overflows(result, fit.correction)
+  claim rules.finds_the_worst(result, views, fit.correction, criteria)
   claim rules.grades_by_the_worst(result, criteria)
-  claim rules.fails_the_clearly_bad(result, views, correction, criteria)
-  claim rules.names_the_doubtful(result, views, correction, criteria)
+  claim rules.fails_the_clearly_bad(result, views, fit.correction, criteria)
+  claim rules.names_the_doubtful(result, views, fit.correction, criteria)
   claim rules.corrects_all_or_none(result, raw, readings)
+  claim fit.is_determined or result.verdict is :retest(:missing_directions(_))
 
+  correction = fit.correction
   surveys = arrays.map(
     views_of(readings, correction, criteria),
     view => Survey.of(view, correction, criteria),
@@ -74,7 +81,7 @@ pub fn judge(edit readings: [Reading], correction: Correction, criteria: Criteri
   proof failing_is_surveyed(surveys[1], views[1], correction, criteria)
   proof failing_is_surveyed(surveys[2], views[2], correction, criteria)
   proof failing_is_surveyed(surveys[3], views[3], correction, criteria)
-  verdict = decide(surveys, readings.size, correction, criteria)
+  verdict = decide(surveys, readings.size, fit, criteria)
   if verdict.calibration() is some(graded) { correct(graded.coefficients, edit readings) }
   Report { verdict, disturbed: surveys[0].disturbed }
 }
@@ -92,20 +99,25 @@ pub fn Verdict.calibration(self) -> Calibration? {
 }
 
 // There's a survey of each view of the tumble, and the first has all of its readings.
-fn decide(
-  surveys: [Survey; view_count],
-  total: Size,
-  correction: Correction,
-  criteria: Criteria,
-) -> Verdict {
+fn decide(surveys: [Survey; view_count], total: Size, fit: Fit, criteria: Criteria) -> Verdict {
   claim if result.calibration() is some(graded) {
     every survey in surveys { is_at_most(survey, graded.worst_error) }
   }
 
   claim if result is :passed(_, graded) { graded.worst_error <= criteria.grade_b_error }
+  claim if result is :passed(grade, graded) {
+    (grade is :a) == (graded.worst_error <= criteria.grade_a_error)
+  }
+
+  claim if result.calibration() is some(graded) { graded.coefficients.widened() == fit.correction }
   claim if result is :failed(graded) { graded.worst_error > criteria.grade_b_error }
 
-  missing = missing_directions(surveys[0], criteria)
+  missing = if fit.is_determined {
+    missing_directions(surveys[0], criteria)
+  } else {
+    Direction.all()
+  }
+
   if not missing.is_empty() { return :retest(:missing_directions(missing)) }
 
   disturbed = surveys[0].disturbed.size
@@ -113,7 +125,7 @@ fn decide(
     return :retest(:too_many_disturbed)
   }
 
-  coefficients = correction.narrowed() else return :refused(correction.overflows())
+  coefficients = fit.correction.narrowed() else return :refused(fit.correction.overflows())
 
   worsts = surveys.map(survey => find_worst(survey))
   (worst_direction, worst_error) = worsts.max_by(worst => worst.1) else panic("there are views")

@@ -15,6 +15,8 @@ const shift = Correction {
   gain_yz: 0,
 }
 
+const determined = Fit { correction: shift, is_determined: true }
+
 // Three readings in the middle of each direction that isn't skipped.
 fn even_tumble(skipped: [Direction] = []) -> List<Reading> {
   Direction.all().filter(direction => not skipped.has(direction)).flat_map(direction => {
@@ -27,7 +29,7 @@ fn even_tumble(skipped: [Direction] = []) -> List<Reading> {
 fn on_z(z: i16, count: Size) -> List<Reading> { List.filled(count, Reading { x: 100, y: 0, z }) }
 
 fn verdict_of(take readings: List<Reading>, correction: Correction = shift) -> Verdict {
-  judge(edit readings, correction, limits).verdict
+  judge(edit readings, Fit { correction, is_determined: true }, limits).verdict
 }
 
 // The grade of a module whose three readings of +z have these errors.
@@ -51,7 +53,7 @@ test grade_with {
 test "a graded module's readings are all corrected, even the disturbed ones" {
   raw = even_tumble() + on_z(20_000, 1)
   var readings = copy raw
-  report = judge(edit readings, shift, limits)
+  report = judge(edit readings, determined, limits)
   expect report.verdict is :passed(:a, _) and report.disturbed == [78]
   expect readings == raw.map(reading => Reading { ..reading, x: reading.x - 100 })
 }
@@ -81,8 +83,16 @@ test "a direction whose only pause starts with disturbed readings is doubtful" {
 
 test "missing directions are named, and the readings are left alone" {
   var readings = even_tumble([up, down])
-  expect judge(edit readings, shift, limits).verdict == :retest(:missing_directions([down, up]))
+  expect judge(edit readings, determined, limits).verdict
+    == :retest(:missing_directions([down, up]))
   expect readings == even_tumble([up, down])
+}
+
+test "a guessed correction gets a retest of every direction, however well it fits" {
+  var readings = even_tumble()
+  report = judge(edit readings, Fit { ..determined, is_determined: false }, limits)
+  expect report.verdict == :retest(:missing_directions(Direction.all()))
+  expect readings == even_tumble()
 }
 
 test "a tenth of the readings may be disturbed, and no more" {
@@ -143,12 +153,13 @@ test outcome_with {
 
 test "a tight limit on disturbance doesn't let most of a direction be thrown out" {
   var readings = even_tumble() + on_z(-10_000, 100) + on_z(10_500, 9)
-  report = judge(edit readings, shift, Criteria { ..limits, disturbed_error: 250 })
+  report = judge(edit readings, determined, Criteria { ..limits, disturbed_error: 250 })
   expect report.verdict == :retest(:disturbed_directions([up]))
 }
 
 test "a reading of zero is disturbed under any limit, since no direction would grade it" {
   var readings = even_tumble() + on_z(0, 20)
-  report = judge(edit readings, shift, Criteria { ..limits, disturbed_error: each(600, 10_000) })
+  report =
+    judge(edit readings, determined, Criteria { ..limits, disturbed_error: each(600, 10_000) })
   expect report.verdict == :retest(:too_many_disturbed) and report.disturbed.size == 20
 }

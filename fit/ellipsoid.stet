@@ -107,21 +107,29 @@ fn Ellipsoid.of(center: Vector, semi_axes: [SemiAxis; 3]) -> Ellipsoid? {
   if is_in_box(center, max_center) { Ellipsoid { center, semi_axes } } else { none }
 }
 
-// The ratio of the longest axis to the shortest, which is 1 for a sphere.
-pub fn Ellipsoid.elongation(self) -> F64 {
-  (a, b, c) = (@semi_axes[0].length, @semi_axes[1].length, @semi_axes[2].length)
-  max(a, max(b, c)) / min(a, min(b, c))
+// How far the point is from the center along each semi-axis, as a multiple of its length.
+fn Ellipsoid.relative(self, point: Vector) -> Vector {
+  [u, v, w] = @semi_axes
+  p = point - @center
+  vec3(u.direction.dot(p) / u.length, v.direction.dot(p) / v.length, w.direction.dot(p) / w.length)
 }
 
 // The point's distance from the center, as a multiple of the surface's in the same direction.
-pub fn Ellipsoid.relative_length(self, point: Vector) -> F64 {
-  var squared = 0.0
-  for axis in @semi_axes {
-    along = axis.direction.dot(point - @center) / axis.length
-    squared += along * along
-  }
+pub fn Ellipsoid.relative_length(self, point: Vector) -> F64 { @relative(point).length() }
 
-  squared.sqrt()
+// Where the point is on the surface, once that's scaled to a unit sphere.
+pub fn Ellipsoid.on_unit_sphere(self, point: Vector) -> Vector {
+  @relative(point).normalize_or_zero()
+}
+
+// How far a point near the surface is from it, as a share of the shortest semi-axis. That's how far
+// the same noise could have moved it on the unit sphere. A reading is only known to half a count.
+pub fn Ellipsoid.noise_at(self, point: Vector) -> F64 {
+  (a, b, c) = (@semi_axes[0].length, @semi_axes[1].length, @semi_axes[2].length)
+  unit = @on_unit_sphere(point)
+  per_count = vec3(unit.x / a, unit.y / b, unit.z / c).length()
+  counts = (@relative_length(point) - 1.0).abs() / per_count
+  max(counts, 0.5) / min(a, min(b, c))
 }
 
 // How many counts the point is from the surface, along the line through the center. It's NaN for

@@ -26,8 +26,11 @@ pub fn LeastSquares.add<n>(edit self, row: [F64; n], target: F64) {
 // A pivot that has shrunk to this share of its first value is mostly rounding error.
 const min_pivot = 1e-12
 
-// Solves by Cholesky's method. Returns none if the rows don't determine the unknowns.
-pub fn LeastSquares.solve<n>(self) -> [F64; n]? {
+// Cholesky's triangular factor of the products.
+pub type Factor<n> { lower: [[F64; n]; n] }
+
+// Returns none if the rows don't determine the unknowns.
+pub fn LeastSquares.factor<n>(self) -> Factor<n>? {
   var lower = [[0.0; n]; n]
   for i in 0..n {
     for j in 0..=i {
@@ -38,18 +41,38 @@ pub fn LeastSquares.solve<n>(self) -> [F64; n]? {
     }
   }
 
-  var unknowns = @targets
+  Factor { lower }
+}
+
+fn Factor.divide<n>(self, take values: [F64; n]) -> [F64; n] {
   for i in 0..n {
-    for k in 0..i { unknowns[i] -= lower[i][k] * unknowns[k] }
-    unknowns[i] /= lower[i][i]
+    for k in 0..i { values[i] -= @lower[i][k] * values[k] }
+    values[i] /= @lower[i][i]
   }
 
+  values
+}
+
+// How much a row says that the others don't.
+pub fn Factor.leverage<n>(self, row: [F64; n]) -> F64 { @divide(row).sum(part => part * part) }
+
+// Solves by Cholesky's method. Returns none if the rows don't determine the unknowns.
+pub fn LeastSquares.solve<n>(self) -> [F64; n]? {
+  factor = try @factor()
+  var unknowns = factor.divide(@targets)
   for i in reverse 0..n {
-    for k in i + 1..n { unknowns[i] -= lower[k][i] * unknowns[k] }
-    unknowns[i] /= lower[i][i]
+    for k in i + 1..n { unknowns[i] -= factor.lower[k][i] * unknowns[k] }
+    unknowns[i] /= factor.lower[i][i]
   }
 
   unknowns
+}
+
+// Whether every change to the unknowns moves the rows' sums by over `least` times its own length.
+pub fn LeastSquares.is_firmer_than<n>(self, least: F64) -> Bool {
+  var weakened = self
+  for i in 0..n { weakened.products[i][i] -= least * least }
+  weakened.factor() is not none
 }
 
 // A unit vector that a matrix only scales, by `value`.

@@ -92,7 +92,7 @@ pub fn Search.best_ellipsoid(self) -> Ellipsoid? {
 }
 
 // Returns the sphere of the nominal radius that fits best. A ring or a small patch lies on many
-// ellipsoids, but this still tells which way it faces.
+// ellipsoids, but this still tells which of its readings are disturbed.
 pub fn Search.best_sphere(self) -> Ellipsoid {
   radius = F64(@field)
   spheres = @candidates(3, three => Ellipsoid.sphere_through(three[0], three[1], three[2], radius))

@@ -219,6 +219,19 @@ fn stops_hide_no_fault_and_cost_a_good_module_nothing() {
 }
 
 #[test]
+fn a_ring_is_told_to_repeat_the_whole_tumble() {
+    let on_ring = |i: i32| {
+        let (sin, cos) = (f64::from(i) * std::f64::consts::TAU / 300.0).sin_cos();
+        Reading { x: (2598.0 * cos).round() as i16, y: (2598.0 * sin).round() as i16, z: -900 }
+    };
+    let raw: Vec<_> = (0..300).map(on_ring).collect();
+    let mut readings = raw.clone();
+    let verdict = calibrate(&mut readings, &Criteria::with_defaults(FIELD)).unwrap().verdict;
+    assert!(matches!(verdict, Verdict::Retest(Retest::MissingDirections(all)) if all.len() == 26));
+    assert_eq!(readings, raw);
+}
+
+#[test]
 fn a_million_readings_find_the_exact_offsets() {
     let (c, _) = check_report(Bench { readings_per_tumble: 1_000_000, ..Bench::default() });
     assert_eq!((c.offset_x, c.offset_y, c.offset_z), (700, -450, 260));

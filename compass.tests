@@ -176,6 +176,11 @@ test "however the fixture pauses, a good module passes, and then reads the true 
   expect verdict is :passed(_, graded) and furthest_from_true(graded.coefficients) < 30.0
 }
 
+test "many long stops on one side don't cost a good module its grade" {
+  path = with_stops(tumble(500), tumble(24, 0.7), 8000)
+  expect verdict_of(readings_of(Sensor { noise: 0.007 }, path)) is :passed(:a, _)
+}
+
 test "a fixture that only reads at one pose in each direction passes, despite spikes" {
   var rng = random.new(each(0..5))
   var readings = Sensor {}.read(cube_poses().flat_map(pose => List.filled(40, pose)), edit rng)

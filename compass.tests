@@ -181,6 +181,21 @@ test "many long stops on one side don't cost a good module its grade" {
   expect verdict_of(readings_of(Sensor { noise: 0.007 }, path)) is :passed(:a, _)
 }
 
+type UnevenPoses = Int where 20 <= it <= 40
+
+test "wherever the fixture's stops lie, they don't move a good module's coefficients" (
+  poses: UnevenPoses,
+  lowest: Height,
+  highest: Height,
+  top: Point,
+  noise: LowNoise,
+) {
+  stops = tilted(tumble(poses, F64(lowest) / 10.0, F64(highest) / 10.0), tumble(1000)[top])
+  path = with_stops(tumble(500), stops, 100_000 / poses)
+  verdict = verdict_of(readings_of(Sensor { noise: F64(noise) / 1000.0 }, path))
+  expect verdict is :passed(_, graded) and furthest_from_true(graded.coefficients) < 30.0
+}
+
 test "a fixture that only reads at one pose in each direction passes, despite spikes" {
   var rng = random.new(each(0..5))
   var readings = Sensor {}.read(cube_poses().flat_map(pose => List.filled(40, pose)), edit rng)

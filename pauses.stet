@@ -2,8 +2,9 @@
 
 import ./arithmetic { Correction, Reading }
 
-// A place for each combination of three steps. Of those, 386 are spots, at most 15 degrees across.
+// A place for each combination of three steps. Only some are spots, at most 15 degrees across.
 const spot_count = 729
+const used_spots = 386
 
 type Spot = Int where 0 <= it < spot_count
 type Step = Int where 0 <= it <= 8
@@ -21,10 +22,32 @@ pub fn without_pauses(readings: [Reading], correction: Correction) -> List<Readi
   claim every reading in result { readings.has(reading) }
   claim every spot: Spot {
     count_at(spot, result, correction)
-      == min(count_at(spot, readings, correction), spot_limit(readings, correction))
+      == min(count_at(spot, readings, correction), usual_limit(sorted_counts(readings, correction)))
   }
 
-  limit = spot_limit(readings, correction)
+  first_at_each_spot(readings, correction, usual_limit(sorted_counts(readings, correction)))
+}
+
+// This many readings of one spot are too few to bend a fit, and enough to outweigh its spikes.
+const enough_to_fit = 100
+
+// Returns the readings in order, with pauses cut out even if there are many of them. A verdict
+// can't use these, since it also counts the spikes that a fit leaves out.
+pub fn evened_out(readings: [Reading], correction: Correction) -> List<Reading> {
+  counts = sorted_counts(readings, correction)
+  median = counts[spot_count - used_spots / 2]
+  limit = min(usual_limit(counts), max(4 * median, enough_to_fit))
+  first_at_each_spot(readings, correction, limit)
+}
+
+fn first_at_each_spot(readings: [Reading], correction: Correction, limit: Int) -> List<Reading> {
+  proved require limit >= 0
+
+  claim every reading in result { readings.has(reading) }
+  claim every spot: Spot {
+    count_at(spot, result, correction) == min(count_at(spot, readings, correction), limit)
+  }
+
   var taken = [0; spot_count], even = List<Reading>()
   for at, raw in readings {
     // `taken` counts what each spot has kept, which is all of its readings so far, up to the limit.
@@ -48,14 +71,17 @@ spec fn count_at(spot: Spot, readings: [Reading], correction: Correction) -> Int
 }
 
 // Returns how many readings a spot may keep: as many as the least of the `usual_spots` busiest has.
-fn spot_limit(readings: [Reading], correction: Correction) -> Int {
-  claim result >= min_limit
+fn usual_limit(counts: [Size; spot_count]) -> Int {
+  max(counts[spot_count - usual_spots], min_limit)
+}
 
-  var counts = [0; spot_count]
+// Returns how many readings each spot has, from the fewest to the most.
+fn sorted_counts(readings: [Reading], correction: Correction) -> [Size; spot_count] {
+  var counts = [Size(0); spot_count]
   for raw in readings { counts[spot_of(correction.apply(raw))] += 1 }
 
   counts.sort()
-  max(counts[spot_count - usual_spots], min_limit)
+  counts
 }
 
 fn spot_of(corrected: Reading) -> Spot {

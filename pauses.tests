@@ -13,7 +13,7 @@ test "there are 386 spots, and each lies in one direction" {
     expect directions.get_or_insert(spot_of(reading), direction) == direction
   }
 
-  expect directions.size == 386
+  expect directions.size == used_spots
 }
 
 test "an even tumble loses few readings" {
@@ -32,6 +32,13 @@ test left_of_poses {
   19, 50 => 57
   20, 50 => 1000
   26, 50 => 1300
+}
+
+test "a fit keeps all of an even tumble, and few readings of any number of stops" {
+  expect evened_out(sweep(100_000), identity) == without_pauses(sweep(100_000), identity)
+
+  stops = sweep(26).flat_map(pose => List.filled(1000, pose))
+  expect evened_out(stops, identity).size == 26 * enough_to_fit
 }
 
 test "a pause of any length adds no more than a busy spot has" (at: Reading, length: u8) {

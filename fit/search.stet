@@ -4,7 +4,7 @@
 import random { Rng }
 import ../arithmetic { Reading }
 import ../criteria { Criteria, Field, whole }
-import ../pauses { without_pauses }
+import ../pauses { evened_out }
 import ./ellipsoid { Ellipsoid, position }
 import ./linear { Vector }
 
@@ -81,8 +81,8 @@ pub fn Search.best_ellipsoid(self) -> Ellipsoid? {
   var best = try @candidates(sample_size, sample => Ellipsoid.fit(sample))
     .min_by(candidate => @cost(candidate, reach: @tolerance * F64(@field)))
 
-  // Least squares would bend the whole ellipsoid to suit the noise of a long pause.
-  points = without_pauses(@usable, best.correction(@field)).map(reading => position(reading))
+  // Least squares would bend the whole ellipsoid to suit the noise of long pauses.
+  points = evened_out(@usable, best.correction(@field)).map(reading => position(reading))
   for _ in 0..refinements {
     kept = points.filter(point => (best.relative_length(point) - 1.0).abs() <= @tolerance)
     best = Ellipsoid.fit(kept) else break

@@ -50,8 +50,10 @@ fn first_at_each_spot(readings: [Reading], correction: Correction, limit: Int) -
 
   var taken = [0; spot_count], even = List<Reading>()
   for at, raw in readings {
-    // `taken` counts what each spot has kept, which is all of its readings so far, up to the limit.
+    // `taken` counts what each spot has kept.
     invariant every spot: Spot { taken[spot] == count_at(spot, even, correction) }
+
+    // That's all of its readings so far, up to the limit.
     invariant every spot: Spot {
       taken[spot] == min(count_at(spot, readings[..at], correction), limit)
     }

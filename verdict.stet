@@ -104,6 +104,13 @@ fn decide(surveys: [Survey; view_count], total: Size, fit: Fit, criteria: Criter
     every survey in surveys { is_at_most(survey, graded.worst_error) }
   }
 
+  claim if result.calibration() is some(graded) {
+    graded.worst_direction != nowhere and any survey in surveys {
+      tally = survey.tally(graded.worst_direction)
+      tally.total_error > (graded.worst_error - 1) * tally.count
+    }
+  }
+
   claim if result is :passed(_, graded) { graded.worst_error <= criteria.grade_b_error }
   claim if result is :passed(grade, graded) {
     (grade is :a) == (graded.worst_error <= criteria.grade_a_error)

@@ -17,7 +17,7 @@ noisy module       PASS grade B, at worst 1.64% off, toward +y
 very noisy module  FAIL 2.90% off toward +y
 weak z axis        REFUSED can't store GainZz = 40959
 fixture jams once  RETEST missing -z
-fixture jams once  PASS grade A, at worst 0.31% off, toward +y
+fixture jams once  PASS grade A, at worst 0.32% off, toward +z
 ```
 
 ## Call it
@@ -39,10 +39,15 @@ fn test(readings: &mut [Reading]) -> Result<Option<Coefficients>, CallError> {
 }
 ```
 
+Pass the readings in the order that they were taken, and add a retest's at the end. A module with a
+dead axis, a lot of noise or a large fault in one direction gets a retest every time, so the station
+has to limit how often it tries.
+
 The first verdict that applies is the one that you get:
 
 | Verdict | When, by default | The readings |
 |-|-|-|
+| `Retest(MissingDirections)`, of all 26 | The readings don't determine an ellipsoid | unchanged |
 | `Retest(MissingDirections)` | A direction has under 3 undisturbed readings | unchanged |
 | `Retest(TooManyDisturbed)` | Over 10% of the readings are disturbed | unchanged |
 | `Refused` | A coefficient doesn't fit in 16 bits | unchanged |
@@ -59,16 +64,57 @@ One *misses grade B* if its undisturbed readings' mean error is over 2%. It's *d
 quarter of its readings are disturbed, or if it would miss grade B with each of those counted as 6%
 off. The module itself may be that far off there. `Criteria` holds all of these limits.
 
-A pause of the fixture could outweigh a bad part of its own direction. So errors and doubt are
-measured twice, and the worse result counts: on all the readings, and with the *pauses cut out*. For
-that, the sphere is divided into 386 spots. Each keeps its first readings, up to as many as the
-twentieth busiest spot has, or three if that's more.
-
 Each output axis is `(gains · (raw - offsets) + 8192) >> 14`, summed without overflow and then
 saturated to 16 bits. `correct` applies that to any readings, so that you can check a programmed
-module against it. **This format is an assumption,** so compare it with your firmware (NOTES.md).
+module against it.
 
 A thousand readings take about 4 ms, and a million about 0.4 s.
+
+### Coverage
+**A retest that names all 26 directions means to repeat the whole tumble.** That happens when other
+ellipsoids would fit the readings as well, so that any names would be a guess:
+- a fixture that never turned, or stopped at eight poses or fewer
+- one ring or two, as when an axis jams
+- a band that's within about 15 degrees of its equator, or a patch of under about 75 degrees' radius
+- a somewhat larger part, if the module is noisy. A hemisphere is enough up to about 2% of noise on
+  each axis.
+
+Otherwise the retest names just what's missing.
+
+A gap that leaves each direction enough readings isn't poor coverage, and a direction's edge is
+enough. So a tumble that skips a cap of under 25 degrees' radius can always be graded, and one that
+skips 37 degrees is about a third of the time. The largest cap that can go unnoticed has a radius of
+53 degrees, which is a fifth of the sphere. There can be many gaps, since 26 poses are enough.
+
+### Stops
+Where the fixture lingers, the good part of a direction could outweigh a bad one. So errors and
+doubt are measured in four *views* of the tumble, and the worst result counts.
+1. All the readings.
+2. The readings with the pauses cut out. The sphere is divided into 386 spots. Each keeps its first
+   readings, up to as many as the twentieth busiest spot has, or three if that's more.
+3. Only the readings on the way between stops. It leaves out a direction that has over four places
+   for each of those.
+4. The readings on the way, and the median reading of each *place* where the fixture stopped,
+   however often and however long. A place is at most 4 degrees wide.
+
+The last two go by the order of the readings. A list in another order is accepted and still has the
+first two, but stops at twenty spots or more can then hide a fault.
+
+A *stop* is two or more readings that stay within a sixteenth of the first one's length from it,
+which is about 3.6 degrees. It goes on through up to four other readings in a row, which are taken
+for spikes. **So a turn of under 3.6 degrees a reading is taken for a row of stops.** It's judged in
+view 4, by one reading for each 4 degrees or so.
+
+Without its stops, a direction has few readings, and a spike or two could decide it. So in views 3
+and 4 it's let off its two worst readings on the way, and its worst place. Where there are four
+readings or fewer between two stops, it's also let off as many of those as the spikes in other
+directions could explain. That has its limits:
+- A direction needs about ten readings on the way, or ten places, to show a fault over most of it,
+  and more if the fault is near grade B's limit or there are spikes among hundreds of stops. With
+  two readings or fewer, no fault on the way shows.
+- With about that few, noise or spikes now and then cost a good module its grade, as they do on a
+  short tumble with no stops.
+- A burst of five spikes or more during a stop counts as readings on the way.
 
 ## What's proved
 These hold of `calibrate`, for any readings and criteria. rules.stet has the exact rules.
@@ -76,30 +122,33 @@ These hold of `calibrate`, for any readings and criteria. rules.stet has the exa
 - A graded module's readings are replaced with exactly what the formula above gives for the
   coefficients in the report. After a retest or a refusal, they're unchanged.
 - `worst_error` is the largest mean error of any direction's undisturbed readings, once they're
-  corrected, with the pauses or without, and `worst_direction` has it. A pass's grade follows from
-  that, and errors are only ever rounded up.
-- A direction with too few undisturbed readings always means a retest, which names just those
-  directions. Directions are measured after the fitted correction.
+  corrected, in any view, and `worst_direction` has it. A pass's grade follows from that, and errors
+  are only ever rounded up.
+- If the fit finds that the readings don't determine an ellipsoid, the retest names all 26
+  directions. Otherwise a direction with too few undisturbed readings always means a retest, which
+  names just those directions. Directions are measured after the fitted correction.
 - The coefficients that are handed out equal the rounded fit. Unless there's a retest, the module is
   refused exactly when one doesn't fit, and each that doesn't is listed with its value.
 - A reading is rejected exactly when it's disturbed, and the rejected positions are listed once
   each, in order. No module is graded with more than the allowed share rejected.
 - Unless an earlier verdict applies, a module fails exactly when it misses grade B on more readings
-  than were rejected, with the pauses or without.
+  than were rejected, in some view.
 - A module never passes with a doubtful direction. If no earlier verdict applies, the retest names
   just those directions. So one that passes would still make grade B with no reading thrown out, if
-  errors over the limit on disturbance counted as that limit. That too holds with the pauses and
-  without.
+  errors over the limit on disturbance counted as that limit. That too holds in every view.
 - Cutting the pauses out leaves each spot as many readings as it had, up to one limit for all spots.
 
 ### Where the proofs stop
 - They're about a direction's mean and its share of disturbed readings, and not about each reading.
-  A fault in a small part of a direction can pass, with grade A. So can a larger one, between the
-  poses of a fixture that stops at twenty spots or more (NOTES.md).
+  A fault in a small part of a direction can pass, with grade A.
 - The spots' shapes and the limit on their readings are only tested. With too high a limit, nothing
   would be cut, and the proofs would still hold.
+- Which readings are in views 3 and 4 is only tested, and empty views would meet the proofs. So
+  it's only tested that stops can't hide a fault.
+- Whether the readings determine an ellipsoid is decided in floating point, and is only tested.
 - A disturbed reading that still has the right length is taken for a true one. So a passing magnet
-  can, rarely, cover a direction that the fixture missed (NOTES.md).
+  can, rarely, cover a direction that the fixture missed. Of 3,000 simulated tumbles that missed -z
+  and had a magnet pass, two passed and one failed.
 - A rejected reading counts against the direction that it points in, which needn't be where the
   fixture was. A fault that scatters its readings looks like spikes.
 - Of the fit, they only say that it returns. A fit that had every module retested would meet them.
@@ -107,10 +156,10 @@ These hold of `calibrate`, for any readings and criteria. rules.stet has the exa
 
 ## What's only tested
 The fit is in floating point, and is tested on simulated modules, with spikes, a passing magnet,
-long pauses, partial tumbles, bad patches, a clipping axis and generated junk. So it's only tested
-that a good module passes, that the fit is rounded to the nearest integers and isn't clamped on the
-way, that headings come out right, and that the directions after correction are the ones that the
-fixture really reached. No real module has been tried.
+long pauses, many stops, slow turns, rings, partial tumbles, bad patches, a clipping axis and
+generated junk. So it's only tested that a good module passes, that the fit is rounded to the
+nearest integers and isn't clamped on the way, that headings come out right, and that the directions
+after correction are the ones that the fixture really reached. No real module has been tried.
 
 It's only tested that a refusal gives each value under the right register's name, and that a
 correction that's too large to store is applied by the same formula when coverage is measured.

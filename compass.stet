@@ -95,6 +95,11 @@ export fn calibrate(edit readings: [Reading], criteria: Criteria) -> Report {
   claim if result.verdict is :passed(grade, _) {
     limit = if grade is :a { criteria.grade_a_error } else { criteria.grade_b_error }
     every view in views { rules.is_accurate(limit, view, fitted, criteria) }
+  } by {
+    // In each view, the worst direction's error bounds every other's.
+    prove if result.verdict is :passed(_, best) {
+      every view in views { rules.is_accurate(best.worst_error, view, fitted, criteria) }
+    }
   }
 
   claim if result.verdict is :passed(_, _) {

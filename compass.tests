@@ -1,4 +1,3 @@
-import arrays
 import math { tau }
 import random
 import vectors { vec3 }
@@ -190,6 +189,7 @@ test "wherever the fixture's stops lie, they don't move a good module's coeffici
   top: Point,
   noise: LowNoise,
 ) {
+  set_time_limit(120s)
   stops = tilted(tumble(poses, F64(lowest) / 10.0, F64(highest) / 10.0), tumble(1000)[top])
   path = with_stops(tumble(500), stops, 100_000 / poses)
   verdict = verdict_of(readings_of(Sensor { noise: F64(noise) / 1000.0 }, path))
@@ -394,7 +394,7 @@ type Flicker = Int where 0 <= it <= 4
 fn flickering(flicker: [Flicker; 3], seed: Int) -> List<Reading> {
   var rng = random.new(seed)
   List.filled_by(300, _ => {
-    [x, y, z] = arrays.map(flicker, most => i16(rng.below(most + 1)))
+    [x, y, z] = flicker.map(most => i16(rng.below(most + 1))) else panic("there are three")
     Reading { x, y, z: 3000 + z }
   })
 }

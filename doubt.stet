@@ -126,8 +126,8 @@ fn misses_b(tally: Tally, criteria: Criteria) -> Bool {
   tally.total_error > i128(tally.count) * criteria.grade_b_error
 }
 
-// The survey's count of failing readings is the true one.
-pub proof fn failing_is_surveyed(
+// The survey's count of failing readings is the true one, and so are its doubts.
+pub proof fn survey_is_true(
   survey: Survey,
   readings: [Reading],
   correction: Correction,
@@ -137,6 +137,13 @@ pub proof fn failing_is_surveyed(
     survey.tally(direction).count == count_toward(direction, readings, correction, criteria)
       and survey.tally(direction).total_error
         == error_toward(direction, readings, correction, criteria)
+      and survey.tally(direction).disturbed
+        == disturbed_toward(direction, readings, correction, criteria)
+  }
+
+  claim every direction: Direction {
+    raises_doubt(survey.tally(direction), criteria)
+      == is_doubtful(direction, readings, correction, criteria)
   }
 
   claim range_list(0, slot_count).sum(slot => failing_at(slot, survey, criteria))

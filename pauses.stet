@@ -74,6 +74,8 @@ spec fn count_at(spot: Spot, readings: [Reading], correction: Correction) -> Int
 
 // Returns how many readings a spot may keep: as many as the least of the `usual_spots` busiest has.
 fn usual_limit(counts: [Size; spot_count]) -> Int {
+  claim result >= min_limit
+
   max(counts[spot_count - usual_spots], min_limit)
 }
 

@@ -1,12 +1,11 @@
 // Decides what becomes of a module, given a correction for it. Nothing here trusts the fit: the
 // correction is checked against the readings, in the module's own arithmetic.
 
-import arrays
 import ./arithmetic { Coefficients, Correction, Overflow, Reading, correct }
 import ./coverage { missing_directions }
 import ./criteria { Criteria, whole }
 import ./directions { Direction, nowhere }
-import ./doubt { doubtful_directions, failing_is_surveyed, is_clear_failure }
+import ./doubt { doubtful_directions, survey_is_true, is_clear_failure }
 import ./rules
 import ./survey { Survey, Tally }
 import ./views { view_count, views_of }
@@ -73,14 +72,18 @@ pub fn judge(edit readings: [Reading], fit: Fit, criteria: Criteria) -> Report {
   claim fit.is_determined or result.verdict is :retest(:missing_directions(_))
 
   correction = fit.correction
-  surveys = arrays.map(
-    views_of(readings, correction, criteria),
-    view => Survey.of(view, correction, criteria),
-  )
-  proof failing_is_surveyed(surveys[0], views[0], correction, criteria)
-  proof failing_is_surveyed(surveys[1], views[1], correction, criteria)
-  proof failing_is_surveyed(surveys[2], views[2], correction, criteria)
-  proof failing_is_surveyed(surveys[3], views[3], correction, criteria)
+  [all, even, on_the_way, stops_once] = views_of(readings, correction, criteria)
+  surveys = [
+    Survey.of(all, correction, criteria),
+    Survey.of(even, correction, criteria),
+    Survey.of(on_the_way, correction, criteria),
+    Survey.of(stops_once, correction, criteria),
+  ]
+
+  proof survey_is_true(surveys[0], views[0], correction, criteria)
+  proof survey_is_true(surveys[1], views[1], correction, criteria)
+  proof survey_is_true(surveys[2], views[2], correction, criteria)
+  proof survey_is_true(surveys[3], views[3], correction, criteria)
   verdict = decide(surveys, readings.size, fit, criteria)
   if verdict.calibration() is some(graded) { correct(graded.coefficients, edit readings) }
   Report { verdict, disturbed: surveys[0].disturbed }
@@ -117,6 +120,7 @@ fn decide(surveys: [Survey; view_count], total: Size, fit: Fit, criteria: Criter
   }
 
   claim if result.calibration() is some(graded) { graded.coefficients.widened() == fit.correction }
+  claim fit.is_determined or result is :retest(:missing_directions(_))
   claim if result is :failed(graded) { graded.worst_error > criteria.grade_b_error }
 
   missing = if fit.is_determined {

@@ -1,7 +1,6 @@
 // Decides whether the readings determine an ellipsoid that was fitted to them. A fit returns one
 // for a ring too, though any number of others pass through it.
 
-import arrays
 import random
 import ../arithmetic { Reading }
 import ../criteria { Criteria }
@@ -55,7 +54,9 @@ pub fn is_determined(ellipsoid: Ellipsoid, readings: [Reading], criteria: Criter
     if suspects > 0.0 {
       suspects -= witness.readings
     } else {
-      rest.add(arrays.map(witness.changes, change => change * witness.weight.sqrt()), 0.0)
+      var row = copy witness.changes
+      for edit change in row { change *= witness.weight.sqrt() }
+      rest.add(row, 0.0)
       variance += witness.weight * witness.noise * witness.noise
     }
   }

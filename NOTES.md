@@ -1,9 +1,11 @@
 # Notes
 
 ## Open questions
-- **Does the station read at least ten times in each direction, between the stops?** Assumed, and
-  that's what "swept" means in rule 8. With fewer, a fault can't be told from a few spikes, and the
-  ticket asks both that the one never passes and that the other does. README.md has the figures.
+- **Does a reference need as many readings as a direction does in the same tumble, or just
+  `min_per_direction`?** The ticket says "fewer undisturbed ones than a direction needs", and a
+  direction also needs more than a 26th of the number that were disturbed. Assumed both, since that
+  errs toward a retest. It makes no difference under 78 disturbed readings, but 1,040 of them
+  anywhere in the tumble make a reference of 40 unusable.
 
 ## Rules that must always hold
 1. A module is graded on the very coefficients that it will store, by the integer arithmetic that
@@ -19,9 +21,16 @@
 6. The readings are either all corrected, as the module would correct them, or all left alone.
 7. No readings, however few or strange, crash the station.
 8. A module that's bad over most of a direction that the fixture swept never passes, however often
-   and however long the fixture stopped.
+   and however long the fixture stopped. The station sweeps each direction with at least ten
+   readings between stops.
 9. A tumble whose readings don't determine an ellipsoid is never graded or refused, and its retest
    names all 26 directions.
+10. A module that passes with references points within its grade's limit on three quarters of every
+    reference's readings, as the programmed module would report them, however long or many the other
+    references are.
+11. References never improve a verdict or a grade, or change a coefficient.
+12. A station that's written for `calibrate` and `correct` still builds, and gets the same answers.
+    So their types get no new fields or cases.
 
 ## Other rules
 - A direction also needs more undisturbed readings than a 26th of the number that were disturbed,
@@ -45,6 +54,11 @@
 - Gains scale the module to the station's `field`. So an axis with half the nominal sensitivity or
   less is refused, and one that's too sensitive is scaled down, and can pass.
 - The matrix is symmetric, so it doesn't correct a sensor that's mounted askew. A tumble can't show
-  that.
+  that, and references only grade it.
 - The same list always gets the same report, but another order of it may not.
 - Criteria that are out of range or out of order are an `InvalidArgument`, and nothing runs.
+- So are limits on the angle that are out of range or out of order, and a reference that's empty,
+  outside the readings, overlaps another or has a direction of zero. Two references may touch.
+- A reference only counts for the one of the 26 directions that its true direction is sorted into.
+  So one toward +x+y is judged, but stands for neither +x nor +y.
+- A swap or reversal is undone on the corrected readings, and the fit isn't repeated.

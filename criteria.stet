@@ -31,3 +31,15 @@ pub data Criteria {
 }
   // Otherwise rejection would remove every error that could fail a module.
   where grade_a_error <= grade_b_error < disturbed_error, "the limits on errors are out of order"
+
+// A limit on an angle, in hundredths of a degree.
+pub type AngleLimit = Int where 0 <= it <= 1000
+
+// How far from a reference's true direction a module may point, in hundredths of a degree.
+pub data AngleLimits {
+  // For grade A, the largest angle that any one reference may have.
+  grade_a_angle: AngleLimit = 150,
+  // The same for grade B. A module with a larger angle doesn't pass.
+  grade_b_angle: AngleLimit = 300,
+}
+  where grade_a_angle <= grade_b_angle, "the limits on angles are out of order"

@@ -11,6 +11,11 @@ pub spec fn is_enough(count: Int, disturbed: Int, criteria: Criteria) -> Bool {
   count >= criteria.min_per_direction and count * 26 > disturbed
 }
 
+// How many undisturbed readings a direction needs, in a tumble that has this many disturbed ones.
+pub fn readings_needed(disturbed: Size, criteria: Criteria) -> Int {
+  max(criteria.min_per_direction, disturbed / 26 + 1)
+}
+
 // Lists the directions that have too few undisturbed readings.
 pub fn missing_directions(survey: Survey, criteria: Criteria) -> List<Direction> {
   claim every direction: Direction {
@@ -19,6 +24,6 @@ pub fn missing_directions(survey: Survey, criteria: Criteria) -> List<Direction>
         and not is_enough(survey.tally(direction).count, survey.disturbed.size, criteria))
   }
 
-  needed = max(criteria.min_per_direction, survey.disturbed.size / 26 + 1)
+  needed = readings_needed(survey.disturbed.size, criteria)
   Direction.all().filter(direction => survey.tally(direction).count < needed)
 }

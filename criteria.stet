@@ -41,5 +41,4 @@ pub data AngleLimits {
   grade_a_angle: AngleLimit = 150,
   // The same for grade B. A module with a larger angle doesn't pass.
   grade_b_angle: AngleLimit = 300,
-}
-  where grade_a_angle <= grade_b_angle, "the limits on angles are out of order"
+} where grade_a_angle <= grade_b_angle, "the limits on angles are out of order"

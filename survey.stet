@@ -171,10 +171,8 @@ pub fn Survey.of(readings: [Reading], correction: Correction, criteria: Criteria
 
     corrected = correction.apply(raw)
     error = strength_error(corrected, criteria.field)
-    pointing = Direction.of(corrected)
-    is_clipped = raw.is_clipped() or corrected.is_clipped()
-    edit tally = tallies[pointing.slot()]
-    if is_clipped or pointing == nowhere or error > criteria.disturbed_error {
+    edit tally = tallies[Direction.of(corrected).slot()]
+    if is_rejected(raw, corrected, error, criteria) {
       disturbed.push(at)
       tally.disturbed += 1
     } else {
@@ -184,4 +182,21 @@ pub fn Survey.of(readings: [Reading], correction: Correction, criteria: Criteria
   }
 
   Survey { disturbed, tallies }
+}
+
+// Returns a reading once it's corrected, or none if it's disturbed.
+pub fn undisturbed(raw: Reading, correction: Correction, criteria: Criteria) -> Reading? {
+  claim (result is none) == is_disturbed(raw, correction, criteria)
+  claim if result is some(kept) { kept == correction.apply(raw) }
+
+  corrected = correction.apply(raw)
+  error = strength_error(corrected, criteria.field)
+  if is_rejected(raw, corrected, error, criteria) { none } else { corrected }
+}
+
+inline fn is_rejected(raw: Reading, corrected: Reading, error: Int, criteria: Criteria) -> Bool {
+  raw.is_clipped()
+    or corrected.is_clipped()
+    or Direction.of(corrected) == nowhere
+    or error > criteria.disturbed_error
 }

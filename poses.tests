@@ -1,0 +1,61 @@
+const identity = Correction {
+  offset_x: 0,
+  offset_y: 0,
+  offset_z: 0,
+  gain_xx: 16_384,
+  gain_yy: 16_384,
+  gain_zz: 16_384,
+  gain_xy: 0,
+  gain_xz: 0,
+  gain_yz: 0,
+}
+
+const limits = Criteria { field: 3000 }
+
+// Readings of a field toward +x. The spike points the right way, and is disturbed.
+table Kind | x: i16 | y: i16 | angle: Int? {
+  exact    | 3000   | 0      | 0
+  near     | 2998   | 105    | 201
+  far      | 2400   | -1800  | 3687
+  backward | -3000  | 0      | 18_000
+  spike    | 6000   | 0      | none
+}
+
+// The readings just before and after the reference could change the answer if they were counted.
+fn pose_of(kinds: [Kind]) -> Pose {
+  around = List.filled(1, Kind.exact)
+  readings = (around + kinds + around).map(kind => Reading { x: kind.x, y: kind.y, z: 0 })
+  reference = Reference { first: 1, count: kinds.size, direction: Reading { x: 7, y: 0, z: 0 } }
+  Pose.of(reference, readings, identity, limits)
+}
+
+type Kinds = List<Kind> where 1 <= it.size <= 13
+
+test "a pose's angle is the one three quarters of the way up, with spikes last" (kinds: Kinds) {
+  in_order = kinds.filter_map(kind => kind.angle).sorted()
+  pose = pose_of(kinds)
+  if in_order.get((3 * kinds.size).ceil_div(4) - 1) is some(expected) {
+    expect pose.angle() == expected
+    expect pose.is_usable(0, limits) == (in_order.size >= 3)
+  } else {
+    expect not pose.is_usable(0, limits) and not pose.is_within(pose.truth, half_turn)
+  }
+}
+
+fn is_usable_with(sound: Size, spikes: Size, in_tumble: Size, minimum: Int) -> Bool {
+  pose = pose_of(List.filled(sound, Kind.exact) + List.filled(spikes, Kind.spike))
+  pose.is_usable(in_tumble, Criteria { ..limits, min_per_direction: minimum })
+}
+
+test is_usable_with {
+  30, 10, 10, 3  => true
+  29, 10, 10, 3  => false
+  3, 1, 1, 3     => true
+  2, 0, 0, 3     => false
+  1, 0, 0, 1     => true
+  39, 1, 1, 40   => false
+  3, 0, 77, 3    => true
+  3, 0, 78, 3    => false
+  40, 0, 1039, 3 => true
+  40, 0, 1040, 3 => false
+}

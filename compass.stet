@@ -5,12 +5,14 @@
 
 must only panic explicitly
 
-import ./arithmetic { Reading }
-import ./criteria { Criteria }
+import ./arithmetic { Reading, correct }
+import ./criteria { AngleLimits, Criteria }
 import ./directions { Direction, nowhere }
 import ./doubt { all_toward, capped_error_toward, count_failing, is_doubtful }
 import ./fit/search { Search }
 import ./fit/support { is_determined }
+import ./pointing { PointingReport, judge_pointing }
+import ./references { Reference, are_apart, are_inside }
 import ./rules
 import ./survey { count_toward, error_toward, is_within }
 import ./verdict { Fit, Report, judge }
@@ -134,6 +136,31 @@ export fn calibrate(edit readings: [Reading], criteria: Criteria) -> Report {
   }
 
   judge(edit readings, propose(readings, criteria), criteria)
+}
+
+// Calibrates a module as `calibrate` does. If it passes, this also checks that it points the right
+// way during each reference. Those are numbered from 0, may be in any order, and are trusted.
+//
+// If it's graded, each reading is replaced with what the programmed module would report. After a
+// retest or a refusal they're unchanged.
+export fn calibrate_with_references(
+  edit readings: [Reading],
+  criteria: Criteria,
+  references: [Reference],
+  limits: AngleLimits,
+) -> PointingReport {
+  require are_inside(references, readings.size), "a reference is outside the readings"
+  require are_apart(references), "two references overlap"
+
+  tumble = report_on(readings, criteria)
+  verdict = judge_pointing(tumble, readings, criteria, references, limits)
+  if verdict.calibration() is some(graded) { correct(graded.coefficients, edit readings) }
+  PointingReport { verdict, disturbed: tumble.disturbed }
+}
+
+// Calibrates a copy, since the references may yet call for a retest.
+fn report_on(take readings: List<Reading>, criteria: Criteria) -> Report {
+  calibrate(edit readings, criteria)
 }
 
 fn propose(readings: [Reading], criteria: Criteria) -> Fit {

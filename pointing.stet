@@ -1,0 +1,80 @@
+// Decides what becomes of a module, given the report on its tumble and the fixture's references.
+
+import ./angles { Angle }
+import ./arithmetic { Reading }
+import ./criteria { AngleLimits, Criteria }
+import ./directions { Direction }
+import ./poses { Pose }
+import ./references { Reference, are_inside, unreferenced_axes }
+import ./verdict { Calibration, Grade, Report, Verdict }
+
+// How well a module points.
+pub data Pointing {
+  // Each reference's angle, in hundredths of a degree. Three quarters of its readings are within
+  // that of its true direction.
+  angles: List<Angle>,
+  // The number of the first reference that has the largest angle.
+  worst_reference: Size,
+}
+
+pub type PointingVerdict =
+  // Program the module with these coefficients. The readings have been corrected.
+  | passed(grade: Grade, calibration: Calibration, pointing: Pointing)
+  // Some reference's angle is too large for grade B. The readings have been corrected.
+  | points_wrong(calibration: Calibration, pointing: Pointing)
+  // The references with these numbers have too few undisturbed readings, and these of +x, -x, +y,
+  // -y, +z and -z have no reference. One list may be empty. The readings are unchanged.
+  | retest(unusable: List<Size>, missing: List<Direction>)
+  // What `calibrate` answers, which isn't a pass. The readings are as it leaves them.
+  | not_passed(Verdict)
+
+pub data PointingReport {
+  verdict: PointingVerdict,
+  // The positions of the readings that were rejected, as `calibrate` lists them.
+  disturbed: List<Size>,
+}
+
+// Returns none unless the module was graded.
+pub fn PointingVerdict.calibration(self) -> Calibration? {
+  match self {
+    :passed(_, calibration, _) | :points_wrong(calibration, _) => calibration
+    :not_passed(verdict) => verdict.calibration()
+    :retest(_, _) => none
+  }
+}
+
+// `tumble` is the report on the raw readings without their references.
+pub fn judge_pointing(
+  tumble: Report,
+  raw: [Reading],
+  criteria: Criteria,
+  references: [Reference],
+  limits: AngleLimits,
+) -> PointingVerdict {
+  require are_inside(references, raw.size)
+
+  :passed(grade, calibration) = tumble.verdict else return :not_passed(tumble.verdict)
+
+  correction = calibration.coefficients.widened()
+  poses = references.map(reference => Pose.of(reference, raw, correction, criteria))
+  unusable = unusable_among(poses, tumble.disturbed.size, criteria)
+  missing = unreferenced_axes(references)
+  if not unusable.is_empty() or not missing.is_empty() { return :retest(unusable, missing) }
+
+  angles = poses.map(pose => pose.angle())
+  worst_reference = angles.find_max_by(angle => angle) else panic("each axis has a reference")
+  worst = angles[worst_reference]
+  pointing = Pointing { angles, worst_reference }
+  if worst > limits.grade_b_angle { return :points_wrong(calibration, pointing) }
+
+  :passed(if worst <= limits.grade_a_angle { grade } else { :b }, calibration, pointing)
+}
+
+fn unusable_among(poses: [Pose], disturbed: Size, criteria: Criteria) -> List<Size> {
+  var unusable = List<Size>()
+  for number, pose in poses {
+    if not pose.is_usable(disturbed, criteria) { unusable.push(number) }
+  }
+
+  unusable
+}

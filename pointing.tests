@@ -1,0 +1,203 @@
+import random
+import vectors { vec3 }
+import ./arithmetic { correct }
+import ./compass { calibrate, calibrate_with_references }
+import ./simulated { Sensor, Vector, disturb, to_reading, undistorted }
+
+const usual = Criteria { field: 3000 }
+const perfect = Sensor { offset: Vector.zero(), distortion: undistorted, noise: 0.0 }
+
+const stretched = Sensor {
+  ..perfect,
+  offset: vec3(500.0, -300.0, 200.0),
+  distortion: [vec3(1.25, 0.0, 0.0), undistorted[1], undistorted[2]],
+}
+
+const axes = undistorted.flat_map(axis => [axis, axis.scale(-1.0)])
+
+// A spiral of 1,000 readings, and then 40 each at +x, -x, +y, -y, +z and -z.
+fn path() -> List<Vector> {
+  spiral = List.filled_by(1000, i => {
+    (z, angle) = (F64(2 * i + 1) / 1000.0 - 1.0, (F64(i) * 137.5078).to_radians())
+    across = (1.0 - z * z).sqrt()
+    vec3(across * angle.cos(), across * angle.sin(), z)
+  })
+
+  spiral + axes.flat_map(axis => List.filled(40, axis))
+}
+
+const six = List.filled_by(6, i => {
+  Reference { first: 1000 + 40 * i, count: 40, direction: to_reading(axes[i]) }
+})
+
+fn readings_of(sensor: Sensor, seed: Int = 1) -> List<Reading> {
+  var rng = random.new(seed)
+  sensor.read(path(), edit rng)
+}
+
+fn turned(degrees: F64) -> Sensor {
+  (sine, cosine) = (degrees.to_radians().sin(), degrees.to_radians().cos())
+  Sensor { ..perfect, distortion: [vec3(cosine, -sine, 0.0), vec3(sine, cosine, 0.0), axes[4]] }
+}
+
+// Calibrates both ways, and checks what has to hold between the two reports.
+fn report_of(
+  raw: [Reading],
+  references: [Reference] = six,
+  limits: AngleLimits = AngleLimits {},
+) -> PointingReport {
+  var corrected = copy raw, readings = copy raw
+  plain = calibrate(edit corrected, usual)
+  report = calibrate_with_references(edit readings, usual, references, limits)
+  expect report.disturbed == plain.disturbed
+  expect readings == if report.verdict is :retest(_, _) { raw } else { corrected[..] }
+  match report.verdict {
+    :passed(:a, graded, _) => expect plain.verdict == :passed(:a, graded)
+    :passed(:b, graded, _) | :points_wrong(graded, _) =>
+      expect plain.verdict is :passed(_, same) and same == graded
+    :retest(_, _) => expect plain.verdict is :passed(_, _)
+    :not_passed(same) => expect same == plain.verdict and same is not :passed(_, _)
+  }
+
+  report
+}
+
+fn outcome(
+  raw: [Reading],
+  references: [Reference] = six,
+  limits: AngleLimits = AngleLimits {},
+) -> Text {
+  match report_of(raw, references, limits).verdict {
+    :passed(grade, _, found) => "{grade.name} {found.angles} worst {found.worst_reference}"
+    :points_wrong(_, found) => "wrong {found.angles} worst {found.worst_reference}"
+    :retest(unusable, missing) => "retest {unusable} {missing}"
+    :not_passed(_) => "not passed"
+  }
+}
+
+test "a module whose metal is corrected points true" {
+  expect outcome(readings_of(stretched)) == "a [0, 0, 0, 0, 0, 0] worst 0"
+}
+
+test "noise and spikes don't cost a good module grade A" (seed: Int) {
+  var rng = random.new(seed), raw = Sensor { ..perfect, noise: 0.003 }.read(path(), edit rng)
+  disturb(edit raw, 20, 900.0, 9000.0, edit rng)
+  expect report_of(raw).verdict is :passed(:a, _, _)
+}
+
+fn turned_by(degrees: F64) -> Text { outcome(readings_of(turned(degrees))) }
+
+test turned_by {
+  2.0 => "b [201, 201, 201, 201, 0, 0] worst 0"
+  5.0 => "wrong [500, 500, 500, 500, 0, 0] worst 0"
+}
+
+fn grade_under(grade_a_angle: Int, grade_b_angle: Int) -> Text {
+  outcome(readings_of(turned(2.0)), six, AngleLimits { grade_a_angle, grade_b_angle }).cut(' ').0
+}
+
+test grade_under {
+  201, 201 => "a"
+  200, 201 => "b"
+  200, 200 => "wrong"
+  0, 1000  => "b"
+}
+
+test "limits of zero pass a perfect module" {
+  limits = AngleLimits { grade_a_angle: 0, grade_b_angle: 0 }
+  expect report_of(readings_of(perfect), six, limits).verdict is :passed(:a, _, _)
+}
+
+// A perfect module, except for the last `count` readings of reference 0.
+fn ending_with(count: Size, x: i16, y: i16) -> List<Reading> {
+  var raw = readings_of(perfect)
+  for edit reading in raw[1040 - count..1040] { reading = Reading { x, y, z: 0 } }
+
+  raw
+}
+
+test "a quarter of a reference may point elsewhere, and no more" {
+  expect outcome(ending_with(10, 2400, 1800)) == "a [0, 0, 0, 0, 0, 0] worst 0"
+  expect outcome(ending_with(11, 2400, 1800)) == "wrong [3687, 0, 0, 0, 0, 0] worst 0"
+}
+
+test "a quarter of a reference may be disturbed, and no more" {
+  expect outcome(ending_with(10, 6000, 0)) == "a [0, 0, 0, 0, 0, 0] worst 0"
+  expect outcome(ending_with(11, 6000, 0)) == "retest [0] []"
+  count = each(10, 11)
+  expect report_of(ending_with(count, 6000, 0)).disturbed
+    == List.filled_by(count, i => Size(1040 - count + i))
+}
+
+test "references are numbered by their place in the list" {
+  expect outcome(ending_with(11, 2400, 1800), six.reversed())
+    == "wrong [0, 0, 0, 0, 0, 3687] worst 5"
+  expect outcome(ending_with(11, 6000, 0), six.reversed()) == "retest [5] []"
+}
+
+test "an axis with no reference is named in a retest" {
+  expect outcome(readings_of(stretched), six[..5]) == "retest [] [-z]"
+  expect outcome(readings_of(stretched), []) == "retest [] [-x, -y, -z, +z, +y, +x]"
+}
+
+test "a retest names all that's wrong with the references, even if the module points wrong" {
+  short = [0, 1, 2, 3].map(i => Reference { ..six[i], count: 2 + i % 2 })
+  expect outcome(readings_of(turned(30.0)), short) == "retest [0, 2] [-z, +z]"
+}
+
+test "long or many good references in the same direction don't outweigh a bad one" {
+  raw = ending_with(11, 2400, 1800) + List.filled(6000, Reading { x: 3000, y: 0, z: 0 })
+  count = each(3, 6000)
+  more = List.filled_by(6000 / count, i => Reference { ..six[0], first: 1240 + i * count, count })
+  expect report_of(raw, more + six).verdict is :points_wrong(_, found)
+    and found.worst_reference == more.size
+}
+
+test "a module that's refused is refused as ever, however it points" {
+  raw = readings_of(Sensor { ..perfect, distortion: [axes[1], axes[2], axes[4].scale(0.4)] })
+  expect report_of(raw, six[..each(0, 6)]).verdict is :not_passed(:refused([overflow]))
+    and overflow.register == :gain_zz
+}
+
+test "good references don't improve a module that's noisy" {
+  limits = AngleLimits { grade_a_angle: 1000, grade_b_angle: 1000 }
+  expect report_of(readings_of(Sensor { noise: 0.012 }), six, limits).verdict is :passed(:b, _, _)
+  expect report_of(readings_of(Sensor { noise: 0.028 }), six, limits).verdict
+    is :not_passed(:failed(_))
+  expect report_of(readings_of(Sensor { noise: 0.045 }), six, limits).verdict
+    is :not_passed(:retest(_))
+}
+
+type Tilt = Int where 0 <= it <= 1200
+type Noise = Int where 0 <= it <= 10
+
+// This goes by the module's output in floating point, and so checks the table of cosines too.
+test "a module that passes is within its limit, and one that points wrong isn't" (
+  tilt: Tilt,
+  noise: Noise,
+  limits: AngleLimits,
+  seed: Int,
+) {
+  var readings =
+    readings_of(Sensor { ..turned(F64(tilt) / 100.0), noise: F64(noise) / 1000.0 }, seed)
+  verdict = report_of(readings, six, limits).verdict
+  graded = verdict.calibration() else panic("it should be graded")
+  correct(graded.coefficients, edit readings)
+  if verdict is :passed(grade, _, _) {
+    limit = if grade is :a { limits.grade_a_angle } else { limits.grade_b_angle }
+    expect is_mostly_true(readings, F64(limit))
+  } else {
+    expect not is_mostly_true(readings, F64(limits.grade_b_angle) - 0.01)
+  }
+}
+
+fn is_mostly_true(output: [Reading], hundredths: F64) -> Bool {
+  [0, 1, 2, 3, 4, 5].all(i => {
+    within = output[six[i].first..six[i].end()].count(reading => {
+      point = vec3(F64(reading.x), F64(reading.y), F64(reading.z))
+      point.cross(axes[i]).length().atan2(point.dot(axes[i])).to_degrees() * 100.0 <= hundredths
+    })
+
+    within >= 30
+  })
+}

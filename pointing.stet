@@ -7,6 +7,7 @@ import ./directions { Direction }
 import ./poses { Pose }
 import ./references { Reference, are_inside, unreferenced_axes }
 import ./verdict { Calibration, Grade, Report, Verdict }
+import ./wiring { Wiring, find_mix_up }
 
 // How well a module points.
 pub data Pointing {
@@ -20,8 +21,9 @@ pub data Pointing {
 pub type PointingVerdict =
   // Program the module with these coefficients. The readings have been corrected.
   | passed(grade: Grade, calibration: Calibration, pointing: Pointing)
-  // Some reference's angle is too large for grade B. The readings have been corrected.
-  | points_wrong(calibration: Calibration, pointing: Pointing)
+  // Some reference's angle is too large for grade B. There's a wiring if undoing a swap or reversal
+  // of the axes would bring them all within that limit. The readings have been corrected.
+  | points_wrong(calibration: Calibration, pointing: Pointing, wiring: Wiring?)
   // The references with these numbers have too few undisturbed readings, and these of +x, -x, +y,
   // -y, +z and -z have no reference. One list may be empty. The readings are unchanged.
   | retest(unusable: List<Size>, missing: List<Direction>)
@@ -37,7 +39,7 @@ pub data PointingReport {
 // Returns none unless the module was graded.
 pub fn PointingVerdict.calibration(self) -> Calibration? {
   match self {
-    :passed(_, calibration, _) | :points_wrong(calibration, _) => calibration
+    :passed(_, calibration, _) | :points_wrong(calibration, _, _) => calibration
     :not_passed(verdict) => verdict.calibration()
     :retest(_, _) => none
   }
@@ -65,7 +67,9 @@ pub fn judge_pointing(
   worst_reference = angles.find_max_by(angle => angle) else panic("each axis has a reference")
   worst = angles[worst_reference]
   pointing = Pointing { angles, worst_reference }
-  if worst > limits.grade_b_angle { return :points_wrong(calibration, pointing) }
+  if worst > limits.grade_b_angle {
+    return :points_wrong(calibration, pointing, find_mix_up(poses, limits.grade_b_angle))
+  }
 
   :passed(if worst <= limits.grade_a_angle { grade } else { :b }, calibration, pointing)
 }

@@ -53,7 +53,7 @@ fn report_of(
   expect readings == if report.verdict is :retest(_, _) { raw } else { corrected[..] }
   match report.verdict {
     :passed(:a, graded, _) => expect plain.verdict == :passed(:a, graded)
-    :passed(:b, graded, _) | :points_wrong(graded, _) =>
+    :passed(:b, graded, _) | :points_wrong(graded, _, _) =>
       expect plain.verdict is :passed(_, same) and same == graded
     :retest(_, _) => expect plain.verdict is :passed(_, _)
     :not_passed(same) => expect same == plain.verdict and same is not :passed(_, _)
@@ -69,7 +69,8 @@ fn outcome(
 ) -> Text {
   match report_of(raw, references, limits).verdict {
     :passed(grade, _, found) => "{grade.name} {found.angles} worst {found.worst_reference}"
-    :points_wrong(_, found) => "wrong {found.angles} worst {found.worst_reference}"
+    :points_wrong(_, found, none) => "wrong {found.angles} worst {found.worst_reference}"
+    :points_wrong(_, found, some(wiring)) => "wired {wiring.x} {wiring.y} {wiring.z} {found.angles}"
     :retest(unusable, missing) => "retest {unusable} {missing}"
     :not_passed(_) => "not passed"
   }
@@ -106,6 +107,39 @@ test grade_under {
 test "limits of zero pass a perfect module" {
   limits = AngleLimits { grade_a_angle: 0, grade_b_angle: 0 }
   expect report_of(readings_of(perfect), six, limits).verdict is :passed(:a, _, _)
+}
+
+// A perfect module whose x, y and z measure the field along these of `axes`.
+fn wired(x: Size, y: Size, z: Size) -> Text {
+  outcome(readings_of(Sensor { ..perfect, distortion: [axes[x], axes[y], axes[z]] }))
+}
+
+test wired {
+  1, 2, 4 => "wired -x +y +z [18000, 18000, 0, 0, 0, 0]"
+  2, 1, 4 => "wired +y -x +z [9000, 9000, 9000, 9000, 0, 0]"
+  2, 5, 0 => "wired +y -z +x [9000, 9000, 9000, 9000, 9000, 9000]"
+}
+
+test "each swap or reversal is named, through a module's metal, noise and spikes" {
+  (x, y, z) = (each(0..6), each(0..6), each(0..6))
+  if x / 2 == y / 2 or y / 2 == z / 2 or z / 2 == x / 2 or (x, y, z) == (0, 2, 4) { return }
+
+  measured = path().map(field => vec3(field.dot(axes[x]), field.dot(axes[y]), field.dot(axes[z])))
+  var rng = random.new(1), raw = Sensor {}.read(measured, edit rng)
+  disturb(edit raw, 20, 900.0, 9000.0, edit rng)
+  names = ["+x", "-x", "+y", "-y", "+z", "-z"]
+  expect outcome(raw).starts_with("wired {names[x]} {names[y]} {names[z]} ")
+}
+
+test "a swap is named only if undoing it brings every reference within grade B's limit" {
+  expect turned_by(92.9).starts_with("wired -y +x +z ")
+  expect turned_by(93.1).starts_with("wrong ")
+
+  // The last reference is wrong in a way that the reversal of x doesn't explain.
+  var raw = readings_of(Sensor { ..perfect, distortion: [axes[1], axes[2], axes[4]] })
+  for edit reading in raw[1229..] { reading = Reading { x: 1800, y: 0, z: -2400 } }
+
+  expect outcome(raw) == "wrong [18000, 18000, 0, 0, 0, 3687] worst 0"
 }
 
 // A perfect module, except for the last `count` readings of reference 0.
@@ -149,7 +183,7 @@ test "long or many good references in the same direction don't outweigh a bad on
   raw = ending_with(11, 2400, 1800) + List.filled(6000, Reading { x: 3000, y: 0, z: 0 })
   count = each(3, 6000)
   more = List.filled_by(6000 / count, i => Reference { ..six[0], first: 1240 + i * count, count })
-  expect report_of(raw, more + six).verdict is :points_wrong(_, found)
+  expect report_of(raw, more + six).verdict is :points_wrong(_, found, none)
     and found.worst_reference == more.size
 }
 

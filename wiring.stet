@@ -1,0 +1,67 @@
+// Finds the swap or reversal of axes that explains why a module points wrong.
+
+import ./angles { Angle, Component, Vector }
+import ./poses { Pose }
+
+// It prints as "+x" or "-z".
+pub table SignedAxis | sign: Int | letter: Char {
+  plus_x             | 1         | 'x'
+  minus_x            | -1        | 'x'
+  plus_y             | 1         | 'y'
+  minus_y            | -1        | 'y'
+  plus_z             | 1         | 'z'
+  minus_z            | -1        | 'z'
+}
+
+pub SignedAxis is Shown {
+  fn text(self) -> Text {
+    if @sign > 0 { "+{@letter}" } else { "-{@letter}" }
+  }
+}
+
+// What each of a module's axes really measures. If `x` is +y, its x reads the field along y.
+pub data Wiring { x: SignedAxis, y: SignedAxis, z: SignedAxis }
+
+const as_designed = Wiring { x: :plus_x, y: :plus_y, z: :plus_z }
+
+// Whether it's one of the 47 ways to swap or reverse the axes.
+pub fn Wiring.is_mix_up(self) -> Bool {
+  self != as_designed
+    and @x.letter != @y.letter
+    and @y.letter != @z.letter
+    and @z.letter != @x.letter
+}
+
+// What a module that's wired this way reads in a field. A reading is as far from that as it would
+// be from the field, with the wiring undone.
+pub fn Wiring.read(self, field: Vector) -> Vector {
+  Vector { x: @x.read(field), y: @y.read(field), z: @z.read(field) }
+}
+
+fn SignedAxis.read(self, field: Vector) -> Component {
+  match self {
+    :plus_x => field.x
+    :minus_x => -field.x
+    :plus_y => field.y
+    :minus_y => -field.y
+    :plus_z => field.z
+    :minus_z => -field.z
+  }
+}
+
+// Returns a mix-up whose undoing brings every pose within `limit`, if there's one. With a pose near
+// each axis there can't be two, since they'd be over 40 degrees apart at one of those.
+pub fn find_mix_up(poses: [Pose], limit: Angle) -> Wiring? {
+  mix_ups().first_where(wiring => poses.all(pose => pose.is_within(wiring.read(pose.truth), limit)))
+}
+
+fn mix_ups() -> List<Wiring> {
+  var all = List<Wiring>()
+  for x in SignedAxis.all {
+    for y in SignedAxis.all {
+      for z in SignedAxis.all { all.push(Wiring { x, y, z }) }
+    }
+  }
+
+  all.filter(wiring => wiring.is_mix_up())
+}

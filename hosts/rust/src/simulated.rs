@@ -1,7 +1,7 @@
 //! A module in a fixture, simulated, for the demo and the tests.
-use crate::Fixture;
+use crate::{Fixture, PosedFixture};
 use std::f64::consts::TAU;
-use stet_compass::{Coefficients, Reading};
+use stet_compass::{Coefficients, Reading, Reference};
 
 /// The field at the station, in a nominal module's counts.
 pub const FIELD: i64 = 3000;
@@ -37,6 +37,15 @@ impl Default for Bench {
 }
 
 impl Bench {
+    /// A module whose sensor is soldered askew, so that its readings are turned about z.
+    pub fn askew(degrees: f64) -> Self {
+        let (sin, cos) = degrees.to_radians().sin_cos();
+        let usual = Bench::default();
+        let distortion =
+            usual.distortion.map(|[x, y, z]| [x * cos + y * sin, y * cos - x * sin, z]);
+        Bench { distortion, ..usual }
+    }
+
     /// Returns a number from -1 to 1.
     fn random(&mut self) -> f64 {
         self.random_state = self.random_state.wrapping_mul(6364136223846793005).wrapping_add(1);
@@ -71,5 +80,18 @@ impl Fixture for Bench {
 
     fn program(&mut self, coefficients: &Coefficients) {
         self.programmed = Some(*coefficients);
+    }
+}
+
+impl PosedFixture for Bench {
+    /// Takes 40 readings each at +x, -x, +y, -y, +z and -z.
+    fn hold_poses(&mut self, readings: &mut Vec<Reading>) -> Vec<Reference> {
+        let poses = [[1, 0, 0], [-1, 0, 0], [0, 1, 0], [0, -1, 0], [0, 0, 1], [0, 0, -1]];
+        let hold = |pose @ [x, y, z]: [i16; 3]| {
+            let (first, count) = (readings.len(), 40);
+            readings.extend((0..count).map(|_| self.read(pose.map(f64::from), self.noise)));
+            Reference { first, count, direction: Reading { x, y, z } }
+        };
+        poses.map(hold).into()
     }
 }

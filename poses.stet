@@ -1,11 +1,52 @@
 // Measures where a module pointed during one reference.
 
-import ./angles { Angle, Vector, half_turn, points_within }
+import ./angles { Angle, Vector, half_turn, half_turn_is_within, points_within, wider_is_within }
 import ./arithmetic { Correction, Reading }
-import ./coverage { readings_needed }
+import ./coverage { is_enough, readings_needed }
 import ./criteria { Criteria }
 import ./references { Reference }
-import ./survey { undisturbed }
+import ./survey { is_disturbed, undisturbed }
+
+// Whether three quarters of all a reference's readings are undisturbed, and within `limit` of a
+// direction once they're corrected.
+pub spec fn is_mostly_within(
+  reference: Reference,
+  toward: Vector,
+  limit: Angle,
+  readings: [Reading],
+  correction: Correction,
+  criteria: Criteria,
+) -> Bool {
+  4 * count_within(reference.among(readings), toward, limit, correction, criteria)
+    >= 3 * reference.count
+}
+
+spec fn count_within(
+  readings: [Reading],
+  toward: Vector,
+  limit: Angle,
+  correction: Correction,
+  criteria: Criteria,
+) -> Int {
+  readings.count(raw => {
+    not is_disturbed(raw, correction, criteria)
+      and points_within(correction.apply(raw), toward, limit)
+  })
+}
+
+// Whether over a quarter of a reference's readings are disturbed, or it has fewer others than a
+// direction needs. `all_disturbed` is the number in the whole tumble.
+pub spec fn is_unusable(
+  reference: Reference,
+  all_disturbed: Int,
+  readings: [Reading],
+  correction: Correction,
+  criteria: Criteria,
+) -> Bool {
+  disturbed = reference.among(readings).count(raw => is_disturbed(raw, correction, criteria))
+  4 * disturbed > reference.count
+    or not is_enough(reference.count - disturbed, all_disturbed, criteria)
+}
 
 // What the programmed module would have reported during a reference.
 pub data Pose {
@@ -25,12 +66,38 @@ pub fn Pose.of(
 ) -> Pose {
   require reference.end() <= readings.size
 
-  stretch = readings[reference.first..reference.end()]
-  Pose {
-    truth: Vector.of(reference.direction),
-    count: reference.count,
-    kept: stretch.filter_map(raw => undisturbed(raw, correction, criteria)),
+  claim result.truth == Vector.of(reference.direction)
+  claim every disturbed: Size {
+    result.is_usable(disturbed, criteria)
+      == not is_unusable(reference, disturbed, readings, correction, criteria)
   }
+
+  claim every toward: Vector {
+    every limit: Angle {
+      result.is_within(toward, limit)
+        == is_mostly_within(reference, toward, limit, readings, correction, criteria)
+    }
+  }
+
+  stretch = readings[reference.first..reference.end()]
+  var kept = List<Reading>()
+  for at, raw in stretch {
+    // Each reading so far is either kept or disturbed.
+    invariant kept.size + stretch[..at].count(done => is_disturbed(done, correction, criteria))
+      == at
+
+    // The kept ones point as the corrected readings do.
+    invariant every toward: Vector {
+      every limit: Angle {
+        kept.count(reading => points_within(reading, toward, limit))
+          == count_within(stretch[..at], toward, limit, correction, criteria)
+      }
+    }
+
+    if undisturbed(raw, correction, criteria) is some(corrected) { kept.push(corrected) }
+  }
+
+  Pose { truth: Vector.of(reference.direction), count: reference.count, kept }
 }
 
 // `disturbed` is the number in the whole tumble.
@@ -46,7 +113,37 @@ pub fn Pose.is_within(self, toward: Vector, limit: Angle) -> Bool {
 
 // Returns the smallest angle from the truth that three quarters of a usable pose are within.
 pub fn Pose.angle(self) -> Angle {
-  half_turn.partition_point(limit => not @is_within(@truth, limit))
+  require @is_most(@kept.size)
+
+  claim every limit: Angle { (result <= limit) == @is_within(@truth, limit) }
+
+  angle = half_turn.partition_point(limit => not @is_within(@truth, limit))
+  prove every reading in @kept { points_within(reading, @truth, half_turn) } by {
+    half_turn_is_within(reading, @truth)
+  }
+
+  prove @is_within(@truth, angle)
+  prove every limit: Angle { (angle <= limit) == @is_within(@truth, limit) } by {
+    if angle <= limit {
+      wider_holds(self, angle, limit)
+    } else {
+      wider_holds(self, limit, angle - 1)
+    }
+  }
+
+  angle
 }
 
-fn Pose.is_most(self, part: Size) -> Bool { 4 * part >= 3 * @count }
+// A pose that's within one limit is within any wider one.
+proof fn wider_holds(pose: Pose, narrow: Angle, wide: Angle) {
+  require narrow <= wide
+  claim if pose.is_within(pose.truth, narrow) { pose.is_within(pose.truth, wide) }
+
+  prove every reading in pose.kept {
+    if points_within(reading, pose.truth, narrow) { points_within(reading, pose.truth, wide) }
+  } by {
+    wider_is_within(reading, pose.truth, narrow, wide)
+  }
+}
+
+pub fn Pose.is_most(self, part: Size) -> Bool { 4 * part >= 3 * @count }

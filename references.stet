@@ -17,6 +17,10 @@ pub data Reference {
 // The position just after its last reading.
 pub fn Reference.end(self) -> Int { @first + @count }
 
+pub spec fn Reference.among(self, readings: [Reading]) -> [Reading] {
+  if @first + @count <= readings.size { readings[@first..@first + @count] } else { [] }
+}
+
 // Whether every reference lies within a list of this many readings.
 pub fn are_inside(references: [Reference], size: Size) -> Bool {
   claim result == every reference in references { reference.first + reference.count <= size }

@@ -52,16 +52,22 @@ fn SignedAxis.read(self, field: Vector) -> Component {
 // Returns a mix-up whose undoing brings every pose within `limit`, if there's one. With a pose near
 // each axis there can't be two, since they'd be over 40 degrees apart at one of those.
 pub fn find_mix_up(poses: [Pose], limit: Angle) -> Wiring? {
+  claim if result is some(found) { found.explains(poses, limit) }
+  claim if result is none {
+    every wiring: Wiring { not wiring.explains(poses, limit) }
+  }
+
   mix_ups().first_where(wiring => poses.all(pose => pose.is_within(wiring.read(pose.truth), limit)))
 }
 
-fn mix_ups() -> List<Wiring> {
-  var all = List<Wiring>()
-  for x in SignedAxis.all {
-    for y in SignedAxis.all {
-      for z in SignedAxis.all { all.push(Wiring { x, y, z }) }
-    }
-  }
+pub spec fn Wiring.explains(self, poses: [Pose], limit: Angle) -> Bool {
+  @is_mix_up() and every pose in poses { pose.is_within(@read(pose.truth), limit) }
+}
 
+fn mix_ups() -> List<Wiring> {
+  claim every wiring: Wiring { result.has(wiring) == wiring.is_mix_up() }
+
+  axes = SignedAxis.all
+  all = axes.flat_map(x => axes.flat_map(y => axes.map(z => Wiring { x, y, z })))
   all.filter(wiring => wiring.is_mix_up())
 }

@@ -72,15 +72,25 @@ type Falling = [SquaredCosine; half_turn + 1]
 // the rounding of a step can make up.
 const tangent = 174_532_900
 
+type Coordinate = Int where 0 <= it <= 2 * one
+
 // Turns a point about the origin, in steps of just under a hundredth of a degree.
 fn tabulate() -> [SquaredCosine; half_turn + 1] {
-  var squares = [SquaredCosine(-one); half_turn + 1], x: i128 = one, y: i128 = 0
+  var squares = [SquaredCosine(-one); half_turn + 1], x: Coordinate = one, y: Coordinate = 0
   for angle in 0..right_angle {
-    squared_sine = Int(y * y * one / (x * x + y * y))
+    if x == 0 { panic("the point hasn't yet turned a right angle") }
+    squared_sine = Int(i128(y) * y * one / (i128(x) * x + i128(y) * y))
     squares[angle] = one - squared_sine
     squares[right_angle + angle] = -squared_sine
-    (x, y) = (x - y * tangent / one, y + x * tangent / one)
+    (x, y) = (moved(x, -y), moved(y, x))
   }
 
   squares
+}
+
+fn moved(along: Coordinate, across: Int) -> Coordinate {
+  proved require -2 * one <= across <= 2 * one
+
+  Coordinate.of(along + Int(i128(across) * tangent / one))
+    else panic("it stays near a quarter circle")
 }

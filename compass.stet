@@ -5,13 +5,15 @@
 
 must only panic explicitly
 
-import ./arithmetic { Reading, correct }
+import ./arithmetic { Reading, correct, is_module_output }
 import ./criteria { AngleLimits, Criteria }
 import ./directions { Direction, nowhere }
 import ./doubt { all_toward, capped_error_toward, count_failing, is_doubtful }
 import ./fit/search { Search }
 import ./fit/support { is_determined }
 import ./pointing { PointingReport, judge_pointing }
+import ./pointing_rules
+import ./poses { output_points_true, points_true }
 import ./references { Reference, are_apart, are_inside }
 import ./rules
 import ./survey { count_toward, error_toward, is_within }
@@ -152,10 +154,61 @@ export fn calibrate_with_references(
   require are_inside(references, readings.size), "a reference is outside the readings"
   require are_apart(references), "two references overlap"
 
-  tumble = report_on(readings, criteria)
-  verdict = judge_pointing(tumble, readings, criteria, references, limits)
+  spec raw = old readings
+  spec tumble = report_on(raw, criteria)
+
+  claim never panics
+  claim terminates
+
+  claim result.disturbed == tumble.disturbed
+  claim pointing_rules.follows_the_tumble(result.verdict, tumble)
+  claim pointing_rules.names_the_unusable(result.verdict, tumble, raw, criteria, references)
+  claim pointing_rules.names_the_unreferenced(result.verdict, references)
+  claim pointing_rules.measures_each_angle(result.verdict, raw, criteria, references)
+  claim pointing_rules.finds_the_worst_reference(result.verdict)
+  claim pointing_rules.grades_by_the_angles(result.verdict, tumble, limits)
+  claim pointing_rules.names_the_mix_up(result.verdict, raw, criteria, references, limits)
+
+  claim if result.verdict.calibration() is some(graded) {
+    readings.size == raw.size
+      and every i, reading in raw { is_module_output(graded.coefficients, reading, readings[i]) }
+  } else {
+    readings == raw
+  }
+
+  // The rest are about harm.
+
+  // References never improve a verdict or a grade, or change a coefficient.
+  claim if result.verdict is :passed(grade, graded, _) {
+    tumble.verdict is :passed(before, same) and same == graded and (grade is :b or before is :a)
+  }
+
+  // A module that passes was checked both ways along each axis.
+  claim if result.verdict is :passed(_, _, _) {
+    every direction: Direction {
+      direction.x.abs() + direction.y.abs() + direction.z.abs() != 1
+        or any reference in references { Direction.of(reference.direction) == direction }
+    }
+  }
+
+  // What it will report is within its grade's limit, on three quarters of each reference.
+  claim if result.verdict is :passed(grade, _, _) {
+    limit = if grade is :a { limits.grade_a_angle } else { limits.grade_b_angle }
+    every reference in references { points_true(reference, limit, readings) }
+  } by {
+    if result.verdict is :passed(best, graded, found) {
+      spec widest = if best is :a { limits.grade_a_angle } else { limits.grade_b_angle }
+      prove every number, reference in references { points_true(reference, widest, readings) } by {
+        prove found.angles[number] <= widest
+        output_points_true(reference, widest, raw, readings, graded.coefficients, criteria)
+      }
+    }
+  }
+
+  plain = report_on(readings, criteria)
+  verdict = judge_pointing(plain, readings, criteria, references, limits)
   if verdict.calibration() is some(graded) { correct(graded.coefficients, edit readings) }
-  PointingReport { verdict, disturbed: tumble.disturbed }
+  PointingReport { verdict, disturbed: plain.disturbed }
 }
 
 // Calibrates a copy, since the references may yet call for a retest.

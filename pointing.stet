@@ -4,6 +4,7 @@ import ./angles { Angle }
 import ./arithmetic { Reading }
 import ./criteria { AngleLimits, Criteria }
 import ./directions { Direction }
+import ./pointing_rules
 import ./poses { Pose }
 import ./references { Reference, are_inside, unreferenced_axes }
 import ./verdict { Calibration, Grade, Report, Verdict }
@@ -38,6 +39,15 @@ pub data PointingReport {
 
 // Returns none unless the module was graded.
 pub fn PointingVerdict.calibration(self) -> Calibration? {
+  // This decides whether the readings are corrected, both in the code and in its claims.
+  claim (result is not none)
+    == (self is :passed(_, _, _) | :points_wrong(_, _, _) | :not_passed(:passed(_, _) | :failed(_)))
+  claim if self is :passed(_, graded, _)
+      | :points_wrong(graded, _, _)
+      | :not_passed(:failed(graded)) {
+    result == graded
+  }
+
   match self {
     :passed(_, calibration, _) | :points_wrong(calibration, _, _) => calibration
     :not_passed(verdict) => verdict.calibration()
@@ -55,14 +65,27 @@ pub fn judge_pointing(
 ) -> PointingVerdict {
   require are_inside(references, raw.size)
 
+  claim never panics
+  claim pointing_rules.follows_the_tumble(result, tumble)
+  claim pointing_rules.names_the_unusable(result, tumble, raw, criteria, references)
+  claim pointing_rules.names_the_unreferenced(result, references)
+  claim pointing_rules.measures_each_angle(result, raw, criteria, references)
+  claim pointing_rules.finds_the_worst_reference(result)
+  claim pointing_rules.grades_by_the_angles(result, tumble, limits)
+  claim pointing_rules.names_the_mix_up(result, raw, criteria, references, limits)
+
   :passed(grade, calibration) = tumble.verdict else return :not_passed(tumble.verdict)
 
   correction = calibration.coefficients.widened()
+  prove every reference in references { reference.end() <= raw.size }
   poses = references.map(reference => Pose.of(reference, raw, correction, criteria))
   unusable = unusable_among(poses, tumble.disturbed.size, criteria)
   missing = unreferenced_axes(references)
   if not unusable.is_empty() or not missing.is_empty() { return :retest(unusable, missing) }
 
+  prove every number, pose in poses { not unusable.has(number) and pose.is_most(pose.kept.size) }
+  prove not missing.has(Direction { x: 1, y: 0, z: 0 })
+  prove references.size > 0
   angles = poses.map(pose => pose.angle())
   worst_reference = angles.find_max_by(angle => angle) else panic("each axis has a reference")
   worst = angles[worst_reference]
@@ -75,6 +98,11 @@ pub fn judge_pointing(
 }
 
 fn unusable_among(poses: [Pose], disturbed: Size, criteria: Criteria) -> List<Size> {
+  claim every number in result { number < poses.size }
+  claim every number, pose in poses {
+    result.has(number) == not pose.is_usable(disturbed, criteria)
+  }
+
   var unusable = List<Size>()
   for number, pose in poses {
     if not pose.is_usable(disturbed, criteria) { unusable.push(number) }

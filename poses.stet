@@ -1,7 +1,7 @@
 // Measures where a module pointed during one reference.
 
 import ./angles { Angle, Vector, half_turn, half_turn_is_within, points_within, wider_is_within }
-import ./arithmetic { Correction, Reading }
+import ./arithmetic { Coefficients, Correction, Reading, is_module_output }
 import ./coverage { is_enough, readings_needed }
 import ./criteria { Criteria }
 import ./references { Reference }
@@ -147,3 +147,67 @@ proof fn wider_holds(pose: Pose, narrow: Angle, wide: Angle) {
 }
 
 pub fn Pose.is_most(self, part: Size) -> Bool { 4 * part >= 3 * @count }
+
+// Whether a module's output is within `limit` of the truth on three quarters of a reference. It
+// says nothing of disturbance, except that a reading of zero has no angle.
+pub spec fn points_true(reference: Reference, limit: Angle, output: [Reading]) -> Bool {
+  4 * count_true(reference.among(output), Vector.of(reference.direction), limit)
+    >= 3 * reference.count
+}
+
+spec fn count_true(output: [Reading], truth: Vector, limit: Angle) -> Int {
+  output.count(
+    reading => reading != Reading { x: 0, y: 0, z: 0 } and points_within(reading, truth, limit)
+  )
+}
+
+// What's measured of the raw readings holds of the programmed module's output.
+pub proof fn output_points_true(
+  reference: Reference,
+  limit: Angle,
+  readings: [Reading],
+  output: [Reading],
+  stored: Coefficients,
+  criteria: Criteria,
+) {
+  require output.size == readings.size
+  require every i, raw in readings { is_module_output(stored, raw, output[i]) }
+  require is_mostly_within(
+    reference,
+    Vector.of(reference.direction),
+    limit,
+    readings,
+    stored.widened(),
+    criteria,
+  )
+  claim points_true(reference, limit, output)
+
+  kept_are_output(
+    reference.among(readings),
+    reference.among(output),
+    Vector.of(reference.direction),
+    limit,
+    stored,
+    criteria,
+  )
+}
+
+proof fn kept_are_output(
+  readings: [Reading],
+  output: [Reading],
+  truth: Vector,
+  limit: Angle,
+  stored: Coefficients,
+  criteria: Criteria,
+) {
+  require output.size == readings.size
+  require every i, raw in readings { is_module_output(stored, raw, output[i]) }
+  claim count_within(readings, truth, limit, stored.widened(), criteria)
+    <= count_true(output, truth, limit)
+
+  if readings.size > 0 {
+    last = readings.size - 1
+    prove output[last] == stored.widened().apply(readings[last])
+    kept_are_output(readings[..last], output[..last], truth, limit, stored, criteria)
+  }
+}

@@ -35,7 +35,6 @@ pub proof fn wider_is_within(reading: Reading, toward: Vector, narrow: Angle, wi
   lengths = from.dot(from) * toward.dot(toward)
   cosines_fall(narrow, wide)
   prove lengths >= 0
-  prove lengths * squared_cosines[wide] <= lengths * squared_cosines[narrow]
 }
 
 proof fn cosines_fall(narrow: Angle, wide: Angle) {
@@ -52,9 +51,10 @@ pub proof fn half_turn_is_within(reading: Reading, toward: Vector) {
 
   (a, b) = (Vector.of(reading), toward)
   (x, y, z) = (a.y * b.z - a.z * b.y, a.z * b.x - a.x * b.z, a.x * b.y - a.y * b.x)
+
+  // The dot product falls short of the lengths by the square of the cross product.
   prove a.dot(a) * b.dot(b) == a.dot(b) * a.dot(b) + x * x + y * y + z * z
   prove a.dot(a) * b.dot(b) >= a.dot(b) * a.dot(b)
-  prove squared_cosines[half_turn] == -one
 }
 
 const one = 1_000_000_000_000

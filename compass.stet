@@ -199,7 +199,6 @@ export fn calibrate_with_references(
     if result.verdict is :passed(best, graded, found) {
       spec widest = if best is :a { limits.grade_a_angle } else { limits.grade_b_angle }
       prove every number, reference in references { points_true(reference, widest, readings) } by {
-        prove found.angles[number] <= widest
         output_points_true(reference, widest, raw, readings, graded.coefficients, criteria)
       }
     }

@@ -122,7 +122,6 @@ pub fn Pose.angle(self) -> Angle {
     half_turn_is_within(reading, @truth)
   }
 
-  prove @is_within(@truth, angle)
   prove every limit: Angle { (angle <= limit) == @is_within(@truth, limit) } by {
     if angle <= limit {
       wider_holds(self, angle, limit)

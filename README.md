@@ -3,10 +3,11 @@
 Calibrates compass modules, for a test station that's written in Rust. The station passes in the
 raw readings of a tumbled module. The library rejects the disturbed ones, fits an ellipsoid, rounds
 its correction to the integers that the module stores, and grades the module by what those integers
-do to the readings. Turning and programming the module stay with the station.
+do to the readings. If the fixture knows where the field points, it also checks that the module
+points that way. Turning and programming the module stay with the station.
 
 ## Try it
-Build the crate, and run the small station in hosts/rust on five simulated modules:
+Build the crate, and run the small station in hosts/rust on some simulated modules:
 
     stet release compass.stet --lib rust -o dist/rust
     cargo run --quiet --manifest-path hosts/rust/Cargo.toml
@@ -18,6 +19,11 @@ very noisy module  FAIL 2.90% off toward +y
 weak z axis        REFUSED can't store GainZz = 40959
 fixture jams once  RETEST missing -z
 fixture jams once  PASS grade A, at worst 0.32% off, toward +z
+
+With references:
+good module        PASS grade A, at worst 0.30 degrees off at reference 0
+soldered askew     POINTS WRONG 30.20 degrees off at reference 0
+reel backward      POINTS WRONG x measures -x, y measures -y, z measures +z
 ```
 
 ## Call it
@@ -87,6 +93,8 @@ skips 37 degrees is about a third of the time. The largest cap that can go unnot
 53 degrees, which is a fifth of the sphere. There can be many gaps, since 26 poses are enough.
 
 ### Stops
+**The station has to read at least ten times in each direction, between stops.**
+
 Where the fixture lingers, the good part of a direction could outweigh a bad one. So errors and
 doubt are measured in four *views* of the tumble, and the worst result counts.
 1. All the readings.
@@ -116,6 +124,52 @@ directions could explain. That has its limits:
   short tumble with no stops.
 - A burst of five spikes or more during a stop counts as readings on the way.
 
+## Check where it points
+`calibrate` only looks at length, so a sensor that's askew or has an axis reversed can get grade A.
+`calibrate_with_references` catches those. A *reference* is a stretch of the readings during which
+the fixture held still, with the field's true direction in the module's axes, at any length.
+
+```rust
+let up = Reference { first: 1160, count: 40, direction: Reading { x: 0, y: 0, z: 1 } };
+let references = [east, west, north, south, up, down];
+let limits = AngleLimits::with_defaults();
+match calibrate_with_references(readings, &criteria, &references, &limits)?.verdict {
+    PointingVerdict::Passed { calibration, .. } => program(&calibration.coefficients),
+    PointingVerdict::PointsWrong { wiring: Some(w), .. } => println!("its x measures {}", w.x),
+    PointingVerdict::PointsWrong { pointing, .. } => println!("off by {:?}", pointing.angles),
+    PointingVerdict::Retest { unusable, missing } => println!("repeat {unusable:?} {missing:?}"),
+    PointingVerdict::NotPassed(verdict) => println!("{verdict:?}"),
+}
+```
+
+**References are trusted. So a fixture that misses its pose, or a magnet during one, can fail a good
+module.** They're numbered from 0, may be in any order, and may share a direction. They never change
+the fit, and their readings are still part of the tumble. A turned sensor isn't corrected.
+
+| Verdict | When, by default | The readings |
+|-|-|-|
+| `NotPassed` | `calibrate` doesn't pass the module. This holds its verdict | as it leaves them |
+| `Retest` | A reference is unusable, or one of +x, -x, +y, -y, +z and -z has none | unchanged |
+| `PointsWrong` | A reference's angle is over 3 degrees | corrected |
+| `Passed` | Otherwise: grade A if `calibrate` gives A and no angle is over 1.5 degrees, or else B | corrected |
+
+A reference's *angle* is the smallest that three quarters of all its readings are within, once
+they're corrected. A disturbed reading is never within any. Angles are in hundredths of a degree,
+rounded up, and may be one more than that. `AngleLimits` holds both limits, which can be up to
+1,000.
+
+A reference is *unusable* if over a quarter of its readings are disturbed, or if it has fewer
+undisturbed ones than a direction needs. That's 3, and also more than a 26th of the number that were
+disturbed in the whole tumble. **So a very long, disturbed tumble needs longer references.** To
+finish a retest by adding readings, leave the unusable references out of the list.
+
+`PointsWrong` has a `wiring` if undoing one of the 47 ways to swap or reverse the axes would bring
+every reference within grade B's limit. It says which signed axis each of the module's axes really
+measures.
+
+Bad limits, a direction of zero, or a stretch that's empty, outside the list or overlaps another are
+an `InvalidArgument`, and nothing changes. A million readings in references add up to about 0.2 s.
+
 ## What's proved
 These hold of `calibrate`, for any readings and criteria. rules.stet has the exact rules.
 - It returns, and neither it nor `correct` ever panics, unless memory runs out.
@@ -138,9 +192,28 @@ These hold of `calibrate`, for any readings and criteria. rules.stet has the exa
   errors over the limit on disturbance counted as that limit. That too holds in every view.
 - Cutting the pauses out leaves each spot as many readings as it had, up to one limit for all spots.
 
+These hold of `calibrate_with_references`, for any arguments that it accepts. pointing_rules.stet
+has the exact rules.
+- It returns and never panics, unless memory runs out.
+- It lists the same disturbed readings as `calibrate`, and hands on any verdict but a pass.
+  References never improve a verdict or a grade, or change a coefficient or an error.
+- Otherwise an unusable reference or an axis with none always means a retest, which names just
+  those.
+- A graded module's readings are replaced by the same formula, and any other's are unchanged.
+- Each angle is the smallest that three quarters of that reference's readings are within, the worst
+  is the first of the largest, and the verdict and grade follow from them as the table says.
+- A module that passes has a reference each way along each axis. What it will report is within its
+  grade's limit on three quarters of every reference's readings.
+- A failure for pointing names a swap or reversal exactly when one would explain it, and the one
+  that it names does.
+
 ### Where the proofs stop
-- They're about a direction's mean and its share of disturbed readings, and not about each reading.
-  A fault in a small part of a direction can pass, with grade A.
+- "Within an angle" means one comparison in integers, against a table of cosines. That it agrees
+  with true angles is only tested, for every entry of the table and for generated readings.
+- What each swap or reversal does to a direction is only tested, for all 47. The check that
+  references don't overlap is only tested too.
+- Those on length are about a direction's mean and its share of disturbed readings, and not about
+  each reading. A fault in a small part of a direction can pass, with grade A.
 - The spots' shapes and the limit on their readings are only tested. With too high a limit, nothing
   would be cut, and the proofs would still hold.
 - Which readings are in views 3 and 4 is only tested, and empty views would meet the proofs. So
@@ -164,4 +237,4 @@ after correction are the ones that the fixture really reached. No real module ha
 It's only tested that a refusal gives each value under the right register's name, and that a
 correction that's too large to store is applied by the same formula when coverage is measured.
 The Rust station is tested, and so is the built crate, against firmware arithmetic and verdicts
-written in Rust. Criteria that come from Rust are checked on every call.
+written in Rust. Criteria, references and limits that come from Rust are checked on every call.

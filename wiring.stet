@@ -57,17 +57,18 @@ pub fn find_mix_up(poses: [Pose], limit: Angle) -> Wiring? {
     every wiring: Wiring { not wiring.explains(poses, limit) }
   }
 
-  mix_ups().first_where(wiring => poses.all(pose => pose.is_within(wiring.read(pose.truth), limit)))
+  // The list has all 47, and nothing else.
+  prove every wiring: Wiring { mix_ups.has(wiring) == wiring.is_mix_up() }
+  mix_ups.first_where(wiring => poses.all(pose => pose.is_within(wiring.read(pose.truth), limit)))
 }
 
 pub spec fn Wiring.explains(self, poses: [Pose], limit: Angle) -> Bool {
   @is_mix_up() and every pose in poses { pose.is_within(@read(pose.truth), limit) }
 }
 
-fn mix_ups() -> List<Wiring> {
-  claim every wiring: Wiring { result.has(wiring) == wiring.is_mix_up() }
+const mix_ups = all_wirings().filter(wiring => wiring.is_mix_up())
 
+fn all_wirings() -> List<Wiring> {
   axes = SignedAxis.all
-  all = axes.flat_map(x => axes.flat_map(y => axes.map(z => Wiring { x, y, z })))
-  all.filter(wiring => wiring.is_mix_up())
+  axes.flat_map(x => axes.flat_map(y => axes.map(z => Wiring { x, y, z })))
 }

@@ -1,6 +1,6 @@
 import ./arithmetic { Reading }
 
-expect mix_ups().size == 47
+expect mix_ups.size == 47
 expect SignedAxis.all.map(axis => axis.text()).join(" ") == "+x -x +y -y +z -z"
 
 test "a true direction at the end of its range can be reversed" {

@@ -80,10 +80,25 @@ test "a module whose metal is corrected points true" {
   expect outcome(readings_of(stretched)) == "a [0, 0, 0, 0, 0, 0] worst 0"
 }
 
-test "noise and spikes don't cost a good module grade A" (seed: Int) {
+fn with_spikes(seed: Int) -> List<Reading> {
   var rng = random.new(seed), raw = Sensor { ..perfect, noise: 0.003 }.read(path(), edit rng)
   disturb(edit raw, 20, 900.0, 9000.0, edit rng)
-  expect report_of(raw).verdict is :passed(:a, _, _)
+  raw
+}
+
+test "a good module with noise and spikes gets grade A" {
+  expect report_of(with_spikes(each(0..50))).verdict is :passed(:a, _, _)
+}
+
+test "wherever the spikes land, references don't cost a good module grade A" (seed: Int) {
+  var raw = with_spikes(seed)
+  is_a = report_of(raw).verdict is :passed(:a, _, _)
+  expect is_a == (calibrate(edit raw, usual).verdict is :passed(:a, _))
+}
+
+test "ten spikes that happen to land in one direction still mean the tumble's retest" {
+  expect report_of(with_spikes(88_046_829_568)).verdict
+    == :not_passed(:retest(:disturbed_directions([Direction { x: -1, y: 1, z: 1 }])))
 }
 
 fn turned_by(degrees: F64) -> Text { outcome(readings_of(turned(degrees))) }

@@ -1,19 +1,16 @@
 # Notes
 
 ## Open questions
-- **Does a reference need as many readings as a direction does in the same tumble, or just
-  `min_per_direction`?** The ticket says "fewer undisturbed ones than a direction needs", and a
-  direction also needs more than a 26th of the number that were disturbed. Assumed both, since that
-  errs toward a retest. It makes no difference under 78 disturbed readings, but 1,040 of them
-  anywhere in the tumble make a reference of 40 unusable.
+None.
 
 ## Rules that must always hold
 1. A module is graded on the very coefficients that it will store, by the integer arithmetic that
-   it will use.
+   it will use. With a gain step, those are the ones that are rounded to the step.
 2. A tumble that missed some directions always gets a retest that names them, and never a grade or
    a refusal. Coverage means the 26 directions. The one exception is README.md's passing magnet,
    whose readings aren't to be looked for by their order.
-3. A coefficient that doesn't fit its field is refused, and never clamped or wrapped.
+3. A coefficient that doesn't fit its field is refused, and never clamped or wrapped. That
+   includes a gain that only overflows once it's rounded to its step.
 4. A module that passes is accurate in every direction, however long the fixture lingered at a spot.
 5. Throwing samples out can't rescue a bad module: only those that are far off or clipped go, each
    is listed, and too many of them mean a retest. Too many in any one direction mean no pass, and a
@@ -29,8 +26,10 @@
     reference's readings, as the programmed module would report them, however long or many the other
     references are.
 11. References never improve a verdict or a grade, or change a coefficient.
-12. A station that's written for `calibrate` and `correct` still builds, and gets the same answers.
-    So their types get no new fields or cases.
+12. A station that gives no gain step still builds, and gets the same answers, with references or
+    without. So `calibrate`, `calibrate_with_references` and `correct` get no new arguments, and
+    their types no new fields or cases.
+13. Every gain that the station is given to program is a multiple of its step.
 
 ## Other rules
 - A direction also needs more undisturbed readings than a 26th of the number that were disturbed,
@@ -62,3 +61,11 @@
 - A reference only counts for the one of the 26 directions that its true direction is sorted into.
   So one toward +x+y is judged, but stands for neither +x nor +y.
 - A swap or reversal is undone on the corrected readings, and the fit isn't repeated.
+- A reference needs only `min_per_direction` undisturbed readings, however many were disturbed
+  elsewhere in the tumble.
+- A gain step is 1, 2, 4, 8, 16, 32, 64, 128 or 256, and any other is an `InvalidArgument`. Each
+  gain is the whole number that it would be with no step, rounded to the nearest multiple, and a tie
+  goes up. The offsets aren't fitted again.
+- With a step, the rounded gains also decide which readings are disturbed, and which direction each
+  is in. So a module that the rounding alone puts over `disturbed_error` gets a retest every time,
+  which can name directions that the fixture reached.

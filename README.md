@@ -159,9 +159,8 @@ rounded up, and may be one more than that. `AngleLimits` holds both limits, whic
 1,000.
 
 A reference is *unusable* if over a quarter of its readings are disturbed, or if it has fewer
-undisturbed ones than a direction needs. That's 3, and also more than a 26th of the number that were
-disturbed in the whole tumble. **So a very long, disturbed tumble needs longer references.** To
-finish a retest by adding readings, leave the unusable references out of the list.
+undisturbed ones than `min_per_direction`, which is 3 by default. To finish a retest by adding
+readings, leave the unusable references out of the list.
 
 `PointsWrong` has a `wiring` if undoing one of the 47 ways to swap or reverse the axes would bring
 every reference within grade B's limit. It says which signed axis each of the module's axes really

@@ -12,7 +12,7 @@ pub spec fn is_enough(count: Int, disturbed: Int, criteria: Criteria) -> Bool {
 }
 
 // How many undisturbed readings a direction needs, in a tumble that has this many disturbed ones.
-pub fn readings_needed(disturbed: Size, criteria: Criteria) -> Int {
+fn readings_needed(disturbed: Size, criteria: Criteria) -> Int {
   max(criteria.min_per_direction, disturbed / 26 + 1)
 }
 

@@ -79,7 +79,7 @@ pub fn judge_pointing(
   correction = calibration.coefficients.widened()
   prove every reference in references { reference.end() <= raw.size }
   poses = references.map(reference => Pose.of(reference, raw, correction, criteria))
-  unusable = unusable_among(poses, tumble.disturbed.size, criteria)
+  unusable = unusable_among(poses, criteria)
   missing = unreferenced_axes(references)
   if not unusable.is_empty() or not missing.is_empty() { return :retest(unusable, missing) }
 
@@ -97,15 +97,13 @@ pub fn judge_pointing(
   :passed(if worst <= limits.grade_a_angle { grade } else { :b }, calibration, pointing)
 }
 
-fn unusable_among(poses: [Pose], disturbed: Size, criteria: Criteria) -> List<Size> {
+fn unusable_among(poses: [Pose], criteria: Criteria) -> List<Size> {
   claim every number in result { number < poses.size }
-  claim every number, pose in poses {
-    result.has(number) == not pose.is_usable(disturbed, criteria)
-  }
+  claim every number, pose in poses { result.has(number) == not pose.is_usable(criteria) }
 
   var unusable = List<Size>()
   for number, pose in poses {
-    if not pose.is_usable(disturbed, criteria) { unusable.push(number) }
+    if not pose.is_usable(criteria) { unusable.push(number) }
   }
 
   unusable

@@ -2,7 +2,7 @@ import random
 import vectors { vec3 }
 import ./arithmetic { correct }
 import ./compass { calibrate, calibrate_with_references }
-import ./simulated { Sensor, Vector, disturb, to_reading, undistorted }
+import ./simulated { Sensor, Vector, axes, axis_references, disturb, on_axes, spiral, undistorted }
 
 const usual = Criteria { field: 3000 }
 const perfect = Sensor { offset: Vector.zero(), distortion: undistorted, noise: 0.0 }
@@ -13,22 +13,9 @@ const stretched = Sensor {
   distortion: [vec3(1.25, 0.0, 0.0), undistorted[1], undistorted[2]],
 }
 
-const axes = undistorted.flat_map(axis => [axis, axis.scale(-1.0)])
+fn path() -> List<Vector> { spiral(1000) + on_axes(40) }
 
-// A spiral of 1,000 readings, and then 40 each at +x, -x, +y, -y, +z and -z.
-fn path() -> List<Vector> {
-  spiral = List.filled_by(1000, i => {
-    (z, angle) = (F64(2 * i + 1) / 1000.0 - 1.0, (F64(i) * 137.5078).to_radians())
-    across = (1.0 - z * z).sqrt()
-    vec3(across * angle.cos(), across * angle.sin(), z)
-  })
-
-  spiral + axes.flat_map(axis => List.filled(40, axis))
-}
-
-const six = List.filled_by(6, i => {
-  Reference { first: 1000 + 40 * i, count: 40, direction: to_reading(axes[i]) }
-})
+const six = axis_references(first: 1000, count: 40)
 
 fn readings_of(sensor: Sensor, seed: Int = 1) -> List<Reading> {
   var rng = random.new(seed)
@@ -176,6 +163,21 @@ test "a quarter of a reference may be disturbed, and no more" {
   count = each(10, 11)
   expect report_of(ending_with(count, 6000, 0)).disturbed
     == List.filled_by(count, i => Size(1040 - count + i))
+}
+
+test "a reference needs only the minimum, however many readings were disturbed elsewhere" {
+  var rng = random.new(1), raw = perfect.read(spiral(10_000) + on_axes(10), edit rng)
+  doubled = List.filled_by(500, i => Size(20 * i))
+  for at in doubled {
+    raw[at] = Reading { x: 2 * raw[at].x, y: 2 * raw[at].y, z: 2 * raw[at].z }
+  }
+
+  whole = axis_references(first: 10_000, count: 10)
+  expect report_of(raw, whole).disturbed == doubled
+  expect outcome(raw, whole) == "a [0, 0, 0, 0, 0, 0] worst 0"
+  expect outcome(raw, whole.map(one => Reference { ..one, count: 3 })).starts_with("a ")
+  expect outcome(raw, whole.map(one => Reference { ..one, count: 2 }))
+    == "retest [0, 1, 2, 3, 4, 5] []"
 }
 
 test "references are numbered by their place in the list" {

@@ -35,7 +35,7 @@ pub spec fn names_the_unusable(
   correction = graded.coefficients.widened()
   (every number, reference in references {
     (verdict is :retest(named, _) and named.has(number))
-      == is_unusable(reference, tumble.disturbed.size, raw, correction, criteria)
+      == is_unusable(reference, raw, correction, criteria)
   })
     and (if verdict is :retest(named, _) {
       every number in named { number < references.size }

@@ -2,7 +2,6 @@
 
 import ./angles { Angle, Vector, half_turn, half_turn_is_within, points_within, wider_is_within }
 import ./arithmetic { Coefficients, Correction, Reading, is_module_output }
-import ./coverage { is_enough, readings_needed }
 import ./criteria { Criteria }
 import ./references { Reference }
 import ./survey { is_disturbed, undisturbed }
@@ -34,18 +33,16 @@ spec fn count_within(
   })
 }
 
-// Whether over a quarter of a reference's readings are disturbed, or it has fewer others than a
-// direction needs. `all_disturbed` is the number in the whole tumble.
+// Whether over a quarter of a reference's readings are disturbed, or it has fewer others than the
+// criteria's minimum. The rest of the tumble has no say.
 pub spec fn is_unusable(
   reference: Reference,
-  all_disturbed: Int,
   readings: [Reading],
   correction: Correction,
   criteria: Criteria,
 ) -> Bool {
   disturbed = reference.among(readings).count(raw => is_disturbed(raw, correction, criteria))
-  4 * disturbed > reference.count
-    or not is_enough(reference.count - disturbed, all_disturbed, criteria)
+  4 * disturbed > reference.count or reference.count - disturbed < criteria.min_per_direction
 }
 
 // What the programmed module would have reported during a reference.
@@ -67,10 +64,7 @@ pub fn Pose.of(
   require reference.end() <= readings.size
 
   claim result.truth == Vector.of(reference.direction)
-  claim every disturbed: Size {
-    result.is_usable(disturbed, criteria)
-      == not is_unusable(reference, disturbed, readings, correction, criteria)
-  }
+  claim result.is_usable(criteria) == not is_unusable(reference, readings, correction, criteria)
 
   claim every toward: Vector {
     every limit: Angle {
@@ -100,9 +94,8 @@ pub fn Pose.of(
   Pose { truth: Vector.of(reference.direction), count: reference.count, kept }
 }
 
-// `disturbed` is the number in the whole tumble.
-pub fn Pose.is_usable(self, disturbed: Size, criteria: Criteria) -> Bool {
-  @is_most(@kept.size) and @kept.size >= readings_needed(disturbed, criteria)
+pub fn Pose.is_usable(self, criteria: Criteria) -> Bool {
+  @is_most(@kept.size) and @kept.size >= criteria.min_per_direction
 }
 
 // Whether three quarters of the readings are within `limit` of a direction. A disturbed one never

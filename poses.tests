@@ -36,26 +36,24 @@ test "a pose's angle is the one three quarters of the way up, with spikes last" 
   pose = pose_of(kinds)
   if in_order.get((3 * kinds.size).ceil_div(4) - 1) is some(expected) {
     expect pose.angle() == expected
-    expect pose.is_usable(0, limits) == (in_order.size >= 3)
+    expect pose.is_usable(limits) == (in_order.size >= 3)
   } else {
-    expect not pose.is_usable(0, limits) and not pose.is_within(pose.truth, half_turn)
+    expect not pose.is_usable(limits) and not pose.is_within(pose.truth, half_turn)
   }
 }
 
-fn is_usable_with(sound: Size, spikes: Size, in_tumble: Size, minimum: Int) -> Bool {
+fn is_usable_with(sound: Size, spikes: Size, minimum: Int) -> Bool {
   pose = pose_of(List.filled(sound, Kind.exact) + List.filled(spikes, Kind.spike))
-  pose.is_usable(in_tumble, Criteria { ..limits, min_per_direction: minimum })
+  pose.is_usable(Criteria { ..limits, min_per_direction: minimum })
 }
 
 test is_usable_with {
-  30, 10, 10, 3  => true
-  29, 10, 10, 3  => false
-  3, 1, 1, 3     => true
-  2, 0, 0, 3     => false
-  1, 0, 0, 1     => true
-  39, 1, 1, 40   => false
-  3, 0, 77, 3    => true
-  3, 0, 78, 3    => false
-  40, 0, 1039, 3 => true
-  40, 0, 1040, 3 => false
+  30, 10, 3 => true
+  29, 10, 3 => false
+  3, 1, 3   => true
+  3, 0, 3   => true
+  2, 0, 3   => false
+  1, 0, 1   => true
+  39, 1, 40 => false
+  40, 0, 40 => true
 }

@@ -5,6 +5,7 @@ import random { Rng }
 import vectors { Vec3, vec3 }
 import ./arithmetic { Reading }
 import ./directions { Direction }
+import ./references { Reference }
 
 pub type Vector = Vec3<F64>
 
@@ -49,6 +50,28 @@ pub fn tumble(count: Size, lowest: F64 = -1.0, highest: F64 = 1.0) -> List<Vecto
     angle = (F64(i) * 0.381_966_011_25).floor_mod(1.0) * tau
     across = (1.0 - z * z).sqrt()
     vec3(across * angle.cos(), across * angle.sin(), z)
+  })
+}
+
+// The same over the whole sphere, with the turn that the owner's cases give.
+pub fn spiral(count: Size) -> List<Vector> {
+  List.filled_by(count, i => {
+    (z, angle) = (F64(2 * i + 1) / F64(count) - 1.0, (F64(i) * 137.5078).to_radians())
+    across = (1.0 - z * z).sqrt()
+    vec3(across * angle.cos(), across * angle.sin(), z)
+  })
+}
+
+// +x, -x, +y, -y, +z and -z.
+pub const axes = undistorted.flat_map(axis => [axis, axis.scale(-1.0)])
+
+// A stop of `count` readings at each of those.
+pub fn on_axes(count: Size) -> List<Vector> { axes.flat_map(axis => List.filled(count, axis)) }
+
+// The references for those stops, if they begin at `first`.
+pub fn axis_references(first: Size, count: Size) -> List<Reference> {
+  List.filled_by(6, i => {
+    Reference { first: first + count * i, count, direction: to_reading(axes[i]) }
   })
 }
 

@@ -8,6 +8,11 @@ pub data Reading { x: i16, y: i16, z: i16 }
 // just under 2.
 export const unit_gain = 16_384
 
+// A module whose gain registers have no low bits can only store multiples of its step.
+pub type GainStep = Int
+  where it is 1 | 2 | 4 | 8 | 16 | 32 | 64 | 128 | 256,
+    "a gain step is a power of two from 1 to 256"
+
 // What a module stores. It subtracts the offsets from a reading, and multiplies the result by the
 // symmetric matrix of gains, in which `gain_xy` is also the gain from x to y.
 pub data Coefficients {
@@ -40,18 +45,21 @@ pub data Overflow { register: Register, value: i32 }
 // This is wide enough for the center of any ellipsoid that the fit considers.
 pub type WideOffset = i32 where -1_000_000 <= it <= 1_000_000
 
+// The same for its gains. The ends are multiples of every step, so rounding can't leave the range.
+pub type WideGain = i32 where -2_000_000_000 <= it <= 2_000_000_000
+
 // Coefficients that are rounded to integers, but may be too large to store. Coverage is judged on
 // these, so that a poor tumble gets a retest even when its coefficients would be refused.
 pub data Correction {
   offset_x: WideOffset,
   offset_y: WideOffset,
   offset_z: WideOffset,
-  gain_xx: i32,
-  gain_yy: i32,
-  gain_zz: i32,
-  gain_xy: i32,
-  gain_xz: i32,
-  gain_yz: i32,
+  gain_xx: WideGain,
+  gain_yy: WideGain,
+  gain_zz: WideGain,
+  gain_xy: WideGain,
+  gain_xz: WideGain,
+  gain_yz: WideGain,
 }
 
 // Replaces each reading with what a module that stores these coefficients would report for it.
@@ -125,6 +133,43 @@ pub fn Coefficients.widened(self) -> Correction {
     gain_xz: @gain_xz,
     gain_yz: @gain_yz,
   }
+}
+
+// Rounds each gain to the nearest multiple of `step`, and leaves the offsets as they are.
+pub fn Correction.rounded_to(self, step: GainStep) -> Correction {
+  claim is_rounding_of(self, step, result)
+  claim if step == 1 { result == self }
+
+  Correction {
+    ..self,
+    gain_xx: nearest_multiple(@gain_xx, step),
+    gain_yy: nearest_multiple(@gain_yy, step),
+    gain_zz: nearest_multiple(@gain_zz, step),
+    gain_xy: nearest_multiple(@gain_xy, step),
+    gain_xz: nearest_multiple(@gain_xz, step),
+    gain_yz: nearest_multiple(@gain_yz, step),
+  }
+}
+
+fn nearest_multiple(gain: WideGain, step: GainStep) -> WideGain {
+  claim is_nearest_multiple(result, gain, step)
+
+  i32((gain + step / 2).floor_div(step) * step)
+}
+
+pub spec fn is_rounding_of(exact: Correction, step: GainStep, rounded: Correction) -> Bool {
+  every register: Register {
+    if register is :offset_x | :offset_y | :offset_z {
+      rounded.get(register) == exact.get(register)
+    } else {
+      is_nearest_multiple(rounded.get(register), exact.get(register), step)
+    }
+  }
+}
+
+// Whether `multiple` is the multiple of `step` that's nearest to `gain`, with ties going up.
+spec fn is_nearest_multiple(multiple: Int, gain: Int, step: GainStep) -> Bool {
+  multiple % step == 0 and -step < 2 * (multiple - gain) <= step
 }
 
 // Returns the same numbers as a module stores them, or none if any of them doesn't fit.

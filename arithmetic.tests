@@ -68,3 +68,36 @@ test "each refused value is given under its own register's name" {
   expect names[..3].join(" ") == "offset_x=1 offset_y=2 offset_z=3"
   expect names[3..].join(" ") == "gain_xx=4 gain_yy=5 gain_zz=6 gain_xy=7 gain_xz=8 gain_yz=9"
 }
+
+test nearest_multiple {
+  13_107, 1           => 13_107
+  13_107, 2           => 13_108
+  13_107, 16          => 13_104
+  13_107, 64          => 13_120
+  -821, 2             => -820
+  -821, 64            => -832
+  127, 256            => 0
+  128, 256            => 256
+  -128, 256           => 0
+  -129, 256           => -256
+  32_767, 2           => 32_768
+  2_000_000_000, 256  => 2_000_000_000
+  -2_000_000_000, 256 => -2_000_000_000
+}
+
+test "all six gains are rounded to the step, and no offset is" {
+  exact = Correction {
+    offset_x: 501,
+    offset_y: -303,
+    offset_z: 207,
+    gain_xx: 13_107,
+    gain_yy: 16_425,
+    gain_zz: 20_000,
+    gain_xy: -821,
+    gain_xz: 95,
+    gain_yz: -96,
+  }
+
+  expect Register.all.map(register => exact.rounded_to(64).get(register))
+    == [501, -303, 207, 13_120, 16_448, 20_032, -832, 64, -64]
+}

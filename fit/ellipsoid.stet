@@ -1,7 +1,7 @@
 // Fits an ellipsoid to points by least squares, and rounds the correction that makes it a sphere.
 
 import vectors { Axis, vec3 }
-import ../arithmetic { Correction, Reading, WideOffset, unit_gain }
+import ../arithmetic { Correction, Reading, WideGain, WideOffset, unit_gain }
 import ../criteria { Field }
 import ./linear { Eigenpair, LeastSquares, Vector, eigenpairs }
 
@@ -163,23 +163,24 @@ fn round_offset(offset: F64) -> WideOffset {
     else panic("the center is within max_center")
 }
 
-fn Ellipsoid.gain(self, row: Axis, column: Axis, field: Field) -> i32 {
+fn Ellipsoid.gain(self, row: Axis, column: Axis, field: Field) -> WideGain {
   [u, v, w] = @semi_axes
   per_count = u.gain(row, column) + v.gain(row, column) + w.gain(row, column)
   round_gain(per_count * F64(field * unit_gain))
 }
 
-fn round_gain(gain: F64) -> i32 {
+fn round_gain(gain: F64) -> WideGain {
   proved require gain.abs() <= 2e9
 
-  i32(gain.round().to_int() else panic("the gain is finite"))
+  WideGain.of(gain.round().to_int() else panic("the gain is finite"))
+    else panic("the gain is within 2e9")
 }
 
 // What one semi-axis adds to an entry of the matrix that maps the ellipsoid onto a unit sphere.
 fn SemiAxis.gain(self, row: Axis, column: Axis) -> F64 {
   proved require is_in_range(self)
 
-  // Three of these, times the largest field and `unit_gain`, still fit in an i32.
+  // Three of these, times the largest field and `unit_gain`, still fit in a WideGain.
   claim result.abs() <= 1.01
 
   @direction.component(row) * @direction.component(column) / @length

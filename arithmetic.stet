@@ -27,6 +27,16 @@ pub data Coefficients {
   gain_yz: i16,
 }
 
+// Whether a module with this step can store all six gains.
+pub spec fn has_gains_in_steps(stored: Coefficients, step: GainStep) -> Bool {
+  stored.gain_xx % step == 0
+    and stored.gain_yy % step == 0
+    and stored.gain_zz % step == 0
+    and stored.gain_xy % step == 0
+    and stored.gain_xz % step == 0
+    and stored.gain_yz % step == 0
+}
+
 // One of the fields of Coefficients.
 pub type Register =
   | offset_x

@@ -5,7 +5,9 @@
 
 must only panic explicitly
 
-import ./arithmetic { Reading, correct, is_module_output }
+import ./arithmetic {
+  GainStep, Reading, correct, has_gains_in_steps, is_module_output, is_rounding_of,
+}
 import ./criteria { AngleLimits, Criteria }
 import ./directions { Direction, nowhere }
 import ./doubt { all_toward, capped_error_toward, count_failing, is_doubtful }
@@ -26,14 +28,31 @@ import ./views { views_of }
 // If it's graded, each reading is replaced with what the programmed module would report. After a
 // retest or a refusal they're unchanged, so the station can add more and call this again.
 export fn calibrate(edit readings: [Reading], criteria: Criteria) -> Report {
+  claim never panics
+  claim terminates
+  claim result == report_on(old readings, criteria, step: 1)
+  claim rules.corrects_all_or_none(result, old readings, readings)
+
+  calibrate_with_step(edit readings, criteria, step: 1)
+}
+
+// Does the same for a module that can only store gains that are multiples of `step`. Each gain is
+// rounded to the nearest of those, with ties going up, and the module is judged by the result.
+export fn calibrate_with_step(
+  edit readings: [Reading],
+  criteria: Criteria,
+  step: GainStep,
+) -> Report {
   spec raw = old readings
-  spec fit = propose(raw, criteria)
+  spec exact = propose(raw, criteria)
+  spec fit = exact.rounded_to(step)
   spec fitted = fit.correction
   spec views = views_of(raw, fitted, criteria)
 
   claim never panics
   claim terminates
 
+  claim is_rounding_of(exact.correction, step, fitted) and fit.is_determined == exact.is_determined
   claim rules.lists_the_disturbed(result, raw, fitted, criteria)
   claim rules.names_the_missing(result, raw, fit, criteria)
   claim rules.limits_the_disturbed(result, raw, criteria)
@@ -45,6 +64,11 @@ export fn calibrate(edit readings: [Reading], criteria: Criteria) -> Report {
   claim rules.corrects_all_or_none(result, raw, readings)
 
   // The rest are about harm, and hold of the coefficients in the report whatever the fit does.
+
+  // The module can store every gain that's handed out.
+  claim if result.verdict.calibration() is some(graded) {
+    has_gains_in_steps(graded.coefficients, step)
+  }
 
   // Nothing is graded, refused or named on a guess.
   claim if not fit.is_determined {
@@ -137,7 +161,7 @@ export fn calibrate(edit readings: [Reading], criteria: Criteria) -> Report {
     }
   }
 
-  judge(edit readings, propose(readings, criteria), criteria)
+  judge(edit readings, propose(readings, criteria).rounded_to(step), criteria)
 }
 
 // Calibrates a module as `calibrate` does. If it passes, this also checks that it points the right
@@ -155,7 +179,7 @@ export fn calibrate_with_references(
   require are_apart(references), "two references overlap"
 
   spec raw = old readings
-  spec tumble = report_on(raw, criteria)
+  spec tumble = report_on(raw, criteria, step: 1)
 
   claim never panics
   claim terminates
@@ -204,15 +228,15 @@ export fn calibrate_with_references(
     }
   }
 
-  plain = report_on(readings, criteria)
+  plain = report_on(readings, criteria, step: 1)
   verdict = judge_pointing(plain, readings, criteria, references, limits)
   if verdict.calibration() is some(graded) { correct(graded.coefficients, edit readings) }
   PointingReport { verdict, disturbed: plain.disturbed }
 }
 
 // Calibrates a copy, since the references may yet call for a retest.
-fn report_on(take readings: List<Reading>, criteria: Criteria) -> Report {
-  calibrate(edit readings, criteria)
+fn report_on(take readings: List<Reading>, criteria: Criteria, step: GainStep) -> Report {
+  calibrate_with_step(edit readings, criteria, step)
 }
 
 fn propose(readings: [Reading], criteria: Criteria) -> Fit {

@@ -1,7 +1,7 @@
 // Decides what becomes of a module, given a correction for it. Nothing here trusts the fit: the
 // correction is checked against the readings, in the module's own arithmetic.
 
-import ./arithmetic { Coefficients, Correction, Overflow, Reading, correct }
+import ./arithmetic { Coefficients, Correction, GainStep, Overflow, Reading, correct }
 import ./coverage { missing_directions }
 import ./criteria { Criteria, whole }
 import ./directions { Direction, nowhere }
@@ -53,6 +53,10 @@ pub data Report {
 // What the fit makes of a tumble. Unless the readings determine it, the correction is a guess,
 // which only serves to list the disturbed ones.
 pub data Fit { correction: Correction, is_determined: Bool }
+
+pub fn Fit.rounded_to(self, step: GainStep) -> Fit {
+  Fit { ..self, correction: @correction.rounded_to(step) }
+}
 
 // Judges a module by this fit, and corrects the readings if the module is graded.
 pub fn judge(edit readings: [Reading], fit: Fit, criteria: Criteria) -> Report {

@@ -1,0 +1,126 @@
+// Calibrates modules that can only store gains that are multiples of a step.
+
+import random
+import vectors { vec3 }
+import ./arithmetic { GainStep, Reading, Register, correct }
+import ./compass { calibrate, calibrate_with_step }
+import ./criteria { Criteria }
+import ./directions { Direction }
+import ./simulated { Sensor, Vector, axes, on_axes, spiral, undistorted }
+import ./verdict { Calibration, Report }
+
+const usual = Criteria { field: 3000 }
+const perfect = Sensor { offset: Vector.zero(), distortion: undistorted, noise: 0.0 }
+const steps: List<GainStep> = [1, 2, 4, 8, 16, 32, 64, 128, 256]
+
+fn readings_of(sensor: Sensor, seed: Int = 1) -> List<Reading> {
+  var rng = random.new(seed)
+  sensor.read(spiral(1000) + on_axes(10), edit rng)
+}
+
+// A perfect module, except that its x axis is this many times as sensitive.
+fn with_x(sensitivity: F64) -> List<Reading> {
+  readings_of(Sensor { ..perfect, distortion: [axes[0].scale(sensitivity), axes[2], axes[4]] })
+}
+
+// It also checks that the readings are corrected by the coefficients in the report, or not at all.
+fn report_of(raw: [Reading], step: GainStep) -> Report {
+  var readings = copy raw, expected = copy raw
+  report = calibrate_with_step(edit readings, usual, step)
+  if report.verdict.calibration() is some(graded) { correct(graded.coefficients, edit expected) }
+  expect readings == expected
+  report
+}
+
+// The three offsets, and then the gains xx, yy, zz, xy, xz and yz.
+fn registers(graded: Calibration) -> List<Int> {
+  Register.all.map(register => Int(graded.coefficients.widened().get(register)))
+}
+
+fn outcome(raw: [Reading], step: GainStep) -> Text {
+  match report_of(raw, step).verdict {
+    :passed(grade, graded) => "{grade.name} {registers(graded)}"
+    :failed(graded) => "failed {registers(graded)}"
+    :refused(overflows) =>
+      overflows.map(over => "refused {over.register.name}={over.value}").join(", ")
+    :retest(_) => "retest"
+  }
+}
+
+test "offsets aren't rounded to the step" {
+  raw = readings_of(Sensor { ..perfect, offset: vec3(501.0, -303.0, 207.0) })
+  expect outcome(raw, 256) == "a [501, -303, 207, 16384, 16384, 16384, 0, 0, 0]"
+}
+
+fn outcome_with_x(sensitivity: F64, step: GainStep) -> Text { outcome(with_x(sensitivity), step) }
+
+test outcome_with_x {
+  1.25, 1    => "a [0, 0, 0, 13107, 16384, 16384, 0, 0, 0]"
+  1.25, 2    => "a [0, 0, 0, 13108, 16384, 16384, 0, 0, 0]"
+  1.25, 16   => "a [0, 0, 0, 13104, 16384, 16384, 0, 0, 0]"
+  1.25, 64   => "a [0, 0, 0, 13120, 16384, 16384, 0, 0, 0]"
+  // The module is graded on the rounded gains, so a coarse step can cost it its grade or its pass.
+  2.0, 256   => "a [0, 0, 0, 8192, 16384, 16384, 0, 0, 0]"
+  2.03, 1    => "a [0, 0, 0, 8071, 16384, 16384, 0, 0, 0]"
+  2.03, 256  => "b [0, 0, 0, 8192, 16384, 16384, 0, 0, 0]"
+  4.12, 1    => "a [0, 0, 0, 3977, 16384, 16384, 0, 0, 0]"
+  4.12, 256  => "failed [0, 0, 0, 4096, 16384, 16384, 0, 0, 0]"
+  // A gain that's rounded past the end of its field is refused, and isn't rounded down to fit.
+  0.501, 128 => "a [0, 0, 0, 32640, 16384, 16384, 0, 0, 0]"
+  0.501, 256 => "refused gain_xx=32768"
+  0.4, 256   => "refused gain_xx=40960"
+}
+
+fn outcome_when_sheared(step: GainStep) -> Text {
+  distortion = [vec3(1.0, 0.05, 0.0), vec3(0.05, 1.0, 0.0), axes[4]]
+  outcome(readings_of(Sensor { ..perfect, distortion }), step)
+}
+
+test outcome_when_sheared {
+  1  => "a [0, 0, 0, 16425, 16425, 16384, -821, 0, 0]"
+  2  => "a [0, 0, 0, 16426, 16426, 16384, -820, 0, 0]"
+  64 => "a [0, 0, 0, 16448, 16448, 16384, -832, 0, 0]"
+}
+
+test "a fixture that never turned is told to repeat the whole tumble, with a step too" {
+  raw = List.filled(1000, Reading { x: 3000, y: 0, z: 0 })
+  expect report_of(raw, 64).verdict == :retest(:missing_directions(Direction.all()))
+}
+
+test "a step doesn't change what half a tumble is told that it missed" {
+  var rng = random.new(1)
+  raw = Sensor {}.read(spiral(1000)[500..], edit rng)
+  expect report_of(raw, each(steps)).verdict
+    == :retest(:missing_directions(Direction.all().filter(direction => direction.z < 0)))
+}
+
+test "a module whose gains all round to zero gets a retest, with every reading disturbed" {
+  raw = readings_of(Sensor { ..perfect, field: 20_000.0 })
+  var readings = copy raw
+  report = calibrate_with_step(edit readings, Criteria { field: 100 }, 256)
+  expect report.verdict == :retest(:missing_directions(Direction.all()))
+  expect report.disturbed.size == raw.size and readings == raw
+}
+
+// In hundredths of the field.
+type Skew = Int where -15 <= it <= 15
+type StepNumber = Int where 0 <= it <= 8
+
+test "each gain is the one for no step, rounded, and a step of 1 changes nothing" (
+  skews: [Skew; 6],
+  number: StepNumber,
+  seed: Int,
+) {
+  [xx, yy, zz, xy, xz, yz] = skews.map(skew => F64(skew) / 100.0) else panic("there are six")
+  distortion = [vec3(1.0 + xx, xy, xz), vec3(xy, 1.0 + yy, yz), vec3(xz, yz, 1.0 + zz)]
+  (raw, step) = (readings_of(Sensor { distortion }, seed), steps[number])
+  var readings = copy raw
+  plain = calibrate(edit readings, usual)
+  expect report_of(raw, 1) == plain
+
+  exact = registers(plain.verdict.calibration() else panic("it's a good module"))
+  rounded = exact[3..].map(gain => (F64(gain) / F64(step) + 0.5).floor() * F64(step))
+  expect report_of(raw, step).verdict.calibration() is some(graded)
+    and registers(graded)[..3] == exact[..3]
+    and registers(graded)[3..].map(gain => F64(gain)) == rounded
+}

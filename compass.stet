@@ -178,8 +178,26 @@ export fn calibrate_with_references(
   require are_inside(references, readings.size), "a reference is outside the readings"
   require are_apart(references), "two references overlap"
 
+  claim never panics
+  claim terminates
+  claim (result, readings) == with_references(old readings, criteria, references, limits, step: 1)
+
+  calibrate_with_references_and_step(edit readings, criteria, references, limits, step: 1)
+}
+
+// Does the same after `calibrate_with_step`, so the angles are those of the rounded gains.
+export fn calibrate_with_references_and_step(
+  edit readings: [Reading],
+  criteria: Criteria,
+  references: [Reference],
+  limits: AngleLimits,
+  step: GainStep,
+) -> PointingReport {
+  require are_inside(references, readings.size), "a reference is outside the readings"
+  require are_apart(references), "two references overlap"
+
   spec raw = old readings
-  spec tumble = report_on(raw, criteria, step: 1)
+  spec tumble = report_on(raw, criteria, step)
 
   claim never panics
   claim terminates
@@ -201,6 +219,11 @@ export fn calibrate_with_references(
   }
 
   // The rest are about harm.
+
+  // The module can store every gain that's handed out.
+  claim if result.verdict.calibration() is some(graded) {
+    has_gains_in_steps(graded.coefficients, step)
+  }
 
   // References never improve a verdict or a grade, or change a coefficient.
   claim if result.verdict is :passed(grade, graded, _) {
@@ -228,7 +251,7 @@ export fn calibrate_with_references(
     }
   }
 
-  plain = report_on(readings, criteria, step: 1)
+  plain = report_on(readings, criteria, step)
   verdict = judge_pointing(plain, readings, criteria, references, limits)
   if verdict.calibration() is some(graded) { correct(graded.coefficients, edit readings) }
   PointingReport { verdict, disturbed: plain.disturbed }
@@ -237,6 +260,20 @@ export fn calibrate_with_references(
 // Calibrates a copy, since the references may yet call for a retest.
 fn report_on(take readings: List<Reading>, criteria: Criteria, step: GainStep) -> Report {
   calibrate_with_step(edit readings, criteria, step)
+}
+
+// The report on a copy, and what becomes of that copy. A claim can't make a call that edits.
+fn with_references(
+  take readings: List<Reading>,
+  criteria: Criteria,
+  references: [Reference],
+  limits: AngleLimits,
+  step: GainStep,
+) -> (PointingReport, List<Reading>) {
+  require are_inside(references, readings.size) and are_apart(references)
+
+  report = calibrate_with_references_and_step(edit readings, criteria, references, limits, step)
+  (report, readings)
 }
 
 fn propose(readings: [Reading], criteria: Criteria) -> Fit {

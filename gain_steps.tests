@@ -3,10 +3,13 @@
 import random
 import vectors { vec3 }
 import ./arithmetic { GainStep, Reading, Register, correct }
-import ./compass { calibrate, calibrate_with_step }
-import ./criteria { Criteria }
+import ./compass {
+  calibrate, calibrate_with_references, calibrate_with_references_and_step, calibrate_with_step,
+}
+import ./criteria { AngleLimits, Criteria }
 import ./directions { Direction }
-import ./simulated { Sensor, Vector, axes, on_axes, spiral, undistorted }
+import ./pointing { PointingVerdict }
+import ./simulated { Sensor, Vector, axes, axis_references, on_axes, spiral, undistorted }
 import ./verdict { Calibration, Report }
 
 const usual = Criteria { field: 3000 }
@@ -123,4 +126,52 @@ test "each gain is the one for no step, rounded, and a step of 1 changes nothing
   expect report_of(raw, step).verdict.calibration() is some(graded)
     and registers(graded)[..3] == exact[..3]
     and registers(graded)[3..].map(gain => F64(gain)) == rounded
+}
+
+const six = axis_references(first: 1000, count: 10)
+
+// It also checks that the references leave the coefficients as they are for the same step.
+fn verdict_with_references(raw: [Reading], step: GainStep) -> PointingVerdict {
+  var readings = copy raw, expected = copy raw
+  plain = calibrate_with_step(edit expected, usual, step)
+  report = calibrate_with_references_and_step(edit readings, usual, six, AngleLimits {}, step)
+  expect report.verdict.calibration() == plain.verdict.calibration()
+  expect report.disturbed == plain.disturbed and readings == expected
+  report.verdict
+}
+
+test "a module with references gets rounded gains" {
+  expect verdict_with_references(with_x(1.25), 64) is :passed(:a, graded, found)
+    and registers(graded) == [0, 0, 0, 13_120, 16_384, 16_384, 0, 0, 0]
+    and found.angles == [0, 0, 0, 0, 0, 0]
+}
+
+test "so does one that points wrong" {
+  expect verdict_with_references(with_x(-1.25), 64) is :points_wrong(graded, found, some(wiring))
+    and registers(graded) == [0, 0, 0, 13_120, 16_384, 16_384, 0, 0, 0]
+    and found.angles == [18_000, 18_000, 0, 0, 0, 0]
+    and "{wiring.x} {wiring.y} {wiring.z}" == "-x +y +z"
+}
+
+test "the angles are those of the rounded gains" {
+  // Its xy gain of -115 rounds to 0, which leaves x and y 0.4 degrees off.
+  distortion = [vec3(1.0, 0.007, 0.0), vec3(0.007, 1.0, 0.0), axes[4]]
+  raw = readings_of(Sensor { ..perfect, distortion })
+  expect verdict_with_references(raw, 1) is :passed(:a, _, exact)
+    and exact.angles == [0, 0, 0, 0, 0, 0]
+  expect verdict_with_references(raw, 256) is :passed(:a, _, rounded)
+    and rounded.angles == [41, 41, 41, 41, 0, 0]
+}
+
+test "good references don't make up for what a step costs a module" {
+  expect verdict_with_references(with_x(2.03), 256) is :passed(:b, _, _)
+  expect verdict_with_references(with_x(4.12), 256) is :not_passed(:failed(_))
+  expect verdict_with_references(with_x(0.501), 256) is :not_passed(:refused(_))
+}
+
+test "with references too, a step of 1 changes nothing" {
+  raw = with_x(each(1.25, -1.25, 0.4, 0.0))
+  var readings = copy raw
+  expect calibrate_with_references(edit readings, usual, six, AngleLimits {}).verdict
+    == verdict_with_references(raw, 1)
 }

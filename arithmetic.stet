@@ -29,6 +29,8 @@ pub data Coefficients {
 
 // Whether a module with this step can store all six gains.
 pub spec fn has_gains_in_steps(stored: Coefficients, step: GainStep) -> Bool {
+  opaque
+
   stored.gain_xx % step == 0
     and stored.gain_yy % step == 0
     and stored.gain_zz % step == 0
@@ -149,6 +151,7 @@ pub fn Coefficients.widened(self) -> Correction {
 pub fn Correction.rounded_to(self, step: GainStep) -> Correction {
   claim is_rounding_of(self, step, result)
   claim if step == 1 { result == self }
+  claim if result.narrowed() is some(stored) { has_gains_in_steps(stored, step) }
 
   Correction {
     ..self,
@@ -168,6 +171,8 @@ fn nearest_multiple(gain: WideGain, step: GainStep) -> WideGain {
 }
 
 pub spec fn is_rounding_of(exact: Correction, step: GainStep, rounded: Correction) -> Bool {
+  opaque
+
   every register: Register {
     if register is :offset_x | :offset_y | :offset_z {
       rounded.get(register) == exact.get(register)

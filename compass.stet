@@ -52,7 +52,10 @@ export fn calibrate_with_step(
   claim never panics
   claim terminates
 
-  claim is_rounding_of(exact.correction, step, fitted) and fit.is_determined == exact.is_determined
+  claim if result.verdict.calibration() is some(graded) {
+    is_rounding_of(exact.correction, step, graded.coefficients.widened())
+  }
+
   claim rules.lists_the_disturbed(result, raw, fitted, criteria)
   claim rules.names_the_missing(result, raw, fit, criteria)
   claim rules.limits_the_disturbed(result, raw, criteria)
@@ -71,7 +74,7 @@ export fn calibrate_with_step(
   }
 
   // Nothing is graded, refused or named on a guess.
-  claim if not fit.is_determined {
+  claim if not exact.is_determined {
     readings == raw
       and result.verdict is :retest(:missing_directions(named))
       and every direction: Direction { direction == nowhere or named.has(direction) }
@@ -136,6 +139,15 @@ export fn calibrate_with_step(
         error = capped_error_toward(direction, view, fitted, criteria)
         direction == nowhere
           or error <= criteria.grade_b_error * all_toward(direction, view, fitted)
+      }
+    }
+  } by {
+    // A pass has no doubtful direction in any view.
+    prove if result.verdict is :passed(_, _) {
+      every view in views {
+        every direction: Direction {
+          direction == nowhere or not is_doubtful(direction, view, fitted, criteria)
+        }
       }
     }
   }
@@ -277,6 +289,9 @@ fn with_references(
 }
 
 fn propose(readings: [Reading], criteria: Criteria) -> Fit {
+  claim never panics
+  claim terminates
+
   search = Search.new(readings, criteria)
   if search.best_ellipsoid() is some(ellipsoid) and is_determined(ellipsoid, readings, criteria) {
     return Fit { correction: ellipsoid.correction(criteria.field), is_determined: true }

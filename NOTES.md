@@ -63,9 +63,5 @@ None.
 - A swap or reversal is undone on the corrected readings, and the fit isn't repeated.
 - A reference needs only `min_per_direction` undisturbed readings, however many were disturbed
   elsewhere in the tumble.
-- A gain step is 1, 2, 4, 8, 16, 32, 64, 128 or 256, and any other is an `InvalidArgument`. Each
-  gain is the whole number that it would be with no step, rounded to the nearest multiple, and a tie
-  goes up. The offsets aren't fitted again.
-- With a step, the rounded gains also decide which readings are disturbed, and which direction each
-  is in. So a module that the rounding alone puts over `disturbed_error` gets a retest every time,
-  which can name directions that the fixture reached.
+- With a step, each gain is rounded by itself, from the whole number that it would be with no step.
+  No other multiple is tried, even if one would pass or fit.

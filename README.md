@@ -169,8 +169,36 @@ measures.
 Bad limits, a direction of zero, or a stretch that's empty, outside the list or overlaps another are
 an `InvalidArgument`, and nothing changes. A million readings in references add up to about 0.2 s.
 
+## Give a gain step
+A low-cost module can only store gains that are multiples of a *step*. Each of the two calls has a
+version that takes the step last, and returns the same kind of report.
+
+```rust
+let report = calibrate_with_step(readings, &criteria, 64)?;
+// Or, with references:
+let report = calibrate_with_references_and_step(readings, &criteria, &references, &limits, 64)?;
+```
+
+The step is 1, 2, 4, 8, 16, 32, 64, 128 or 256. Any other is an `InvalidArgument`, and nothing
+changes. A step of 1 gives the same answers as no step.
+
+Each of the six gains is rounded to the nearest multiple of the step, and a tie goes up. So at a
+step of 2, 13,107 becomes 13,108 and -821 becomes -820. 16,384 still means 1, and the offsets are as
+they'd be with no step. Program the coefficients as they are.
+
+**The module is judged by the rounded gains, so a coarse step can cost it its grade or its pass.**
+The errors, the angles, the corrected readings, which readings are disturbed and which direction
+each is in all follow from those.
+- At the nominal sensitivity, rounding adds at most about 0.6% of error at a step of 64, and 2.3% at
+  256. A module that's twice as sensitive has half the gains, and can lose twice as much.
+- If rounding alone puts readings over 6% off, they count as disturbed. Such a module can get a
+  retest every time, which may name directions that the fixture reached.
+- Rounding turns the readings slightly, so one at a direction's edge can count for its neighbor.
+- A gain that rounds up to 32,768 is refused. A refusal lists the rounded values.
+
 ## What's proved
-These hold of `calibrate`, for any readings and criteria. rules.stet has the exact rules.
+These hold of `calibrate_with_step`, for any readings, criteria and step. `calibrate` is proved to
+give its answer for a step of 1, which rounds nothing. rules.stet has the exact rules.
 - It returns, and neither it nor `correct` ever panics, unless memory runs out.
 - A graded module's readings are replaced with exactly what the formula above gives for the
   coefficients in the report. After a retest or a refusal, they're unchanged.
@@ -179,9 +207,11 @@ These hold of `calibrate`, for any readings and criteria. rules.stet has the exa
   are only ever rounded up.
 - If the fit finds that the readings don't determine an ellipsoid, the retest names all 26
   directions. Otherwise a direction with too few undisturbed readings always means a retest, which
-  names just those directions. Directions are measured after the fitted correction.
-- The coefficients that are handed out equal the rounded fit. Unless there's a retest, the module is
-  refused exactly when one doesn't fit, and each that doesn't is listed with its value.
+  names just those directions. Directions are measured after the correction, with its rounded gains.
+- Every gain that's handed out is a multiple of the step. It's the nearest one to the fit's whole
+  number, with ties going up, and the offsets are the fit's own.
+- Unless there's a retest, the module is refused exactly when one of those doesn't fit, and each
+  that doesn't is listed with its value.
 - A reading is rejected exactly when it's disturbed, and the rejected positions are listed once
   each, in order. No module is graded with more than the allowed share rejected.
 - Unless an earlier verdict applies, a module fails exactly when it misses grade B on more readings
@@ -191,11 +221,13 @@ These hold of `calibrate`, for any readings and criteria. rules.stet has the exa
   errors over the limit on disturbance counted as that limit. That too holds in every view.
 - Cutting the pauses out leaves each spot as many readings as it had, up to one limit for all spots.
 
-These hold of `calibrate_with_references`, for any arguments that it accepts. pointing_rules.stet
-has the exact rules.
+These hold of `calibrate_with_references_and_step`, for any arguments that it accepts.
+`calibrate_with_references` is proved to give its answer for a step of 1. pointing_rules.stet has
+the exact rules.
 - It returns and never panics, unless memory runs out.
-- It lists the same disturbed readings as `calibrate`, and hands on any verdict but a pass.
-  References never improve a verdict or a grade, or change a coefficient or an error.
+- It lists the same disturbed readings as `calibrate_with_step`, and hands on any verdict but a
+  pass. References never improve a verdict or a grade, or change a coefficient or an error.
+- Every gain that's handed out is a multiple of the step.
 - Otherwise an unusable reference or an axis with none always means a retest, which names just
   those.
 - A graded module's readings are replaced by the same formula, and any other's are unchanged.
@@ -236,4 +268,5 @@ after correction are the ones that the fixture really reached. No real module ha
 It's only tested that a refusal gives each value under the right register's name, and that a
 correction that's too large to store is applied by the same formula when coverage is measured.
 The Rust station is tested, and so is the built crate, against firmware arithmetic and verdicts
-written in Rust. Criteria, references and limits that come from Rust are checked on every call.
+written in Rust. Criteria, references, limits and steps that come from Rust are checked on every
+call.

@@ -1,6 +1,6 @@
 // The exact rules for a verdict on the raw readings `raw` with their references, given `tumble`,
-// which is `calibrate`'s report on them. `judge_pointing` claims each of the rules, and so does
-// `calibrate_with_references`, which is what the station calls.
+// which is the report on them without references. `judge_pointing` claims each of the rules, and so
+// does `calibrate_with_references_and_step`, which every call with references goes through.
 
 import ./angles { Angle, Vector }
 import ./arithmetic { Correction, Reading }

@@ -1,6 +1,6 @@
 // The exact rules for a report on the raw readings `raw`, given the correction that was fitted.
 // `views` are the ways of looking at those readings. `judge` claims each of the rules, and so does
-// `calibrate`, which is what the station calls.
+// `calibrate_with_step`, which the station calls, itself or through `calibrate`.
 
 import ./arithmetic { Correction, Reading, is_module_output }
 import ./coverage { is_enough }

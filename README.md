@@ -197,8 +197,8 @@ each is in all follow from those.
 - A gain that rounds up to 32,768 is refused. A refusal lists the rounded values.
 
 ## What's proved
-These hold of `calibrate_with_step`, for any readings, criteria and step. `calibrate` is proved to
-give its answer for a step of 1, which rounds nothing. rules.stet has the exact rules.
+These hold of `calibrate_with_step`, for any arguments that it accepts. They hold of `calibrate`
+too, which is proved to answer as a step of 1 does. rules.stet has the exact rules.
 - It returns, and neither it nor `correct` ever panics, unless memory runs out.
 - A graded module's readings are replaced with exactly what the formula above gives for the
   coefficients in the report. After a retest or a refusal, they're unchanged.
@@ -207,34 +207,37 @@ give its answer for a step of 1, which rounds nothing. rules.stet has the exact 
   are only ever rounded up.
 - If the fit finds that the readings don't determine an ellipsoid, the retest names all 26
   directions. Otherwise a direction with too few undisturbed readings always means a retest, which
-  names just those directions. Directions are measured after the correction, with its rounded gains.
+  names just those directions. Enough is at least `min_per_direction`, and over a 26th of the number
+  that were disturbed.
 - Every gain that's handed out is a multiple of the step. It's the nearest one to the fit's whole
   number, with ties going up, and the offsets are the fit's own.
-- Unless there's a retest, the module is refused exactly when one of those doesn't fit, and each
-  that doesn't is listed with its value.
+- Unless there's a retest, the module is refused exactly when a rounded gain or an offset doesn't
+  fit, and each that doesn't is listed with its value.
 - A reading is rejected exactly when it's disturbed, and the rejected positions are listed once
   each, in order. No module is graded with more than the allowed share rejected.
-- Unless an earlier verdict applies, a module fails exactly when it misses grade B on more readings
-  than were rejected, in some view.
+- Unless an earlier verdict applies, a module fails exactly when, in some view, the directions that
+  miss grade B have more undisturbed readings than were rejected in all.
 - A module never passes with a doubtful direction. If no earlier verdict applies, the retest names
-  just those directions. So one that passes would still make grade B with no reading thrown out, if
-  errors over the limit on disturbance counted as that limit. That too holds in every view.
+  just those directions.
+- If a module passes, each direction would still make grade B with its rejected readings put back,
+  counting none as further off than the limit on disturbance. That holds in every view.
 - Cutting the pauses out leaves each spot as many readings as it had, up to one limit for all spots.
 
-These hold of `calibrate_with_references_and_step`, for any arguments that it accepts.
-`calibrate_with_references` is proved to give its answer for a step of 1. pointing_rules.stet has
-the exact rules.
+These hold of `calibrate_with_references_and_step`, for any arguments that it accepts. They hold of
+`calibrate_with_references` too, which is proved to answer as a step of 1 does. pointing_rules.stet
+has the exact rules.
 - It returns and never panics, unless memory runs out.
 - It lists the same disturbed readings as `calibrate_with_step`, and hands on any verdict but a
   pass. References never improve a verdict or a grade, or change a coefficient or an error.
 - Every gain that's handed out is a multiple of the step.
-- Otherwise an unusable reference or an axis with none always means a retest, which names just
-  those.
+- If the tumble passes, an unusable reference or an axis with none always means a retest, which
+  names just those.
 - A graded module's readings are replaced by the same formula, and any other's are unchanged.
 - Each angle is the smallest that three quarters of that reference's readings are within, the worst
   is the first of the largest, and the verdict and grade follow from them as the table says.
-- A module that passes has a reference each way along each axis. What it will report is within its
-  grade's limit on three quarters of every reference's readings.
+- A module that passes has a reference in each of the directions +x, -x, +y, -y, +z and -z, though
+  it needn't be right on the axis. What the module will report is within its grade's limit on three
+  quarters of every reference's readings.
 - A failure for pointing names a swap or reversal exactly when one would explain it, and the one
   that it names does.
 
@@ -243,20 +246,27 @@ the exact rules.
   with true angles is only tested, for every entry of the table and for generated readings.
 - What each swap or reversal does to a direction is only tested, for all 47. The check that
   references don't overlap is only tested too.
-- Those on length are about a direction's mean and its share of disturbed readings, and not about
-  each reading. A fault in a small part of a direction can pass, with grade A.
+- The rules on length are about a direction's mean and its share of disturbed readings, and not
+  about each reading. A fault in a small part of a direction can pass, with grade A. **So can one
+  over most of it, if the good part was read far more often,** as when a retest is added to a
+  partial tumble (REVIEWS.md, bug 1).
 - The spots' shapes and the limit on their readings are only tested. With too high a limit, nothing
   would be cut, and the proofs would still hold.
-- Which readings are in views 3 and 4 is only tested, and empty views would meet the proofs. So
-  it's only tested that stops can't hide a fault.
+- Which readings are in views 3 and 4 is only tested, and empty views would meet the proofs. So it
+  isn't proved that stops can't hide a fault, and hundreds of them can (REVIEWS.md, bug 2).
 - Whether the readings determine an ellipsoid is decided in floating point, and is only tested.
+- A reading's direction is where it points once it's corrected, with the rounded gains. That needn't
+  be where the fixture was. So with few poses, a spike can make a retest name the wrong directions
+  (REVIEWS.md, bug 3), and a coarse step can cover a direction that was just missed.
 - A disturbed reading that still has the right length is taken for a true one. So a passing magnet
   can, rarely, cover a direction that the fixture missed. Of 3,000 simulated tumbles that missed -z
   and had a magnet pass, two passed and one failed.
-- A rejected reading counts against the direction that it points in, which needn't be where the
-  fixture was. A fault that scatters its readings looks like spikes.
-- Of the fit, they only say that it returns. A fit that had every module retested would meet them.
-  It's kept from panicking by a check on every ellipsoid, which discards one that's out of range.
+- A rejected reading counts against the direction that it points in, and against none if it's
+  corrected to zero. So a fault that sends its readings elsewhere, as when an axis drops to zero,
+  looks like spikes. It can pass with grade A, even if it covers most of a direction.
+- Of the fit, the proofs only say that it returns. A fit that had every module retested would meet
+  them. It's kept from panicking by a check on every ellipsoid, which discards one that's out of
+  range.
 
 ## What's only tested
 The fit is in floating point, and is tested on simulated modules, with spikes, a passing magnet,

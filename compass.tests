@@ -4,7 +4,8 @@ import vectors { vec3 }
 import ./arithmetic { Coefficients, correct }
 import ./fit/ellipsoid { position }
 import ./simulated {
-  Sensor, Vector, cube_poses, disturb, tilted, to_reading, tumble, undistorted, winding, with_stops,
+  Sensor, Vector, cube_poses, disturb, spiral, tilted, to_reading, tumble, undistorted, winding,
+  with_stops,
 }
 import ./verdict { Verdict }
 
@@ -505,6 +506,64 @@ test "spikes don't determine a narrow band's ellipsoid, even if one reading cove
   tight = Criteria { ..limits, grade_a_error: 0, grade_b_error: 0, disturbed_error: 2 }
   report = calibrate(edit readings, Criteria { ..tight, min_per_direction: 1 })
   expect report.verdict == :retest(:missing_directions(Direction.all()))
+}
+
+fn unit_toward(x: Int, y: Int, z: Int) -> Vector {
+  vec3(F64(x), F64(y), F64(z)).normalize_or_zero()
+}
+
+fn stops_at(poses: [Vector], count: Size) -> List<Vector> {
+  poses.flat_map(pose => List.filled(count, pose))
+}
+
+test "one spike doesn't make ten poses look like enough" {
+  poses = [
+    unit_toward(1, 1, -1),
+    unit_toward(0, -2, -3),
+    unit_toward(-1, 2, 2),
+    unit_toward(1, 0, -3),
+    unit_toward(-3, -3, 1),
+    unit_toward(0, -1, -1),
+    unit_toward(-2, 2, -3),
+    unit_toward(-1, 0, -1),
+    unit_toward(0, -2, 1),
+    unit_toward(2, 1, 1),
+  ]
+
+  raw = readings_of(perfect, stops_at(poses, 40)) + [Reading { x: 0, y: 0, z: -3200 }]
+  var readings = copy raw
+  expect calibrate_with_step(edit readings, limits, each(1, 64)).verdict
+    == :retest(:missing_directions(Direction.all()))
+  expect readings == raw
+}
+
+test "three readings of zero don't make eight poses look like enough" {
+  poses = [
+    unit_toward(0, 1, -1),
+    unit_toward(-1, -1, 0),
+    unit_toward(1, 0, 0),
+    unit_toward(0, 0, -1),
+    unit_toward(1, 0, 1),
+    unit_toward(1, 1, 0),
+    unit_toward(-1, 0, -1),
+    unit_toward(1, -1, 1),
+  ]
+
+  readings = readings_of(Sensor { ..perfect, offset: vec3(1000.0, 0.0, 0.0) }, stops_at(poses, 40))
+  expect missing_from(List.filled(3, Reading { x: 0, y: 0, z: 0 }) + readings) == Direction.all()
+}
+
+test "twelve poses are told that every direction is missing" {
+  edges = cube_poses().filter(pose => [pose.x, pose.y, pose.z].count(axis => axis == 0.0) == 1)
+  expect missing_from(readings_of(perfect, stops_at(edges, 40))) == Direction.all()
+}
+
+// A tumble that jams before it reaches the lower half.
+fn jam() -> List<Vector> { spiral(6000).filter(unit => unit.z > 0.1) }
+
+test "a jam is told just the nine directions that it missed" {
+  expect missing_from(readings_of(perfect, jam()))
+    == Direction.all().filter(direction => direction.z < 0)
 }
 
 type LowerHeight = Int where -7 <= it <= 0

@@ -558,6 +558,44 @@ test "twelve poses are told that every direction is missing" {
   expect missing_from(readings_of(perfect, stops_at(edges, 40))) == Direction.all()
 }
 
+type UpToTwelve = Int where 0 <= it <= 12
+type StopLength = Int where 3 <= it <= 200
+
+test "twelve poses or fewer are told to repeat the whole tumble, whatever strays are among them" (
+  unused_poses: UpToTwelve,
+  length: StopLength,
+  strays: UpToTwelve,
+  are_strays_alike: Bool,
+  is_in_order: Bool,
+  shifts: [Shift; 3],
+  noise: Noise,
+  seed: Int,
+) {
+  // The strays are within a tenth of the right length, so that most of them look like true
+  // readings.
+  var rng = random.new(seed)
+  var path = stops_at(rng.sample(tumble(1000), 12 - unused_poses), length)
+  for i, unit in rng.sample(tumble(1000), strays) {
+    stray = if are_strays_alike and i > 0 { path[0] } else { unit.scale(0.9 + 0.2 * rng.float()) }
+    path.insert(0, stray)
+  }
+
+  if not is_in_order { rng.shuffle(edit path) }
+  sensor = Sensor { offset: offset_of(shifts), noise: F64(noise) / 1000.0 }
+  expect missing_from(sensor.read(path, edit rng)) == Direction.all()
+}
+
+test "thirteen poses or more are told just what they missed" {
+  var rng = random.new(each(0..3))
+  path = stops_at(rng.sample(cube_poses(), each(13, 14, 25)), 40)
+  expect missing_from(readings_of(Sensor {}, path)) == never_reached(path)
+}
+
+test "twelve long stops pass if there's a sweep or a short stop in the other directions" {
+  path = stops_at(cube_poses()[..12], 2000) + each(tumble(300), stops_at(cube_poses()[12..], 3))
+  expect verdict_of(readings_of(Sensor {}, path)) is :passed(:a, _)
+}
+
 // A tumble that jams before it reaches the lower half.
 fn jam() -> List<Vector> { spiral(6000).filter(unit => unit.z > 0.1) }
 

@@ -21,7 +21,8 @@ None.
    and however long the fixture stopped. The station sweeps each direction with at least ten
    readings between stops.
 9. A tumble whose readings don't determine an ellipsoid is never graded or refused, and its retest
-   names all 26 directions.
+   names all 26 directions. That includes twelve poses or fewer with no sweep between them, and a
+   few stray readings never make those look like enough.
 10. A module that passes with references points within its grade's limit on three quarters of every
     reference's readings, as the programmed module would report them, however long or many the other
     references are.
@@ -40,6 +41,9 @@ None.
 - Only readings within 6% of an ellipsoid show that it's determined, whatever `disturbed_error` is,
   and only in directions that have a few. So a very sparse, noisy or disturbed tumble can be told
   that all 26 are missing.
+- Outside of the twelve busiest poses, a dozen readings could be strays, and so could one more for
+  every three that are over 6% off. So thirteen poses of ten readings each are told that all 26 are
+  missing.
 - Pauses count in full toward coverage and toward the overall share of disturbed readings. The
   spikes of a long pause lie around one spot, and can put the directions there in doubt.
 - A disturbance that leaves a reading's length within the limit isn't rejected, and counts against

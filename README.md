@@ -79,7 +79,8 @@ A thousand readings take about 4 ms, and a million about 0.4 s.
 ### Coverage
 **A retest that names all 26 directions means to repeat the whole tumble.** That happens when other
 ellipsoids would fit the readings as well, so that any names would be a guess:
-- a fixture that never turned, or stopped at eight poses or fewer
+- a fixture that never turned, or stopped at twelve poses or fewer with no sweep between them. That
+  holds with up to a dozen stray readings, and poses within about 7 degrees count as one
 - one ring or two, as when an axis jams
 - a band that's within about 15 degrees of its equator, or a patch of under about 75 degrees' radius
 - a somewhat larger part, if the module is noisy. A hemisphere is enough up to about 2% of noise on
@@ -256,8 +257,7 @@ has the exact rules.
   isn't proved that stops can't hide a fault, and hundreds of them can (REVIEWS.md, bug 2).
 - Whether the readings determine an ellipsoid is decided in floating point, and is only tested.
 - A reading's direction is where it points once it's corrected, with the rounded gains. That needn't
-  be where the fixture was. So with few poses, a spike can make a retest name the wrong directions
-  (REVIEWS.md, bug 3), and a coarse step can cover a direction that was just missed.
+  be where the fixture was. So a coarse step can cover a direction that was just missed.
 - A disturbed reading that still has the right length is taken for a true one. So a passing magnet
   can, rarely, cover a direction that the fixture missed. Of 3,000 simulated tumbles that missed -z
   and had a magnet pass, two passed and one failed.

@@ -6,6 +6,7 @@ import ../arithmetic { Reading }
 import ../criteria { Criteria }
 import ../directions { Direction, slot_count }
 import ./ellipsoid { Ellipsoid, position }
+import ./few_poses { count_beyond_poses }
 import ./linear { LeastSquares, Vector }
 
 // Only readings this close to an ellipsoid bear it out, whatever the station's limit is. Otherwise
@@ -15,6 +16,10 @@ const max_error = 0.06
 // A few spikes land on any ellipsoid, so a direction needs this many readings to count, unless the
 // station asks for fewer.
 const min_readings = 3
+
+// This many readings outside of a few poses could be strays, and don't make a sweep. It's under the
+// 14 that one reading in each direction leaves there.
+const max_strays = 12
 
 // The most witnesses from one direction, so that a long tumble takes little longer.
 const sample_size = 200
@@ -37,14 +42,18 @@ data Witness {
   readings: F64,
 }
 
-// Whether every change to the ellipsoid would move it away from the readings.
+// Whether the readings are more than a few poses, and every change to the ellipsoid would move it
+// away from them.
 pub fn is_determined(ellipsoid: Ellipsoid, readings: [Reading], criteria: Criteria) -> Bool {
-  var (witnesses, far) = find_witnesses(ellipsoid, readings, criteria)
+  (close, far) = find_close(ellipsoid, readings, criteria)
+
+  // For every three spikes that are far from the ellipsoid, one more could have landed on it.
+  if count_beyond_poses(ellipsoid, close.flatten()) <= max_strays + far / 3 { return false }
 
   // Of the ellipsoids through a ring, the fit picks one that meets some spikes too. So it has to be
   // determined without the witnesses that say the most, up to as many as could be spikes. This
   // ranks them without weights, which would make a spike in an empty direction look ordinary.
-  var all = LeastSquares<9>.new()
+  var witnesses = draw_witnesses(ellipsoid, close), all = LeastSquares<9>.new()
   for witness in witnesses { all.add(witness.changes, 0.0) }
   factor = all.factor() else return false
   witnesses.sort_by(witness => -factor.leverage(witness.changes))
@@ -64,13 +73,13 @@ pub fn is_determined(ellipsoid: Ellipsoid, readings: [Reading], criteria: Criter
   rest.is_firmer_than(max(min_share, noise_factor * variance.sqrt()))
 }
 
-// Draws from the readings that are close to the ellipsoid, in each direction that has enough of
+// Returns the readings that are close to the ellipsoid, in each direction that has enough of
 // them. It also returns how many readings aren't close.
-fn find_witnesses(
+fn find_close(
   ellipsoid: Ellipsoid,
   readings: [Reading],
   criteria: Criteria,
-) -> (List<Witness>, Int) {
+) -> (List<List<Reading>>, Int) {
   correction = ellipsoid.correction(criteria.field)
   var close = List.filled(slot_count, List<Reading>()), far = 0
   for raw in readings {
@@ -83,7 +92,10 @@ fn find_witnesses(
 
   needed = max(min(criteria.min_per_direction, min_readings), far / 26 + 1)
   close.retain(toward => toward.size >= needed)
+  (close, far)
+}
 
+fn draw_witnesses(ellipsoid: Ellipsoid, close: [List<Reading>]) -> List<Witness> {
   var rng = random.new(1), witnesses = List<Witness>()
   for toward in close {
     drawn = rng.sample(toward, sample_size)
@@ -97,7 +109,7 @@ fn find_witnesses(
     }
   }
 
-  (witnesses, far)
+  witnesses
 }
 
 // An ellipsoid can change in nine independent ways. This is how far each moves the unit sphere at a

@@ -4,10 +4,10 @@ import vectors { vec3 }
 import ./arithmetic { Coefficients, correct }
 import ./fit/ellipsoid { position }
 import ./simulated {
-  Sensor, Vector, cube_poses, disturb, spiral, tilted, to_reading, tumble, undistorted, winding,
-  with_stops,
+  Sensor, Vector, axes, cube_poses, disturb, spiral, tilted, to_reading, tumble, undistorted,
+  winding, with_stops,
 }
-import ./verdict { Verdict }
+import ./verdict { Calibration, Verdict }
 
 const limits = Criteria { field: 3000 }
 
@@ -195,6 +195,35 @@ test "wherever the fixture's stops lie, they don't move a good module's coeffici
   path = with_stops(tumble(500), stops, 100_000 / poses)
   verdict = verdict_of(readings_of(Sensor { noise: F64(noise) / 1000.0 }, path))
   expect verdict is :passed(_, graded) and furthest_from_true(graded.coefficients) < 30.0
+}
+
+fn is_centered(graded: Calibration, offset: Vector = Vector.zero()) -> Bool {
+  stored = graded.coefficients
+  found = position(Reading { x: stored.offset_x, y: stored.offset_y, z: stored.offset_z })
+  (found - offset).length() <= 10.0
+}
+
+// A motor stays on for the first 5% of this stop, and adds `push` counts to x.
+fn with_motor(pose: Vector, count: Size, push: F64) -> List<Vector> {
+  List.filled_by(count, i => if 20 * i < count {
+    pose + vec3(push / 3000.0, 0.0, 0.0)
+  } else {
+    pose
+  })
+}
+
+test "a motor at the start or the end of each stop doesn't move the offsets" {
+  push = each(25.0, 90.0)
+  var readings = readings_of(perfect, cube_poses().flat_map(pose => with_motor(pose, 2000, push)))
+  if each(false, true) { readings.reverse() }
+  verdict = calibrate_with_step(edit readings, limits, each(1, 64)).verdict
+  expect verdict is :passed(:a, graded) and is_centered(graded)
+}
+
+test "nor does it fail a module whose other stops are shorter than the motor runs" {
+  path =
+    cube_poses().flat_map(pose => with_motor(pose, if axes.has(pose) { 2000 } else { 40 }, 90.0))
+  expect verdict_of(readings_of(perfect, path)) is :passed(:a, graded) and is_centered(graded)
 }
 
 test "a fixture that only reads at one pose in each direction passes, despite spikes" {

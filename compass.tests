@@ -226,6 +226,40 @@ test "nor does it fail a module whose other stops are shorter than the motor run
   expect verdict_of(readings_of(perfect, path)) is :passed(:a, graded) and is_centered(graded)
 }
 
+// Which twentieth of each stop is disturbed. Those of `every_20th` are spread over the stop.
+type Twentieth = in_a_row(Phase) | every_20th(Phase)
+type Phase = Int where 0 <= it < 20
+type Twenties = Int where 10 <= it <= 40
+
+fn Twentieth.has(self, at: Int, twenties: Twenties) -> Bool {
+  match self {
+    :in_a_row(phase) => at / twenties == phase
+    :every_20th(phase) => at % 20 == phase
+  }
+}
+
+test "whichever twentieth of each stop is disturbed, it only has a twentieth of the say" (
+  disturbed: Twentieth,
+  twenties: Twenties,
+  toward: Point,
+  has_sweep: Bool,
+  seed: Int,
+) {
+  // The poses are up to 9 degrees out, so that the push takes some of them into another spot.
+  var rng = random.new(seed), path = tumble(if has_sweep { 500 } else { 0 })
+  push = tumble(1000)[toward].scale(150.0 / 3000.0)
+  for exact in cube_poses() {
+    pose = (exact + tumble(100)[rng.below(100)].scale(0.15)).normalize_or_zero()
+    for at in 0..20 * twenties {
+      path.push(if disturbed.has(at, twenties) { pose + push } else { pose })
+    }
+  }
+
+  sensor = Sensor { noise: 0.001 }
+  verdict = verdict_of(sensor.read(path, edit rng))
+  expect verdict is :passed(:a, graded) and is_centered(graded, sensor.offset)
+}
+
 test "a fixture that only reads at one pose in each direction passes, despite spikes" {
   var rng = random.new(each(0..5))
   var readings = Sensor {}.read(cube_poses().flat_map(pose => List.filled(40, pose)), edit rng)

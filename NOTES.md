@@ -31,6 +31,7 @@ None.
     without. So `calibrate`, `calibrate_with_references` and `correct` get no new arguments, and
     their types no new fields or cases.
 13. Every gain that the station is given to program is a multiple of its step.
+14. The coefficients follow the whole of each stop, and not just its start or its end.
 
 ## Other rules
 - A direction also needs more undisturbed readings than a 26th of the number that were disturbed,

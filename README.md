@@ -99,8 +99,9 @@ skips 37 degrees is about a third of the time. The largest cap that can go unnot
 Where the fixture lingers, the good part of a direction could outweigh a bad one. So errors and
 doubt are measured in four *views* of the tumble, and the worst result counts.
 1. All the readings.
-2. The readings with the pauses cut out. The sphere is divided into 386 spots. Each keeps its first
-   readings, up to as many as the twentieth busiest spot has, or three if that's more.
+2. The readings with the pauses cut out. The sphere is divided into 386 spots. Each keeps up to
+   as many readings as the twentieth busiest spot has, or three if that's more. Those are the
+   disturbed ones among its first readings, and a fair sample of all its undisturbed ones.
 3. Only the readings on the way between stops. It leaves out a direction that has over four places
    for each of those.
 4. The readings on the way, and the median reading of each *place* where the fixture stopped,

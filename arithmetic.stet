@@ -133,6 +133,8 @@ pub inline fn Reading.largest_axis(self) -> Int {
   max(Int(@x).abs(), max(Int(@y).abs(), Int(@z).abs()))
 }
 
+pub inline fn Reading.squared_length(self) -> Int { Int(@x) * @x + Int(@y) * @y + Int(@z) * @z }
+
 pub fn Coefficients.widened(self) -> Correction {
   Correction {
     offset_x: @offset_x,

@@ -14,10 +14,10 @@ pub type Views = [List<Reading>; view_count]
 // The first two don't depend on the order of the readings, so they protect a list in any order.
 pub fn views_of(readings: [Reading], correction: Correction, criteria: Criteria) -> Views {
   claim result[0] == readings
-  claim result[1] == without_pauses(readings, correction)
+  claim result[1] == without_pauses(readings, correction, criteria)
   claim result[2] == Motion.of(readings, correction, criteria).on_the_way
   claim result[3] == Motion.of(readings, correction, criteria).stops_once
 
   Motion { on_the_way, stops_once } = take Motion.of(readings, correction, criteria)
-  [copy readings, without_pauses(readings, correction), on_the_way, stops_once]
+  [copy readings, without_pauses(readings, correction, criteria), on_the_way, stops_once]
 }

@@ -85,7 +85,20 @@ fn without_pauses(output: &[Reading]) -> Vec<Reading> {
     let mut busiest: Vec<_> = spots.into_values().collect();
     busiest.sort_by_key(|spot| std::cmp::Reverse(spot.len()));
     let limit = busiest[19].len().max(3);
-    busiest.into_iter().flat_map(|spot| spot.into_iter().take(limit)).collect()
+    let cut = |spot: &Vec<Reading>| -> Vec<_> {
+        let first = &spot[..limit.min(spot.len())];
+        let disturbed: Vec<_> = first.iter().copied().filter(|r| error_of(r) > 600).collect();
+        let others = spot.iter().copied().filter(|r| error_of(r) <= 600).collect();
+        [quantiles(others, limit - disturbed.len()), disturbed].concat()
+    };
+    busiest.iter().flat_map(cut).collect()
+}
+
+/// The middle reading of each of `count` equal shares, from the best to the worst.
+fn quantiles(mut all: Vec<Reading>, count: usize) -> Vec<Reading> {
+    all.sort_by_cached_key(error_of);
+    let count = count.min(all.len());
+    (0..count).map(|i| all[(2 * i + 1) * all.len() / (2 * count)]).collect()
 }
 
 /// Returns what was read on the way between stops, and then that with each place of a stop once.

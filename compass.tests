@@ -4,7 +4,7 @@ import vectors { vec3 }
 import ./arithmetic { Coefficients, correct }
 import ./fit/ellipsoid { position }
 import ./simulated {
-  Sensor, Vector, axes, cube_poses, disturb, spiral, tilted, to_reading, tumble, undistorted,
+  Sensor, Vector, axes, cube_poses, disturb, helix, spiral, tilted, to_reading, tumble, undistorted,
   winding, with_stops,
 }
 import ./verdict { Calibration, Verdict }
@@ -384,6 +384,33 @@ fn with_spikes(path: [Vector], seed: Int) -> Verdict {
   var rng = random.new(seed), readings = Sensor {}.read(path, edit rng)
   disturb(edit readings, 20, 900.0, 9000.0, edit rng)
   verdict_of(readings)
+}
+
+// A relay adds `push` counts to every `nth` reading.
+fn with_relay(take path: List<Vector>, nth: Int, push: Vector) -> List<Vector> {
+  for at in 0..path.size by nth { path[at] += push.scale(1.0 / 3000.0) }
+  path
+}
+
+test "a relay doesn't fail a good module on a long, slow tumble" {
+  var readings = readings_of(perfect, with_relay(helix(100_000, 1.8), 50, vec3(170.0, 0.0, 0.0)))
+  verdict = calibrate_with_step(edit readings, limits, each(1, 64)).verdict
+  expect verdict is :passed(:a, graded) and is_centered(graded)
+}
+
+// Most of +x, which the jam doesn't reach.
+fn is_low_x(unit: Vector) -> Bool {
+  max(unit.y.abs(), unit.z.abs()) <= 0.4 * unit.x and unit.z < 0.1
+}
+
+// A module that reads `stretch` times too long wherever `is_bad` holds.
+fn stretched(path: [Vector], stretch: F64, is_bad: fn(Vector) -> Bool) -> List<Vector> {
+  path.map(unit => if is_bad(unit) { unit.scale(stretch) } else { unit })
+}
+
+test "a long, slow tumble still fails a bad module" {
+  readings = readings_of(perfect, stretched(helix(100_000, 1.8), 1.05, is_low_x))
+  expect verdict_of(readings) is :failed(graded) and graded.worst_direction == direction_of(axes[0])
 }
 
 test "a module whose axis clips in one direction doesn't pass" {

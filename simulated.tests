@@ -54,9 +54,12 @@ pub fn tumble(count: Size, lowest: F64 = -1.0, highest: F64 = 1.0) -> List<Vecto
 }
 
 // The same over the whole sphere, with the turn that the owner's cases give.
-pub fn spiral(count: Size) -> List<Vector> {
+pub fn spiral(count: Size) -> List<Vector> { helix(count, 137.5078) }
+
+// Unit vectors that rise evenly from -z to +z, and turn this many degrees about z each time.
+pub fn helix(count: Size, degrees: F64) -> List<Vector> {
   List.filled_by(count, i => {
-    (z, angle) = (F64(2 * i + 1) / F64(count) - 1.0, (F64(i) * 137.5078).to_radians())
+    (z, angle) = (F64(2 * i + 1) / F64(count) - 1.0, (F64(i) * degrees).to_radians())
     across = (1.0 - z * z).sqrt()
     vec3(across * angle.cos(), across * angle.sin(), z)
   })

@@ -398,6 +398,23 @@ test "a relay doesn't fail a good module on a long, slow tumble" {
   expect verdict is :passed(:a, graded) and is_centered(graded)
 }
 
+// In tenths of a degree a reading. The faster turns are only slow near the poles.
+type Pace = Int where 5 <= it <= 60
+type Push = Int where 150 <= it <= 1500
+type Period = Int where 30 <= it <= 60
+
+test "however slowly a long tumble turns, a relay doesn't cost a good module its grade" (
+  pace: Pace,
+  push: Push,
+  toward: Point,
+  period: Period,
+) {
+  set_time_limit(120s)
+  path = helix(80_000, F64(pace) / 10.0)
+  readings = readings_of(perfect, with_relay(path, period, tumble(1000)[toward].scale(F64(push))))
+  expect verdict_of(readings) is :passed(:a, _)
+}
+
 // Most of +x, which the jam doesn't reach.
 fn is_low_x(unit: Vector) -> Bool {
   max(unit.y.abs(), unit.z.abs()) <= 0.4 * unit.x and unit.z < 0.1

@@ -113,7 +113,9 @@ first two, but stops at twenty spots or more can then hide a fault.
 A *stop* is two or more readings that stay within a sixteenth of the first one's length from it,
 which is about 3.6 degrees. It goes on through up to four other readings in a row, which are taken
 for spikes. **So a turn of under 3.6 degrees a reading is taken for a row of stops.** It's judged in
-view 4, by one reading for each 4 degrees or so.
+view 4, by one reading for each 4 degrees or so. A slow turn goes on through four spikes too, and
+a steady one of up to about 11 degrees a reading through one that jumps off its track. Views 3 and 4
+leave those out.
 
 Without its stops, a direction has few readings, and a spike or two could decide it. So in views 3
 and 4 it's let off its two worst readings on the way, and its worst place. Where there are four

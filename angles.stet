@@ -26,6 +26,11 @@ pub fn points_within(reading: Reading, toward: Vector, limit: Angle) -> Bool {
   i128(dot) * dot.abs() * one >= lengths * squared_cosines[limit]
 }
 
+// The same for the angle between two readings.
+pub fn are_within(a: Reading, b: Reading, limit: Angle) -> Bool {
+  points_within(a, Vector.of(b), limit)
+}
+
 // A reading that's within one limit is within any wider one.
 pub proof fn wider_is_within(reading: Reading, toward: Vector, narrow: Angle, wide: Angle) {
   require narrow <= wide

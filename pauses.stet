@@ -1,6 +1,6 @@
 // Cuts a fixture's pauses out of a tumble, so that one spot can't outweigh those around it.
 
-import ./angles { Vector, points_within }
+import ./angles { are_within }
 import ./arithmetic { Correction, Reading }
 import ./criteria { Criteria }
 import ./quantiles { quantiles }
@@ -75,7 +75,7 @@ pub fn evened_out(readings: [Reading], correction: Correction) -> List<Reading> 
   median = sorted_counts(spots)[spot_count - used_spots / 2]
   limit = min(usual_limit(spots), max(4 * median, enough_to_fit))
   pauses = spots.filter_map(here => {
-    if here.size > limit { (Vector.of(try middle_of(here, correction)), here.size) } else { none }
+    if here.size > limit { (try middle_of(here, correction), here.size) } else { none }
   })
 
   // A spot that's beside a busier pause keeps no larger a share of its readings than that does.
@@ -83,8 +83,8 @@ pub fn evened_out(readings: [Reading], correction: Correction) -> List<Reading> 
   for here in spots {
     middle = middle_of(here, correction) else continue
     var busiest = max(here.size, limit)
-    for (toward, count) in pauses {
-      if points_within(middle, toward, max_spill) { busiest = max(busiest, count) }
+    for (other, count) in pauses {
+      if are_within(middle, other, max_spill) { busiest = max(busiest, count) }
     }
 
     count = here.size.mul_div(limit, busiest, :half_even) else never

@@ -1,6 +1,7 @@
 // Tells a fixture's stops from the way between them, by the order of the readings, so that no
 // number or length of stops can outweigh what was read on the way.
 
+import ./angles { are_within }
 import ./arithmetic { Correction, Reading }
 import ./criteria { Criteria }
 import ./directions { Direction, Slot, slot_count }
@@ -8,6 +9,12 @@ import ./survey { strength_error }
 
 // A stop goes on through this many spikes in a row.
 const max_spikes = 4
+
+// A turn of up to this angle a reading is taken for a row of stops. It's the angle in `is_near`.
+const slow_step = 360
+
+// A faster turn is only followed if it goes no further than this in two readings.
+const max_two_steps = 2300
 
 // Without the weight of its stops, a direction may have so few readings that a spike or two would
 // decide it. So it's let off its worst readings on the way, and its worst place.
@@ -58,7 +65,8 @@ pub fn Motion.of(readings: [Reading], correction: Correction, criteria: Criteria
   motion
 }
 
-// Each sample of a tumble is in one of these. The arrays have a list for each direction.
+// Each sample of a tumble is in one of these, unless it's a spike during a turn. The arrays have a
+// list for each direction.
 type Parts {
   // The samples of each stop, under the place where it began.
   places: Map<Place, List<Sample>>,
@@ -76,7 +84,7 @@ fn Parts.of(samples: [Sample], criteria: Criteria) -> Parts {
   while first < samples.size {
     last = last_of_stop(samples, first)
     if last > first {
-      parts.add_way(samples[way_start..first], criteria)
+      parts.add_way(samples, way_start, first, criteria)
       place = place_of(samples[first].corrected)
       parts.places.get_or_insert(place, []).extend(samples[first..=last])
       way_start = last + 1
@@ -85,18 +93,52 @@ fn Parts.of(samples: [Sample], criteria: Criteria) -> Parts {
     first = last + 1
   }
 
-  parts.add_way(samples[way_start..], criteria)
+  parts.add_way(samples, way_start, samples.size, criteria)
   parts
 }
 
-fn Parts.add_way(edit self, way: [Sample], criteria: Criteria) {
-  for sample in way {
-    if way.size <= max_spikes and sample.error > criteria.grade_a_error {
-      @strays[sample.slot()].push(sample)
-    } else {
+// Adds the samples from `start` to `end`, which lie between two stops or at an end of the tumble.
+fn Parts.add_way(edit self, samples: [Sample], start: Size, end: Size, criteria: Criteria) {
+  proved require start <= end <= samples.size
+
+  // A turn's places don't grow with its length, so its spikes would outweigh them if they were
+  // kept.
+  for at in start..end {
+    sample = samples[at]
+    if sample.error <= criteria.grade_a_error {
+      @moving[sample.slot()].push(sample)
+    } else if end - start <= max_spikes {
+      if not is_slow_turn(samples, start, end) { @strays[sample.slot()].push(sample) }
+    } else if not leaves_the_track(samples, at) {
       @moving[sample.slot()].push(sample)
     }
   }
+}
+
+// Whether the stops on either side of a short way are so close that it's part of a slow turn.
+fn is_slow_turn(samples: [Sample], start: Size, end: Size) -> Bool {
+  proved require start <= end <= start + max_spikes
+
+  before = samples.get(start - 1) else return false
+  after = samples.get(end) else return false
+  are_within(before.corrected, after.corrected, slow_step * (end - start + 1))
+}
+
+// Whether the fixture was turning steadily, and this sample doesn't point where it then was.
+fn leaves_the_track(samples: [Sample], at: Size) -> Bool {
+  if not 2 <= at < samples.size - 1 { return false }
+
+  (earlier, before) = (samples[at - 2].corrected, samples[at - 1].corrected)
+  after = samples[at + 1].corrected
+  halfway = Reading {
+    x: i16((Int(before.x) + after.x) / 2),
+    y: i16((Int(before.y) + after.y) / 2),
+    z: i16((Int(before.z) + after.z) / 2),
+  }
+
+  are_within(before, after, max_two_steps)
+    and squared_distance(earlier, before) <= squared_distance(before, after)
+    and not are_within(samples[at].corrected, halfway, slow_step)
 }
 
 // How many of a direction's strays are taken for spikes. Spikes scatter, and a fault doesn't, so
@@ -139,10 +181,11 @@ fn last_of_stop(samples: [Sample], first: Size) -> Size {
 
 // Whether `b` is within a sixteenth of the length of `a`, which is about 3.6 degrees. Any more
 // would blur a slow turn, and any less would let a grade B module's noise break up its stops.
-fn is_near(a: Reading, b: Reading) -> Bool {
-  (x, y, z) = (Int(a.x), Int(a.y), Int(a.z))
-  (dx, dy, dz) = (x - b.x, y - b.y, z - b.z)
-  256 * (dx * dx + dy * dy + dz * dz) <= x * x + y * y + z * z
+fn is_near(a: Reading, b: Reading) -> Bool { 256 * squared_distance(a, b) <= a.squared_length() }
+
+fn squared_distance(a: Reading, b: Reading) -> Int {
+  (x, y, z) = (Int(a.x) - b.x, Int(a.y) - b.y, Int(a.z) - b.z)
+  x * x + y * y + z * z
 }
 
 // A part of the sphere that's at most 4 degrees wide.

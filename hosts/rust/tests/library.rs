@@ -115,7 +115,7 @@ fn without_stops(output: &[Reading]) -> [Vec<Reading>; 2] {
             length += i + 1;
         }
         if length == 1 {
-            ways.last_mut().unwrap().push(*first);
+            ways.last_mut().unwrap().push(output.len() - rest.len());
         } else {
             let place = axes(first).map(|a| (a * 15.0 / largest_axis(first) + 0.5).floor() as i64);
             places.entry(place).or_default().extend(&rest[..length]);
@@ -133,8 +133,11 @@ fn without_stops(output: &[Reading]) -> [Vec<Reading>; 2] {
         places.values().map(|all| *best(all.clone(), all.len() / 2).last().unwrap()).collect();
     let (mut strays, mut moving) = (vec![], vec![]);
     for way in &ways {
-        for r in way {
-            if way.len() <= 4 && error_of(r) > 100 { &mut strays } else { &mut moving }.push(*r);
+        for &at in way {
+            let is_off = error_of(&output[at]) > 100;
+            if !(is_off && is_plain_spike(output, way, at)) {
+                if is_off && way.len() <= 4 { &mut strays } else { &mut moving }.push(output[at]);
+            }
         }
     }
 
@@ -153,6 +156,29 @@ fn without_stops(output: &[Reading]) -> [Vec<Reading>; 2] {
         stops_once.extend([best(way, 2), best(here(&medians), 1)].concat());
     }
     [on_the_way, stops_once]
+}
+
+fn degrees(a: [f64; 3], b: [f64; 3]) -> f64 {
+    let dot = |a: [f64; 3], b: [f64; 3]| (0..3).map(|i| a[i] * b[i]).sum::<f64>();
+    (dot(a, b) / (dot(a, a) * dot(b, b)).sqrt()).min(1.0).acos().to_degrees()
+}
+
+/// Whether the readings around one that's off show that it's a spike. `way` has the positions of
+/// all the readings between the same two stops.
+fn is_plain_spike(output: &[Reading], way: &[usize], at: usize) -> bool {
+    let get = |at: usize, step: isize| output.get(at.checked_add_signed(step)?).map(axes);
+    if way.len() <= 4 {
+        let stops = get(way[0], -1).zip(get(way[way.len() - 1], 1));
+        return stops.is_some_and(|(a, b)| degrees(a, b) <= 3.6 * (way.len() + 1) as f64);
+    }
+    let [Some(earlier), Some(a), Some(b)] = [-2, -1, 1].map(|step| get(at, step)) else {
+        return false;
+    };
+    let apart = |a: [f64; 3], b: [f64; 3]| (0..3).map(|i| (a[i] - b[i]).powi(2)).sum::<f64>();
+    let halfway = [0, 1, 2].map(|i| ((a[i] + b[i]) / 2.0).trunc());
+    degrees(a, b) <= 23.0
+        && apart(earlier, a) <= apart(a, b)
+        && degrees(axes(&output[at]), halfway) > 3.6
 }
 
 /// A retest has no coefficients, so this gets them by asking for a grade that no module can meet.

@@ -430,6 +430,41 @@ test "a long, slow tumble still fails a bad module" {
   expect verdict_of(readings) is :failed(graded) and graded.worst_direction == direction_of(axes[0])
 }
 
+// The fixture takes `between` readings of a spiral, and then stops at the next of the cube's poses.
+fn in_short_moves(between: Size) -> List<Vector> {
+  var path = List<Vector>(), poses = cube_poses()
+  for at, unit in spiral(416) {
+    path.push(unit)
+    if at % between == between - 1 { path.grow_by(40, poses[at / between % 26]) }
+  }
+
+  path
+}
+
+fn is_around_an_axis(unit: Vector) -> Bool { axes.any(axis => 0.93 < unit.dot(axis) < 0.9975) }
+
+test "a module that's bad in six directions doesn't pass, with four readings between stops" {
+  var readings =
+    readings_of(perfect, stretched(in_short_moves(4), each(1.3, 1.05), is_around_an_axis))
+  expect calibrate_with_step(edit readings, limits, each(1, 64)).verdict is not :passed(_, _)
+}
+
+// Whether a perfect module gets grade A, as it is and with every 50th reading doubled, and just
+// those are listed.
+fn passes_with_doubles(path: [Vector]) -> Bool {
+  doubled = List.filled_by(path.size.ceil_div(50), i => Size(50 * i))
+  var readings = readings_of(perfect, path), spiked = copy path
+  for at in doubled { spiked[at] = path[at].scale(2.0) }
+  var with_doubles = readings_of(perfect, spiked)
+  (plain, report) = (calibrate(edit readings, limits), calibrate(edit with_doubles, limits))
+  plain.verdict is :passed(:a, _)
+    and plain.disturbed.is_empty()
+    and report.verdict is :passed(:a, _)
+    and report.disturbed == doubled
+}
+
+expect passes_with_doubles(in_short_moves(4))
+
 test "a module whose axis clips in one direction doesn't pass" {
   sensor = Sensor { ..perfect, field: 12_000.0, offset: vec3(0.0, 0.0, 21_600.0) }
   var readings = readings_of(sensor, tumble(1000))

@@ -1,5 +1,5 @@
 import math { tau }
-import random
+import random { Rng }
 import vectors { vec3 }
 import ./arithmetic { Coefficients, correct }
 import ./fit/ellipsoid { position }
@@ -447,6 +447,75 @@ test "a module that's bad in six directions doesn't pass, with four readings bet
   var readings =
     readings_of(perfect, stretched(in_short_moves(4), each(1.3, 1.05), is_around_an_axis))
   expect calibrate_with_step(edit readings, limits, each(1, 64)).verdict is not :passed(_, _)
+}
+
+type DirectionCount = Int where 1 <= it <= 26
+type Between = Int where 1 <= it <= 4
+
+// How far off a bad reading is: the same everywhere, or drawn for each direction or each reading.
+type Faults = alike(Fault) | by_direction | erratic
+
+// A module that's bad in `count` directions, wherever `is_bad` holds there.
+fn Faults.applied(
+  self,
+  path: [Vector],
+  count: Size,
+  edit rng: Rng,
+  is_bad: fn(Vector) -> Bool,
+) -> List<Vector> {
+  // README.md says that an erratic fault in nearly every direction is taken for spikes.
+  var stretches = Map<Direction, F64>()
+  for direction in rng.sample(
+    Direction.all(),
+    if self is :erratic { min(count, 19) } else { count },
+  ) {
+    stretches[direction] = if self is :alike(fault) {
+      fault.stretch
+    } else {
+      Fault.all[rng.below(4)].stretch
+    }
+  }
+
+  path.map(unit => {
+    stretch = stretches.get(direction_of(unit)) else return unit
+    if not is_bad(unit) { return unit }
+    unit.scale(if self is :erratic { 1.1 + rng.float() } else { stretch })
+  })
+}
+
+test "however many directions are bad, a module that's read in short moves never passes" (
+  between: Between,
+  count: DirectionCount,
+  faults: Faults,
+  noise: LowNoise,
+  seed: Int,
+) {
+  // In those directions, the module is only right within 4 degrees of the pose.
+  var rng = random.new(seed), poses = cube_poses()
+  path = faults.applied(
+    in_short_moves(between),
+    count,
+    edit rng,
+    unit => poses.all(pose => unit.dot(pose) < 0.9975),
+  )
+  expect verdict_of(readings_of(Sensor { noise: F64(noise) / 1000.0 }, path, seed))
+    is not :passed(_, _)
+}
+
+test "nor do scattered spikes excuse six bad directions" (
+  between: Between,
+  fault: Fault,
+  seed: Int,
+) {
+  path = stretched(in_short_moves(between), fault.stretch, is_around_an_axis)
+  expect with_spikes(path, seed) is not :passed(_, _)
+}
+
+test "a good module that's read in short moves passes, despite spikes" (
+  between: Between,
+  seed: Int,
+) {
+  expect with_spikes(in_short_moves(between), seed) is :passed(:a, _)
 }
 
 // Whether a perfect module gets grade A, as it is and with every 50th reading doubled, and just

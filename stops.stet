@@ -4,7 +4,8 @@
 import ./angles { are_within }
 import ./arithmetic { Correction, Reading }
 import ./criteria { Criteria }
-import ./directions { Direction, Slot, slot_count }
+import ./directions { Slot, slot_count }
+import ./samples { ByDirection, Place, Sample, by_direction, median, without_worst }
 import ./survey { strength_error }
 
 // A stop goes on through this many spikes in a row.
@@ -29,11 +30,6 @@ pub data Motion {
   // and however long. A slow turn is taken for a row of stops, so it's judged here.
   stops_once: List<Reading>,
 }
-
-// A raw reading, with what the correction makes of it.
-data Sample { raw: Reading, corrected: Reading, error: i32 }
-
-fn Sample.slot(self) -> Slot { Direction.of(@corrected).slot() }
 
 pub fn Motion.of(readings: [Reading], correction: Correction, criteria: Criteria) -> Motion {
   claim never panics
@@ -65,18 +61,15 @@ pub fn Motion.of(readings: [Reading], correction: Correction, criteria: Criteria
   motion
 }
 
-// Each sample of a tumble is in one of these, unless it's a spike during a turn. The arrays have a
-// list for each direction.
+// Each sample of a tumble is in one of these, unless it's a spike during a turn.
 type Parts {
   // The samples of each stop, under the place where it began.
   places: Map<Place, List<Sample>>,
   // Those that miss grade A, and have so few others between the same two stops that they could be
   // spikes at a stop's edge.
-  strays: [List<Sample>; slot_count],
-  moving: [List<Sample>; slot_count],
+  strays: ByDirection,
+  moving: ByDirection,
 }
-
-fn by_direction() -> [List<Sample>; slot_count] { [List<Sample>(); slot_count] }
 
 fn Parts.of(samples: [Sample], criteria: Criteria) -> Parts {
   var parts = Parts { places: Map(), strays: by_direction(), moving: by_direction() }
@@ -85,8 +78,7 @@ fn Parts.of(samples: [Sample], criteria: Criteria) -> Parts {
     last = last_of_stop(samples, first)
     if last > first {
       parts.add_way(samples, way_start, first, criteria)
-      place = place_of(samples[first].corrected)
-      parts.places.get_or_insert(place, []).extend(samples[first..=last])
+      parts.places.get_or_insert(samples[first].place(), []).extend(samples[first..=last])
       way_start = last + 1
     }
 
@@ -186,39 +178,4 @@ fn is_near(a: Reading, b: Reading) -> Bool { 256 * squared_distance(a, b) <= a.s
 fn squared_distance(a: Reading, b: Reading) -> Int {
   (x, y, z) = (Int(a.x) - b.x, Int(a.y) - b.y, Int(a.z) - b.z)
   x * x + y * y + z * z
-}
-
-// A part of the sphere that's at most 4 degrees wide.
-type Place = (Int, Int, Int)
-
-fn place_of(corrected: Reading) -> Place {
-  largest = max(corrected.largest_axis(), 1)
-  (step(corrected.x, largest), step(corrected.y, largest), step(corrected.z, largest))
-}
-
-// Rounds an axis to the nearest fifteenth of the largest.
-fn step(axis: i16, largest: Int) -> Int {
-  proved require 1 <= largest <= 32_768
-
-  (30 * Int(axis) + largest).floor_div(2 * largest)
-}
-
-// Returns the sample with the middle error, which neither spikes nor noise can move far.
-fn median(samples: [Sample]) -> Sample? { without_worst(samples, samples.size / 2).last() }
-
-// Returns the samples from best to worst, except for the `spare` that have the largest errors.
-fn without_worst(take samples: List<Sample>, spare: Int) -> List<Sample> {
-  proved require spare >= 0
-
-  claim result.size == max(old samples.size - spare, 0)
-
-  // However "bad" is defined, no more than `spare` bad samples go.
-  claim every limit: Int {
-    result.count(sample => sample.error > limit) + spare
-      >= (old samples).count(sample => sample.error > limit)
-  }
-
-  samples.sort_by_int(sample => sample.error)
-  samples.truncate(max(samples.size - spare, 0))
-  samples
 }

@@ -120,11 +120,20 @@ leave those out.
 Without its stops, a direction has few readings, and a spike or two could decide it. So in views 3
 and 4 it's let off its two worst readings on the way, and its worst place. Where there are four
 readings or fewer between two stops, it's also let off as many of those as the spikes in other
-directions could explain. That has its limits:
+directions could explain. A fault is told from spikes in two ways, and then excuses no other:
+- Its readings are off by about the same amount, at five places more than could be spikes. None of
+  those is let off as a spike.
+- Its direction has far more bad readings than the three that have the fewest.
+
+All of that has its limits:
 - A direction needs about ten readings on the way, or ten places, to show a fault over most of it,
   and more if the fault is near grade B's limit or there are spikes among hundreds of stops. With
   two readings or fewer, no fault on the way shows.
-- With about that few, noise or spikes now and then cost a good module its grade, as they do on a
+- A fault whose size jumps about from one reading to the next can only be told by its count. So
+  among stops with spikes, or if it's in more than about 20 directions, it can pass for spikes.
+- If there are over a hundred poses, and the same push disturbs one reading at the edge of each
+  stop and none within them, that looks like a fault, and costs a good module its pass.
+- With about ten readings, noise or spikes now and then cost a good module its grade, as they do on a
   short tumble with no stops.
 - A burst of five spikes or more during a stop counts as readings on the way.
 

@@ -4,8 +4,9 @@
 import ./angles { are_within }
 import ./arithmetic { Correction, Reading }
 import ./criteria { Criteria }
-import ./directions { Slot, slot_count }
+import ./directions { slot_count }
 import ./samples { ByDirection, Place, Sample, by_direction, median, without_worst }
+import ./spikes { Sieve }
 import ./survey { strength_error }
 
 // A stop goes on through this many spikes in a row.
@@ -45,10 +46,10 @@ pub fn Motion.of(readings: [Reading], correction: Correction, criteria: Criteria
     if median(stopped) is some(sample) { typical[sample.slot()].push(sample) }
   }
 
+  strays = Sieve.new(samples, parts.spikes, criteria).without_spikes(parts.strays)
   var motion = Motion { on_the_way: [], stops_once: [] }
   for slot in 0..slot_count {
-    strays = without_worst(parts.strays[slot], parts.strays_by_chance(slot, criteria))
-    way = parts.moving[slot] + strays
+    way = parts.moving[slot] + strays[slot]
     kept = without_worst(way, spare_readings).map(sample => sample.raw)
     places = without_worst(typical[slot], spare_places).map(sample => sample.raw)
 
@@ -61,7 +62,7 @@ pub fn Motion.of(readings: [Reading], correction: Correction, criteria: Criteria
   motion
 }
 
-// Each sample of a tumble is in one of these, unless it's a spike during a turn.
+// Each sample of a tumble is in one of these, and a spike during a stop is in two.
 type Parts {
   // The samples of each stop, under the place where it began.
   places: Map<Place, List<Sample>>,
@@ -69,16 +70,24 @@ type Parts {
   // spikes at a stop's edge.
   strays: ByDirection,
   moving: ByDirection,
+  // Those that the readings around them show to be spikes.
+  spikes: ByDirection,
 }
 
 fn Parts.of(samples: [Sample], criteria: Criteria) -> Parts {
-  var parts = Parts { places: Map(), strays: by_direction(), moving: by_direction() }
+  var parts = Parts {
+    places: Map(),
+    strays: by_direction(),
+    moving: by_direction(),
+    spikes: by_direction(),
+  }
+
   var way_start = 0, first = 0
   while first < samples.size {
     last = last_of_stop(samples, first)
     if last > first {
       parts.add_way(samples, way_start, first, criteria)
-      parts.places.get_or_insert(samples[first].place(), []).extend(samples[first..=last])
+      parts.add_stop(samples[first..=last])
       way_start = last + 1
     }
 
@@ -89,22 +98,47 @@ fn Parts.of(samples: [Sample], criteria: Criteria) -> Parts {
   parts
 }
 
+fn Parts.add_stop(edit self, stop: [Sample]) {
+  proved require stop.size > 0
+
+  @places.get_or_insert(stop[0].place(), []).extend(stop)
+  for sample in stop {
+    if not is_near(stop[0].corrected, sample.corrected) { @spikes[sample.slot()].push(sample) }
+  }
+}
+
 // Adds the samples from `start` to `end`, which lie between two stops or at an end of the tumble.
 fn Parts.add_way(edit self, samples: [Sample], start: Size, end: Size, criteria: Criteria) {
   proved require start <= end <= samples.size
 
-  // A turn's places don't grow with its length, so its spikes would outweigh them if they were
-  // kept.
+  is_short = end - start <= max_spikes
   for at in start..end {
     sample = samples[at]
-    if sample.error <= criteria.grade_a_error {
-      @moving[sample.slot()].push(sample)
-    } else if end - start <= max_spikes {
-      if not is_slow_turn(samples, start, end) { @strays[sample.slot()].push(sample) }
-    } else if not leaves_the_track(samples, at) {
+    is_spike = sample.error > criteria.grade_a_error
+      and if is_short {
+        is_slow_turn(samples, start, end)
+          or is_at_stop(sample, samples.get(start - 1), criteria)
+          or is_at_stop(sample, samples.get(end), criteria)
+      } else {
+        leaves_the_track(samples, at)
+      }
+
+    // A turn's places don't grow with its length, so its spikes would outweigh them on the way.
+    if is_spike {
+      @spikes[sample.slot()].push(sample)
+    } else if is_short and sample.error > criteria.grade_a_error {
+      @strays[sample.slot()].push(sample)
+    } else {
       @moving[sample.slot()].push(sample)
     }
   }
+}
+
+// Whether a sample points the same way as a good one that was read at a stop.
+fn is_at_stop(sample: Sample, stopped: Sample?, criteria: Criteria) -> Bool {
+  stopped is some(other)
+    and other.error <= criteria.grade_b_error
+    and are_within(sample.corrected, other.corrected, slow_step)
 }
 
 // Whether the stops on either side of a short way are so close that it's part of a slow turn.
@@ -131,23 +165,6 @@ fn leaves_the_track(samples: [Sample], at: Size) -> Bool {
   are_within(before, after, max_two_steps)
     and squared_distance(earlier, before) <= squared_distance(before, after)
     and not are_within(samples[at].corrected, halfway, slow_step)
-}
-
-// How many of a direction's strays are taken for spikes. Spikes scatter, and a fault doesn't, so
-// it's twice a fair share of those in other directions, which differ in size, and a margin for
-// chance.
-fn Parts.strays_by_chance(self, slot: Slot, criteria: Criteria) -> Int {
-  claim result >= 0
-
-  // Plain noise can miss grade A, so it takes a larger error to show that there were spikes.
-  var elsewhere = 0
-  for other, strays in @strays {
-    if other != slot {
-      elsewhere += strays.count(stray => stray.error > criteria.grade_b_error)
-    }
-  }
-
-  elsewhere / 13 + (2 * elsewhere).isqrt()
 }
 
 // Returns the position of the last sample of the stop that begins at `first`. That's `first` itself

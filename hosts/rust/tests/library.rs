@@ -108,7 +108,7 @@ fn without_stops(output: &[Reading]) -> [Vec<Reading>; 2] {
         (0..3).map(|i| 256.0 * (a[i] - b[i]).powi(2) - a[i] * a[i]).sum::<f64>() <= 0.0
     };
     let (mut places, mut ways) = (BTreeMap::<[i64; 3], Vec<Reading>>::new(), vec![vec![]]);
-    let mut rest = output;
+    let (mut rest, mut spikes) = (output, vec![]);
     while let Some(first) = rest.first() {
         let mut length = 1;
         while let Some(i) = rest[length..].iter().take(5).position(|r| is_near(first, r)) {
@@ -117,45 +117,95 @@ fn without_stops(output: &[Reading]) -> [Vec<Reading>; 2] {
         if length == 1 {
             ways.last_mut().unwrap().push(output.len() - rest.len());
         } else {
-            let place = axes(first).map(|a| (a * 15.0 / largest_axis(first) + 0.5).floor() as i64);
-            places.entry(place).or_default().extend(&rest[..length]);
+            places.entry(place_of(first)).or_default().extend(&rest[..length]);
+            spikes.extend(rest[..length].iter().filter(|r| !is_near(first, r)));
             ways.push(vec![]);
         }
         rest = &rest[length..];
     }
 
-    let best = |mut readings: Vec<Reading>, spare: usize| {
-        readings.sort_by_cached_key(error_of);
-        readings.truncate(readings.len().saturating_sub(spare));
-        readings
-    };
     let medians: Vec<_> =
         places.values().map(|all| *best(all.clone(), all.len() / 2).last().unwrap()).collect();
     let (mut strays, mut moving) = (vec![], vec![]);
     for way in &ways {
         for &at in way {
             let is_off = error_of(&output[at]) > 100;
-            if !(is_off && is_plain_spike(output, way, at)) {
-                if is_off && way.len() <= 4 { &mut strays } else { &mut moving }.push(output[at]);
+            match is_off {
+                true if is_plain_spike(output, way, at) => spikes.push(output[at]),
+                true if way.len() <= 4 => strays.push(output[at]),
+                _ => moving.push(output[at]),
             }
         }
     }
 
+    let strays = without_spikes(&strays, &spikes, noise_limit(output));
     let [mut on_the_way, mut stops_once] = [vec![], vec![]];
     for direction in errors_by_direction(output).into_keys() {
-        let here = |all: &[Reading]| -> Vec<_> {
-            all.iter().copied().filter(|r| direction_of(r) == direction).collect()
-        };
-        let elsewhere =
-            strays.iter().filter(|r| direction_of(r) != direction && error_of(r) > 200).count();
-        let by_chance = elsewhere / 13 + (2.0 * elsewhere as f64).sqrt() as usize;
-        let way = [here(&moving), best(here(&strays), by_chance)].concat();
+        let here = |all: &[Reading]| toward(direction, all);
+        let way = [here(&moving), here(&strays)].concat();
         if way.len() * 4 >= here(&medians).len() {
             on_the_way.extend(best(way.clone(), 2));
         }
         stops_once.extend([best(way, 2), best(here(&medians), 1)].concat());
     }
     [on_the_way, stops_once]
+}
+
+fn place_of(reading: &Reading) -> [i64; 3] {
+    axes(reading).map(|a| (a * 15.0 / largest_axis(reading) + 0.5).floor() as i64)
+}
+
+fn toward(direction: [i64; 3], all: &[Reading]) -> Vec<Reading> {
+    all.iter().copied().filter(|r| direction_of(r) == direction).collect()
+}
+
+fn best(mut readings: Vec<Reading>, spare: usize) -> Vec<Reading> {
+    readings.sort_by_cached_key(error_of);
+    readings.truncate(readings.len().saturating_sub(spare));
+    readings
+}
+
+fn noise_limit(output: &[Reading]) -> i64 {
+    let median = *best(output.to_vec(), output.len() / 2).last().unwrap();
+    (error_of(&median) * 7 / 2).max(200)
+}
+
+/// Keeps the suspects that agree on a fault, and the rest that the other directions don't explain.
+fn without_spikes(suspects: &[Reading], known: &[Reading], noise: i64) -> Vec<Reading> {
+    let is_short = |r: &Reading| axes(r).iter().map(|a| a * a).sum::<f64>() < FIELD.pow(2) as f64;
+    let signed = |r: &Reading| if is_short(r) { -error_of(r) } else { error_of(r) };
+    let places = |all: &[Reading], is_counted: &dyn Fn(&Reading) -> bool| {
+        let counted = all.iter().filter(|r| error_of(r) > noise && is_counted(r));
+        counted.map(place_of).collect::<BTreeSet<_>>().len()
+    };
+    let (mut kept, mut scattered) = (vec![], vec![]);
+    for direction in (0..27).map(|i| [i / 9 - 1, i / 3 % 3 - 1, i % 3 - 1]) {
+        let mut here = toward(direction, suspects);
+        let mut off: Vec<_> = here.iter().map(signed).filter(|e| e.abs() > noise).collect();
+        off.sort();
+        if let Some(middle) = off.get(off.len() / 2) {
+            let tolerance = (middle.abs() / 4).min(600).max(noise);
+            let is_like =
+                |r: &Reading| error_of(r) > noise && (signed(r) - middle).abs() <= tolerance;
+            let against =
+                places(&here, &|r| !is_like(r)) + places(&toward(direction, known), &is_like);
+            if places(&here, &is_like) >= against + 5 {
+                kept.extend(here.extract_if(.., |r| is_like(r)));
+            }
+        }
+        scattered.push(here);
+    }
+
+    let count = |here: &Vec<Reading>| here.iter().filter(|r| error_of(r) > 200).count();
+    let mut counts: Vec<_> = scattered.iter().map(count).collect();
+    counts.sort();
+    let shown =
+        |here: &Vec<Reading>| Some(count(here)).filter(|&n| n <= 3 * counts[3] + 4).unwrap_or(0);
+    for here in &scattered {
+        let elsewhere = scattered.iter().map(shown).sum::<usize>() - shown(here);
+        kept.extend(best(here.clone(), elsewhere / 13 + (2 * elsewhere).isqrt()));
+    }
+    kept
 }
 
 fn degrees(a: [f64; 3], b: [f64; 3]) -> f64 {
@@ -166,14 +216,14 @@ fn degrees(a: [f64; 3], b: [f64; 3]) -> f64 {
 /// Whether the readings around one that's off show that it's a spike. `way` has the positions of
 /// all the readings between the same two stops.
 fn is_plain_spike(output: &[Reading], way: &[usize], at: usize) -> bool {
-    let get = |at: usize, step: isize| output.get(at.checked_add_signed(step)?).map(axes);
     if way.len() <= 4 {
-        let stops = get(way[0], -1).zip(get(way[way.len() - 1], 1));
-        return stops.is_some_and(|(a, b)| degrees(a, b) <= 3.6 * (way.len() + 1) as f64);
+        let stops = [way[0].wrapping_sub(1), way[way.len() - 1] + 1].map(|at| output.get(at));
+        let is_slow = |(a, b)| degrees(axes(a), axes(b)) <= 3.6 * (way.len() + 1) as f64;
+        let is_at = |r: &&Reading| error_of(r) <= 200 && degrees(axes(r), axes(&output[at])) <= 3.6;
+        return stops[0].zip(stops[1]).is_some_and(is_slow) || stops.iter().flatten().any(is_at);
     }
-    let [Some(earlier), Some(a), Some(b)] = [-2, -1, 1].map(|step| get(at, step)) else {
-        return false;
-    };
+    let around = [-2, -1, 1].map(|step| output.get(at.wrapping_add_signed(step)).map(axes));
+    let [Some(earlier), Some(a), Some(b)] = around else { return false };
     let apart = |a: [f64; 3], b: [f64; 3]| (0..3).map(|i| (a[i] - b[i]).powi(2)).sum::<f64>();
     let halfway = [0, 1, 2].map(|i| ((a[i] + b[i]) / 2.0).trunc());
     degrees(a, b) <= 23.0

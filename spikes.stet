@@ -1,0 +1,93 @@
+// Tells a fault from spikes, among readings that could be either. Spikes scatter, both in length
+// and over the directions, and a fault doesn't.
+
+import ./criteria { Criteria, whole }
+import ./directions { slot_count }
+import ./samples { ByDirection, Sample, by_direction, without_worst }
+
+// It takes this many places to show a fault. Fewer can have spikes of one length by chance.
+pub const min_fault = 5
+
+// The directions that have the fewest spikes show how many to expect. There are this many of
+// those, so that faults in all of the others can't raise that.
+const quiet_directions = 3
+
+// What's known of one tumble's noise and spikes.
+pub type Sieve {
+  criteria: Criteria,
+  // A larger error than this misses grade B, and is too large to be noise.
+  noise_limit: Int,
+  // The spikes that the order of the readings gave away.
+  known: ByDirection,
+}
+
+pub fn Sieve.new(samples: [Sample], take known: ByDirection, criteria: Criteria) -> Sieve {
+  median = whole.partition_point(limit => {
+    2 * samples.count(sample => sample.error <= limit) < samples.size
+  })
+
+  // Plain noise is over three and a half times its median in one reading of 50.
+  Sieve { criteria, noise_limit: max(criteria.grade_b_error, median * 7 / 2), known }
+}
+
+pub fn Sieve.is_off(self, sample: Sample) -> Bool { sample.error > @noise_limit }
+
+// Returns the suspects that spikes don't explain. Those that agree on a fault all stay. Of the
+// rest, each direction is let off as many as the other directions show that chance could give it.
+pub fn Sieve.without_spikes(self, suspects: ByDirection) -> ByDirection {
+  var kept = by_direction(), scattered = by_direction()
+  for slot in 0..slot_count {
+    (kept[slot], scattered[slot]) = @split(suspects[slot], @known[slot])
+  }
+
+  spikes = @count_spikes(scattered)
+  for slot in 0..slot_count {
+    kept[slot].extend(without_worst(scattered[slot], by_chance(spikes.sum() - spikes[slot])))
+  }
+
+  kept
+}
+
+// Returns one direction's suspects that agree on a fault, and then the rest. To show one, those of
+// about the middle length have to outnumber both the others that are off, and the known spikes of
+// that length.
+fn Sieve.split(self, suspects: [Sample], known: [Sample]) -> (List<Sample>, List<Sample>) {
+  off = suspects.filter(sample => @is_off(sample))
+  errors = off.map(sample => @signed_error(sample)).sorted()
+  middle = errors.get(errors.size / 2) else return ([], copy suspects)
+
+  alike = off.filter(sample => @is_like(sample, middle))
+  against = count_places(off.filter(sample => not @is_like(sample, middle)))
+    + count_places(known.filter(sample => @is_like(sample, middle)))
+  if count_places(alike) < against + min_fault { return ([], copy suspects) }
+  (alike, suspects.filter(sample => not @is_like(sample, middle)))
+}
+
+// Whether a sample is off by about this much, and the same way. A larger fault may vary more.
+fn Sieve.is_like(self, sample: Sample, error: i32) -> Bool {
+  tolerance = max(@noise_limit, min(Int(error).abs() / 4, @criteria.disturbed_error))
+  @is_off(sample) and (Int(@signed_error(sample)) - error).abs() <= tolerance
+}
+
+// It's negative if the reading is too short.
+fn Sieve.signed_error(self, sample: Sample) -> i32 {
+  is_short = sample.corrected.squared_length() < @criteria.field * @criteria.field
+  if is_short { -sample.error } else { sample.error }
+}
+
+// A glitch that repeats counts once.
+fn count_places(samples: [Sample]) -> Size { Set.of(samples.map(sample => sample.place())).size }
+
+// How many spikes each direction shows. Plain noise can miss grade A, so it takes a larger error. A
+// direction that has far more than the quiet ones may have a fault, so it doesn't show any.
+fn Sieve.count_spikes(self, scattered: ByDirection) -> List<Size> {
+  counts = scattered.map(here => Size(here.count(sample => sample.error > @criteria.grade_b_error)))
+
+  // One slot is for the readings that point nowhere, and is usually empty.
+  most = 3 * counts.sorted()[quiet_directions] + 4
+  counts.map(count => if count <= most { count } else { 0 })
+}
+
+// How many spikes one direction could get by chance. It's twice a fair share of those in the other
+// directions, which differ in size, and a margin.
+fn by_chance(elsewhere: Int) -> Int { elsewhere / 13 + (2 * elsewhere).isqrt() }

@@ -1,0 +1,57 @@
+import ./directions { Direction }
+import ./simulated { Vector, cube_poses, to_reading, tumble }
+import ./survey { strength_error }
+
+const limits = Criteria { field: 3000 }
+const up = Direction { x: 0, y: 0, z: 1 }
+
+fn sample_at(point: Vector) -> Sample {
+  raw = to_reading(point.scale(3000.0))
+  Sample { raw, corrected: raw, error: i32(strength_error(raw, 3000)) }
+}
+
+// Samples at different places of +z, that are this many times too long.
+fn around_up(stretches: [F64]) -> List<Sample> {
+  List.filled_by(
+    stretches.size,
+    i => sample_at(tumble(stretches.size, 0.94)[i].scale(stretches[i])),
+  )
+}
+
+// How many suspects +z keeps, if each other direction has two spikes.
+fn kept_of(suspects: [Sample], known: [Sample] = []) -> Int {
+  var all = by_direction(), spikes = by_direction()
+  for sample in cube_poses()
+      .flat_map(pose => [sample_at(pose.scale(0.5)), sample_at(pose.scale(2.0))]) {
+    all[sample.slot()].push(sample)
+  }
+
+  (all[up.slot()], spikes[up.slot()]) = (copy suspects, copy known)
+  Sieve.new([], spikes, limits).without_spikes(all)[up.slot()].size
+}
+
+fn kept_with(stretches: [F64]) -> Int { kept_of(around_up(stretches)) }
+
+test kept_with {
+  [1.3, 1.3, 1.3, 1.3]                => 0
+  [1.3, 1.3, 1.3, 1.3, 1.3]           => 5
+  [1.25, 1.28, 1.3, 1.32, 1.35]       => 5
+  [0.94, 0.95, 0.95, 0.95, 0.96]      => 5
+  [0.95, 0.95, 1.05, 1.05, 1.05]      => 0
+  [1.3, 1.3, 1.3, 1.3, 1.3, 2.0]      => 0
+  [1.3, 1.3, 1.3, 1.3, 1.3, 1.3, 2.0] => 6
+}
+
+test "a glitch that repeats at one place isn't a fault" {
+  expect kept_of(around_up([1.3]).repeat(10)) == 0
+}
+
+test "suspects that are like the spikes during stops aren't a fault" {
+  suspects = around_up(List.filled(6, 1.3))
+  expect kept_of(suspects, known: suspects) == 0
+  expect kept_of(suspects, known: around_up(List.filled(6, 2.0))) == 6
+}
+
+test "suspects of any length stay if there are more than chance gives" {
+  expect kept_with(List.filled_by(20, i => 1.1 + 0.2 * F64(i))) == 20 - by_chance(50)
+}

@@ -11,30 +11,38 @@ const max_poses = 12
 // On the unit sphere. It's about 7 degrees, which holds the noise of any module that could pass.
 const pose_radius = 0.125
 
+// A pose is looked for around this many of the busiest cells. Noise spreads one over several, so
+// the very busiest could be a few strays that are alike.
+const candidates = 8
+
 // The readings in a cube whose side is half of that, once they're on the unit sphere.
-data Cell { total: Vector = Vector.zero(), count: Size = 0 }
+data Cell { middle: Vector = Vector.zero(), count: Size = 0 }
+
+fn Cell.is_near(self, other: Cell) -> Bool { (@middle - other.middle).length() <= pose_radius }
 
 // Returns how many of the readings aren't at one of the twelve busiest poses. It doesn't go by
 // their order, so a pose that the fixture came back to counts once.
-pub fn count_beyond_poses(ellipsoid: Ellipsoid, readings: [Reading]) -> Int {
+pub fn count_beyond_poses(ellipsoid: Ellipsoid, readings: [Reading]) -> i128 {
   var cells = Map<(Int, Int, Int), Cell>()
   for raw in readings {
     unit = ellipsoid.on_unit_sphere(position(raw))
     edit cell = cells.get_or_insert((step(unit.x), step(unit.y), step(unit.z)), Cell {})
-    cell.total += unit
     cell.count += 1
+    cell.middle += (unit - cell.middle).scale(1.0 / F64(cell.count))
   }
 
-  // The busiest cells come first, so that a pose is centered on its readings and not on a stray.
-  var poses = List<Vector>(), beyond = 0
-  for cell in cells.values().sorted_by(cell => -cell.count) {
-    middle = cell.total.normalize_or_zero()
-    if poses.any(pose => (pose - middle).length() <= pose_radius) { continue }
-    if poses.size < max_poses { poses.push(middle) } else { beyond += cell.count }
+  var rest = cells.values().sorted_by(cell => -cell.count)
+  for _ in 0..max_poses {
+    pose = rest.first_items(candidates)
+        .max_by(cell => { count_in(rest.filter(other => other.is_near(cell))) })
+      else break
+    rest.retain(cell => not cell.is_near(pose))
   }
 
-  beyond
+  count_in(rest)
 }
+
+fn count_in(cells: [Cell]) -> i128 { cells.sum(cell => i128(cell.count)) }
 
 // An axis of a unit vector is from -1 to 1, so this is from 0 to 32.
 fn step(axis: F64) -> Int { ((axis + 1.0) * 2.0 / pose_radius).to_int_clamped(0, 32) }

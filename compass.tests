@@ -534,6 +534,26 @@ fn passes_with_doubles(path: [Vector]) -> Bool {
 
 expect passes_with_doubles(in_short_moves(4))
 
+test "a bad module doesn't pass once its retest is added to a jam" {
+  var readings = readings_of(perfect, stretched(jam() + spiral(1000), each(1.3, 1.05), is_low_x))
+  expect calibrate_with_step(edit readings, limits, each(1, 64)).verdict is not :passed(_, _)
+}
+
+expect passes_with_doubles(jam() + spiral(1000))
+
+test "hundreds of stops in the good part of a direction don't hide the rest" {
+  var path = spiral(300)
+  for y in -24..=24 by 2 {
+    for x in 4..=24 by 2 {
+      path.grow_by(20, unit_toward(x, y, 31))
+      path.grow_by(5, unit_toward(-1, 0, -1))
+    }
+  }
+
+  bad = stretched(path, each(1.3, 1.05), unit => direction_of(unit) == up and unit.x < 0.1)
+  expect verdict_of(readings_of(perfect, bad)) is not :passed(_, _)
+}
+
 test "a module whose axis clips in one direction doesn't pass" {
   sensor = Sensor { ..perfect, field: 12_000.0, offset: vec3(0.0, 0.0, 21_600.0) }
   var readings = readings_of(sensor, tumble(1000))

@@ -554,6 +554,71 @@ test "hundreds of stops in the good part of a direction don't hide the rest" {
   expect verdict_of(readings_of(perfect, bad)) is not :passed(_, _)
 }
 
+// How the fixture goes over part of the sphere again, and where that comes in the list.
+type Repeat = jumps | stops | slow_turn
+type Order = first | last | shuffled
+type Thousands = Int where 2 <= it <= 12
+type SweepSize = Int where 500 <= it <= 1500
+
+fn Repeat.path(self, thousands: Thousands) -> List<Vector> {
+  match self {
+    :jumps => tumble(1000 * thousands)
+    :stops => stops_at(tumble(300 * thousands), 4)
+    :slow_turn => helix(2000 * thousands, 1.8)
+  }
+}
+
+fn Order.joined(self, repeat: [Vector], sweep: [Vector], edit rng: Rng) -> List<Vector> {
+  var path = if self is :first { repeat + sweep } else { sweep + repeat }
+  if self is :shuffled { rng.shuffle(edit path) }
+  path
+}
+
+// For each direction, how far toward `side` its lowest third reaches.
+fn lowest_thirds(side: Vector) -> Map<Direction, F64> {
+  var thirds = Map<Direction, F64>()
+  for direction, units in tumble(3000).group_by(unit => direction_of(unit)) {
+    thirds[direction] = units.sorted_by(unit => unit.dot(side))[units.size / 3].dot(side)
+  }
+
+  thirds
+}
+
+test "however often the good third of a bad direction is read, the module never passes" (
+  repeat: Repeat,
+  thousands: Thousands,
+  order: Order,
+  sweep: SweepSize,
+  side: Point,
+  count: DirectionCount,
+  faults: Faults,
+  noise: LowNoise,
+  seed: Int,
+) {
+  // The fixture only goes over the parts where the module is right again.
+  (toward, thirds) = (tumble(1000)[side], lowest_thirds(tumble(1000)[side]))
+  again = repeat.path(thousands).filter(unit => unit.dot(toward) < thirds[direction_of(unit)])
+  var rng = random.new(seed)
+  path = order.joined(again, tumble(sweep), edit rng)
+  bad = faults.applied(path, count, edit rng, unit => unit.dot(toward) > thirds[direction_of(unit)])
+  expect verdict_of(readings_of(Sensor { noise: F64(noise) / 1000.0 }, bad, seed))
+    is not :passed(_, _)
+}
+
+test "however often part of the sphere is read, a good module passes, despite spikes" (
+  repeat: Repeat,
+  thousands: Thousands,
+  order: Order,
+  top: Point,
+  seed: Int,
+) {
+  var rng = random.new(seed)
+  again = tilted(repeat.path(thousands).filter(unit => unit.z > 0.1), tumble(1000)[top])
+  var readings = Sensor {}.read(order.joined(again, tumble(2000), edit rng), edit rng)
+  disturb(edit readings, 100, 900.0, 9000.0, edit rng)
+  expect verdict_of(readings) is :passed(:a, _)
+}
+
 test "a module whose axis clips in one direction doesn't pass" {
   sensor = Sensor { ..perfect, field: 12_000.0, offset: vec3(0.0, 0.0, 21_600.0) }
   var readings = readings_of(sensor, tumble(1000))

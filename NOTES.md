@@ -18,8 +18,9 @@ None.
 6. The readings are either all corrected, as the module would correct them, or all left alone.
 7. No readings, however few or strange, crash the station.
 8. A module that's bad over most of a direction that the fixture swept never passes, however often
-   and however long the fixture stopped, and however many other directions are bad. The station sweeps each direction with at least ten
-   readings between stops.
+   and however long the fixture stopped, however many other directions are bad, and however much
+   more often its good part was read. The station sweeps each direction with at least ten readings
+   between stops.
 9. A tumble whose readings don't determine an ellipsoid is never graded or refused, and its retest
    names all 26 directions. That includes twelve poses or fewer with no sweep between them, and a
    few stray readings never make those look like enough.

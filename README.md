@@ -97,7 +97,7 @@ skips 37 degrees is about a third of the time. The largest cap that can go unnot
 **The station has to read at least ten times in each direction, between stops.**
 
 Where the fixture lingers, the good part of a direction could outweigh a bad one. So errors and
-doubt are measured in four *views* of the tumble, and the worst result counts.
+doubt are measured in five *views* of the tumble, and the worst result counts.
 1. All the readings.
 2. The readings with the pauses cut out. The sphere is divided into 386 spots. Each keeps up to
    as many readings as the twentieth busiest spot has, or three if that's more. Those are the
@@ -106,16 +106,20 @@ doubt are measured in four *views* of the tumble, and the worst result counts.
    for each of those.
 4. The readings on the way, and the median reading of each *place* where the fixture stopped,
    however often and however long. A place is at most 4 degrees wide.
+5. The same, weighed by area, however many places the good part was read at. Each point of a
+   direction goes by the median reading of the place that's nearest to it. This view only has the
+   directions where a third of the points or more go by readings that miss grade B, and where
+   neither noise nor spikes explain those.
 
-The last two go by the order of the readings. A list in another order is accepted and still has the
-first two, but stops at twenty spots or more can then hide a fault.
+The last three go by the order of the readings. A list in another order is accepted, but stops at
+twenty spots or more can then hide a fault that lies between them.
 
 A *stop* is two or more readings that stay within a sixteenth of the first one's length from it,
 which is about 3.6 degrees. It goes on through up to four other readings in a row, which are taken
 for spikes. **So a turn of under 3.6 degrees a reading is taken for a row of stops.** It's judged in
 view 4, by one reading for each 4 degrees or so. A slow turn goes on through four spikes too, and
-a steady one of up to about 11 degrees a reading through one that jumps off its track. Views 3 and 4
-leave those out.
+a steady one of up to about 11 degrees a reading through one that jumps off its track. The last three
+views leave those out.
 
 Without its stops, a direction has few readings, and a spike or two could decide it. So in views 3
 and 4 it's let off its two worst readings on the way, and its worst place. Where there are four
@@ -260,13 +264,12 @@ has the exact rules.
 - What each swap or reversal does to a direction is only tested, for all 47. The check that
   references don't overlap is only tested too.
 - The rules on length are about a direction's mean and its share of disturbed readings, and not
-  about each reading. A fault in a small part of a direction can pass, with grade A. **So can one
-  over most of it, if the good part was read far more often,** as when a retest is added to a
-  partial tumble (REVIEWS.md, bug 1).
+  about each reading. A fault in a small part of a direction can pass, with grade A.
 - The spots' shapes and the limit on their readings are only tested. With too high a limit, nothing
   would be cut, and the proofs would still hold.
-- Which readings are in views 3 and 4 is only tested, and empty views would meet the proofs. So it
-  isn't proved that stops can't hide a fault, and hundreds of them can (REVIEWS.md, bug 2).
+- Which readings are in the last three views is only tested, and empty views would meet the proofs.
+  So it's only tested that a fault isn't hidden by stops, by other faults, or by a good part that
+  was read more often.
 - Whether the readings determine an ellipsoid is decided in floating point, and is only tested.
 - A reading's direction is where it points once it's corrected, with the rounded gains. That needn't
   be where the fixture was. So a coarse step can cover a direction that was just missed.

@@ -6,7 +6,7 @@ import ./directions { slot_count }
 import ./samples { ByDirection, Sample, by_direction, without_worst }
 
 // It takes this many places to show a fault. Fewer can have spikes of one length by chance.
-pub const min_fault = 5
+const min_fault = 5
 
 // The directions that have the fewest spikes show how many to expect. There are this many of
 // those, so that faults in all of the others can't raise that.

@@ -2,6 +2,7 @@
 // number or length of stops can outweigh what was read on the way.
 
 import ./angles { are_within }
+import ./areas { by_area }
 import ./arithmetic { Correction, Reading }
 import ./criteria { Criteria }
 import ./directions { slot_count }
@@ -23,13 +24,15 @@ const max_two_steps = 2300
 const spare_readings = 2
 const spare_places = 1
 
-// Two selections from a tumble's readings. Neither keeps their order.
+// Three selections from a tumble's readings. None keeps their order.
 pub data Motion {
   // The readings that aren't part of a stop, in each direction that was swept that way.
   on_the_way: List<Reading>,
   // All of the readings on the way, and one for each place where the fixture stopped, however often
   // and however long. A slow turn is taken for a row of stops, so it's judged here.
   stops_once: List<Reading>,
+  // The same, in proportion to area, in each direction that has a large fault.
+  by_area: List<Reading>,
 }
 
 pub fn Motion.of(readings: [Reading], correction: Correction, criteria: Criteria) -> Motion {
@@ -46,8 +49,14 @@ pub fn Motion.of(readings: [Reading], correction: Correction, criteria: Criteria
     if median(stopped) is some(sample) { typical[sample.slot()].push(sample) }
   }
 
-  strays = Sieve.new(samples, parts.spikes, criteria).without_spikes(parts.strays)
-  var motion = Motion { on_the_way: [], stops_once: [] }
+  sieve = Sieve.new(samples, parts.spikes, criteria)
+  var seen = by_direction()
+  for slot in 0..slot_count {
+    seen[slot] = typical[slot] + parts.moving[slot] + parts.strays[slot]
+  }
+
+  strays = sieve.without_spikes(parts.strays)
+  var motion = Motion { on_the_way: [], stops_once: [], by_area: by_area(seen, sieve) }
   for slot in 0..slot_count {
     way = parts.moving[slot] + strays[slot]
     kept = without_worst(way, spare_readings).map(sample => sample.raw)

@@ -76,18 +76,20 @@ pub fn judge(edit readings: [Reading], fit: Fit, criteria: Criteria) -> Report {
   claim fit.is_determined or result.verdict is :retest(:missing_directions(_))
 
   correction = fit.correction
-  [all, even, on_the_way, stops_once] = views_of(readings, correction, criteria)
+  [all, even, on_the_way, stops_once, by_area] = views_of(readings, correction, criteria)
   surveys = [
     Survey.of(all, correction, criteria),
     Survey.of(even, correction, criteria),
     Survey.of(on_the_way, correction, criteria),
     Survey.of(stops_once, correction, criteria),
+    Survey.of(by_area, correction, criteria),
   ]
 
   proof survey_is_true(surveys[0], views[0], correction, criteria)
   proof survey_is_true(surveys[1], views[1], correction, criteria)
   proof survey_is_true(surveys[2], views[2], correction, criteria)
   proof survey_is_true(surveys[3], views[3], correction, criteria)
+  proof survey_is_true(surveys[4], views[4], correction, criteria)
   verdict = decide(surveys, readings.size, fit, criteria)
   if verdict.calibration() is some(graded) { correct(graded.coefficients, edit readings) }
   Report { verdict, disturbed: surveys[0].disturbed }

@@ -7,7 +7,7 @@ import ./criteria { Criteria }
 import ./pauses { without_pauses }
 import ./stops { Motion }
 
-pub const view_count = 4
+pub const view_count = 5
 
 pub type Views = [List<Reading>; view_count]
 
@@ -17,7 +17,8 @@ pub fn views_of(readings: [Reading], correction: Correction, criteria: Criteria)
   claim result[1] == without_pauses(readings, correction, criteria)
   claim result[2] == Motion.of(readings, correction, criteria).on_the_way
   claim result[3] == Motion.of(readings, correction, criteria).stops_once
+  claim result[4] == Motion.of(readings, correction, criteria).by_area
 
-  Motion { on_the_way, stops_once } = take Motion.of(readings, correction, criteria)
-  [copy readings, without_pauses(readings, correction, criteria), on_the_way, stops_once]
+  Motion { on_the_way, stops_once, by_area } = take Motion.of(readings, correction, criteria)
+  [copy readings, without_pauses(readings, correction, criteria), on_the_way, stops_once, by_area]
 }

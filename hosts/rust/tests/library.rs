@@ -34,8 +34,8 @@ fn check_report_on(raw: Vec<Reading>) -> (Coefficients, Verdict) {
     let output: Vec<_> = raw.iter().map(|r| firmware(&coefficients, r)).collect();
 
     let disturbed: Vec<_> = (0..raw.len()).filter(|&i| error_of(&output[i]) > 600).collect();
-    let [on_the_way, stops_once] = without_stops(&output);
-    let views = [&output, &without_pauses(&output), &on_the_way, &stops_once]
+    let [on_the_way, stops_once, by_area] = without_stops(&output);
+    let views = [&output, &without_pauses(&output), &on_the_way, &stops_once, &by_area]
         .map(|view| errors_by_direction(view));
     assert_eq!(views[0].len(), 26);
 
@@ -101,8 +101,9 @@ fn quantiles(mut all: Vec<Reading>, count: usize) -> Vec<Reading> {
     (0..count).map(|i| all[(2 * i + 1) * all.len() / (2 * count)]).collect()
 }
 
-/// Returns what was read on the way between stops, and then that with each place of a stop once.
-fn without_stops(output: &[Reading]) -> [Vec<Reading>; 2] {
+/// Returns what was read on the way between stops, then that with each place of a stop once, and
+/// then that by area.
+fn without_stops(output: &[Reading]) -> [Vec<Reading>; 3] {
     let is_near = |a: &Reading, b: &Reading| {
         let (a, b) = (axes(a), axes(b));
         (0..3).map(|i| 256.0 * (a[i] - b[i]).powi(2) - a[i] * a[i]).sum::<f64>() <= 0.0
@@ -124,8 +125,7 @@ fn without_stops(output: &[Reading]) -> [Vec<Reading>; 2] {
         rest = &rest[length..];
     }
 
-    let medians: Vec<_> =
-        places.values().map(|all| *best(all.clone(), all.len() / 2).last().unwrap()).collect();
+    let medians: Vec<_> = places.values().map(|all| median(all)).collect();
     let (mut strays, mut moving) = (vec![], vec![]);
     for way in &ways {
         for &at in way {
@@ -138,7 +138,9 @@ fn without_stops(output: &[Reading]) -> [Vec<Reading>; 2] {
         }
     }
 
-    let strays = without_spikes(&strays, &spikes, noise_limit(output));
+    let noise = (error_of(&median(output)) * 7 / 2).max(200);
+    let by_area = by_area(&[&medians[..], &moving, &strays].concat(), &spikes, noise);
+    let strays = without_spikes(&strays, &spikes, noise);
     let [mut on_the_way, mut stops_once] = [vec![], vec![]];
     for direction in errors_by_direction(output).into_keys() {
         let here = |all: &[Reading]| toward(direction, all);
@@ -148,7 +150,41 @@ fn without_stops(output: &[Reading]) -> [Vec<Reading>; 2] {
         }
         stops_once.extend([best(way, 2), best(here(&medians), 1)].concat());
     }
-    [on_the_way, stops_once]
+    [on_the_way, stops_once, by_area]
+}
+
+/// Where readings that are off are the nearest to a third of a direction, returns those, with as
+/// many good ones as the rest of it would have at that density.
+fn by_area(seen: &[Reading], spikes: &[Reading], noise: i64) -> Vec<Reading> {
+    let grid = (0..23 * 23 * 23).map(|i| [i / 529, i / 23 % 23, i % 23].map(|a: i16| a - 11));
+    let shell = grid.filter(|point| point.iter().map(|a| a * a).sum::<i16>().isqrt() == 11);
+    let probes: Vec<_> = shell.map(|[x, y, z]| Reading { x, y, z }).collect();
+    let mut places = BTreeMap::<_, Vec<Reading>>::new();
+    seen.iter().for_each(|r| places.entry((direction_of(r), place_of(r))).or_default().push(*r));
+    let medians: Vec<_> = places.values().map(|all| median(all)).collect();
+
+    let nearest_if_off = |probe: &Reading| {
+        let angle = |r: &Reading| degrees(axes(r), axes(probe));
+        let here = toward(direction_of(probe), &medians);
+        let nearest = here.into_iter().min_by(|a, b| angle(a).total_cmp(&angle(b)))?;
+        (error_of(&nearest) > noise).then_some(nearest)
+    };
+    let owners: Vec<_> = probes.iter().filter_map(nearest_if_off).collect();
+    let off: Vec<_> = medians.iter().copied().filter(|r| owners.contains(r)).collect();
+    let faulty = without_spikes(&off, spikes, noise);
+
+    let mut view = vec![];
+    for direction in errors_by_direction(&faulty).into_keys() {
+        let here = |all: &[Reading]| toward(direction, all);
+        let (area, off_area) = (here(&probes).len(), here(&owners).len());
+        let good_seen = here(seen).iter().filter(|r| error_of(r) <= noise).count();
+        if here(&faulty).len() >= 3 && 3 * off_area >= area && 3 * good_seen >= here(seen).len() {
+            let good = here(&medians).into_iter().filter(|r| error_of(r) <= noise).collect();
+            view.extend(quantiles(good, here(&off).len() * (area - off_area) / off_area));
+            view.extend(here(&off));
+        }
+    }
+    view
 }
 
 fn place_of(reading: &Reading) -> [i64; 3] {
@@ -165,9 +201,8 @@ fn best(mut readings: Vec<Reading>, spare: usize) -> Vec<Reading> {
     readings
 }
 
-fn noise_limit(output: &[Reading]) -> i64 {
-    let median = *best(output.to_vec(), output.len() / 2).last().unwrap();
-    (error_of(&median) * 7 / 2).max(200)
+fn median(all: &[Reading]) -> Reading {
+    *best(all.to_vec(), all.len() / 2).last().unwrap()
 }
 
 /// Keeps the suspects that agree on a fault, and the rest that the other directions don't explain.
@@ -241,11 +276,11 @@ fn fitted(raw: &[Reading], criteria: Criteria) -> Coefficients {
 }
 
 /// README.md's verdict on a module whose readings have these errors in each view.
-fn expected_verdict(coefficients: Coefficients, views: &[Errors; 4], disturbed: usize) -> Verdict {
+fn expected_verdict(coefficients: Coefficients, views: &[Errors; 5], disturbed: usize) -> Verdict {
     let mean = |e: &[i64]| (e.iter().sum::<i64>() as f64 / e.len() as f64).ceil() as i64;
     let mut means = Vec::new();
     let mut doubtful = BTreeSet::new();
-    let mut failing = [0; 4];
+    let mut failing = [0; 5];
     for (view, errors) in views.iter().enumerate() {
         for (&[x, y, z], all) in errors {
             let kept: Vec<_> = all.iter().copied().filter(|&error| error <= 600).collect();
@@ -305,6 +340,19 @@ fn stops_hide_no_fault_and_cost_a_good_module_nothing() {
         Verdict::Passed { grade: Grade::A, .. }
     ));
     assert!(matches!(check_report_on(with_stops(true)).1, Verdict::Failed(_)));
+}
+
+#[test]
+fn a_long_jam_hides_no_fault_in_the_part_that_it_missed() {
+    let quiet = || Bench { disturbed_one_in: usize::MAX, ..Bench::default() };
+    let distortion = quiet().distortion.map(|row| row.map(|gain| gain * 1.05));
+    let (tumble, longer) = (quiet().tumble(), Bench { distortion, ..quiet() }.tumble());
+    let (c, _) = check_report_on(tumble.clone());
+    let is_bad = |i: usize| i > 450 && direction_of(&firmware(&c, &tumble[i])) == [1, 0, 0];
+    let retest = (0..tumble.len()).map(|i| if is_bad(i) { longer[i] } else { tumble[i] });
+
+    let readings = tumble[..450].repeat(8).into_iter().chain(retest).collect();
+    assert!(matches!(check_report_on(readings).1, Verdict::Failed(_)));
 }
 
 #[test]

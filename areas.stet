@@ -1,0 +1,92 @@
+// Weighs each part of a direction by its area, so that a bad part isn't outweighed by a good one
+// that was read more often, or at more places.
+
+import ./arithmetic { Reading }
+import ./directions { Direction, Slot, slot_count }
+import ./quantiles { quantiles }
+import ./samples { ByDirection, Place, Sample, by_direction, median }
+import ./spikes { Sieve }
+
+// Where a direction is read sparsely, a spike or two can be the nearest to much of it.
+const min_places = 3
+
+// Returns readings in proportion to area, for each direction that has a fault over a third of it or
+// more. Any other is left to the rest of the views, which have more readings to judge it by.
+pub fn by_area(seen: ByDirection, sieve: Sieve) -> List<Reading> {
+  maps = List.filled_by(slot_count, slot => AreaMap.of(seen[slot], probes[slot], sieve))
+  var off = by_direction()
+  for slot in 0..slot_count { off[slot] = maps[slot].off }
+
+  var view = List<Reading>()
+  for slot, faulty in sieve.without_spikes(off) {
+    map = maps[slot]
+    if faulty.size < min_places or 2 * map.off_area < map.other_area { continue }
+
+    // With so few good readings, nothing is outweighed. A fixture that only stops looks like this.
+    if 3 * seen[slot].count(sample => not sieve.is_off(sample)) < seen[slot].size { continue }
+
+    // The good readings are thinned out, so that a failure never rests on more than there are.
+    count = map.off.size.mul_div(map.other_area, map.off_area, :floor) else continue
+    for sample in map.off + quantiles(map.good, count, sample => sample.error) {
+      view.push(sample.raw)
+    }
+  }
+
+  view
+}
+
+// One direction, with the median reading of each place. Each probe goes to the nearest of those.
+data AreaMap {
+  good: List<Sample>,
+  // Those that are off, and have a probe. One that's hemmed in by good readings has none.
+  off: List<Sample>,
+  // How many probes those have, and how many are left.
+  off_area: Size,
+  other_area: Size,
+}
+
+fn AreaMap.of(samples: [Sample], here: [Probe], sieve: Sieve) -> AreaMap {
+  var places = Map<Place, List<Sample>>()
+  for sample in samples { places.get_or_insert(sample.place(), []).push(sample) }
+  medians = places.filter_map((_, alike) => median(alike))
+
+  owners = here.filter_map(probe => {
+    nearest = try medians.max_by(sample => probe.closeness(sample.corrected))
+    if sieve.is_off(nearest) { nearest } else { none }
+  })
+
+  AreaMap {
+    good: medians.filter(sample => not sieve.is_off(sample)),
+    off: Set.of(owners).keys(),
+    off_area: owners.size,
+    other_area: here.size - owners.size,
+  }
+}
+
+// A point at which area is measured.
+data Probe { x: i8, y: i8, z: i8 }
+
+fn Probe.slot(self) -> Slot { Direction.of(Reading { x: @x, y: @y, z: @z }).slot() }
+
+// The square of a cosine, times a number that's the same for each reading.
+fn Probe.closeness(self, corrected: Reading) -> Int {
+  dot = Int(@x) * corrected.x + Int(@y) * corrected.y + Int(@z) * corrected.z
+  dot * dot * 32_768 / max(corrected.squared_length(), 1)
+}
+
+// The points of a grid that lie in a thin shell are spread evenly. Each direction gets about 65.
+const probes = probes_by_direction()
+
+fn probes_by_direction() -> [List<Probe>; slot_count] {
+  var all = [List<Probe>(); slot_count]
+  for x in -11..=11 {
+    for y in -11..=11 {
+      for z in -11..=11 {
+        probe = Probe { x: i8(x), y: i8(y), z: i8(z) }
+        if (x * x + y * y + z * z).isqrt() == 11 { all[probe.slot()].push(probe) }
+      }
+    }
+  }
+
+  all
+}

@@ -127,7 +127,7 @@ readings or fewer between two stops, it's also let off as many of those as the s
 directions could explain. A fault is told from spikes in two ways, and then excuses no other:
 - Its readings are off by about the same amount, at five places more than could be spikes. None of
   those is let off as a spike.
-- Its direction has far more bad readings than the three that have the fewest.
+- Its direction has far more bad readings than the three swept ones that have the fewest.
 
 All of that has its limits:
 - A direction needs about ten readings on the way, or ten places, to show a fault over most of it,

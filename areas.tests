@@ -25,7 +25,7 @@ fn percent_bad(edge: F64, good: Size, bad: Size) -> Int? {
     if sample.slot() == up.slot() { seen[up.slot()].push(sample) }
   }
 
-  view = by_area(seen, Sieve.new([], by_direction(), Criteria { field: 3000 }))
+  view = by_area(seen, Sieve.new([], seen, by_direction(), Criteria { field: 3000 }))
   if view.is_empty() {
     none
   } else {

@@ -2,15 +2,18 @@
 // and over the directions, and a fault doesn't.
 
 import ./criteria { Criteria, whole }
-import ./directions { slot_count }
+import ./directions { Slot, slot_count }
 import ./samples { ByDirection, Sample, by_direction, without_worst }
 
 // It takes this many places to show a fault. Fewer can have spikes of one length by chance.
 const min_fault = 5
 
-// The directions that have the fewest spikes show how many to expect. There are this many of
-// those, so that faults in all of the others can't raise that.
+// The swept directions that have the fewest spikes show how many to expect. Only this many are
+// asked, so that faults in all of the others can't raise that.
 const quiet_directions = 3
+
+// A direction was swept if it has this many readings on the way that aren't suspects.
+const min_swept = 5
 
 // What's known of one tumble's noise and spikes.
 pub type Sieve {
@@ -19,15 +22,27 @@ pub type Sieve {
   noise_limit: Int,
   // The spikes that the order of the readings gave away.
   known: ByDirection,
+  swept: List<Slot>,
 }
 
-pub fn Sieve.new(samples: [Sample], take known: ByDirection, criteria: Criteria) -> Sieve {
+// `samples` is the whole tumble. `moving` is what was surely read on the way between stops.
+pub fn Sieve.new(
+  samples: [Sample],
+  moving: ByDirection,
+  take known: ByDirection,
+  criteria: Criteria,
+) -> Sieve {
+  var swept = List<Slot>()
+  for slot in 0..slot_count {
+    if moving[slot].size >= min_swept { swept.push(slot) }
+  }
+
   median = whole.partition_point(limit => {
     2 * samples.count(sample => sample.error <= limit) < samples.size
   })
 
   // Plain noise is over three and a half times its median in one reading of 50.
-  Sieve { criteria, noise_limit: max(criteria.grade_b_error, median * 7 / 2), known }
+  Sieve { criteria, noise_limit: max(criteria.grade_b_error, median * 7 / 2), known, swept }
 }
 
 pub fn Sieve.is_off(self, sample: Sample) -> Bool { sample.error > @noise_limit }
@@ -83,9 +98,10 @@ fn count_places(samples: [Sample]) -> Size { Set.of(samples.map(sample => sample
 fn Sieve.count_spikes(self, scattered: ByDirection) -> List<Size> {
   counts = scattered.map(here => Size(here.count(sample => sample.error > @criteria.grade_b_error)))
 
-  // One slot is for the readings that point nowhere, and is usually empty.
-  most = 3 * counts.sorted()[quiet_directions] + 4
-  counts.map(count => if count <= most { count } else { 0 })
+  // A fixture that only stops has no good readings to outweigh a spike, so it needs them all
+  // counted.
+  quiet = @swept.map(slot => counts[slot]).sorted().get(quiet_directions - 1) else return counts
+  counts.map(count => if count <= 3 * quiet + 4 { count } else { 0 })
 }
 
 // How many spikes one direction could get by chance. It's twice a fair share of those in the other

@@ -27,7 +27,7 @@ fn kept_of(suspects: [Sample], known: [Sample] = []) -> Int {
   }
 
   (all[up.slot()], spikes[up.slot()]) = (copy suspects, copy known)
-  Sieve.new([], spikes, limits).without_spikes(all)[up.slot()].size
+  Sieve.new([], by_direction(), spikes, limits).without_spikes(all)[up.slot()].size
 }
 
 fn kept_with(stretches: [F64]) -> Int { kept_of(around_up(stretches)) }

@@ -49,7 +49,7 @@ pub fn Motion.of(readings: [Reading], correction: Correction, criteria: Criteria
     if median(stopped) is some(sample) { typical[sample.slot()].push(sample) }
   }
 
-  sieve = Sieve.new(samples, parts.spikes, criteria)
+  sieve = Sieve.new(samples, parts.moving, parts.spikes, criteria)
   var seen = by_direction()
   for slot in 0..slot_count {
     seen[slot] = typical[slot] + parts.moving[slot] + parts.strays[slot]

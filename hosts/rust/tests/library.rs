@@ -139,8 +139,9 @@ fn without_stops(output: &[Reading]) -> [Vec<Reading>; 3] {
     }
 
     let noise = (error_of(&median(output)) * 7 / 2).max(200);
-    let by_area = by_area(&[&medians[..], &moving, &strays].concat(), &spikes, noise);
-    let strays = without_spikes(&strays, &spikes, noise);
+    let sieve = |suspects: &[Reading]| without_spikes(suspects, &moving, &spikes, noise);
+    let by_area = by_area(&[&medians[..], &moving, &strays].concat(), noise, sieve);
+    let strays = sieve(&strays);
     let [mut on_the_way, mut stops_once] = [vec![], vec![]];
     for direction in errors_by_direction(output).into_keys() {
         let here = |all: &[Reading]| toward(direction, all);
@@ -155,7 +156,11 @@ fn without_stops(output: &[Reading]) -> [Vec<Reading>; 3] {
 
 /// Where readings that are off are the nearest to a third of a direction, returns those, with as
 /// many good ones as the rest of it would have at that density.
-fn by_area(seen: &[Reading], spikes: &[Reading], noise: i64) -> Vec<Reading> {
+fn by_area(
+    seen: &[Reading],
+    noise: i64,
+    sieve: impl Fn(&[Reading]) -> Vec<Reading>,
+) -> Vec<Reading> {
     let grid = (0..23 * 23 * 23).map(|i| [i / 529, i / 23 % 23, i % 23].map(|a: i16| a - 11));
     let shell = grid.filter(|point| point.iter().map(|a| a * a).sum::<i16>().isqrt() == 11);
     let probes: Vec<_> = shell.map(|[x, y, z]| Reading { x, y, z }).collect();
@@ -171,7 +176,7 @@ fn by_area(seen: &[Reading], spikes: &[Reading], noise: i64) -> Vec<Reading> {
     };
     let owners: Vec<_> = probes.iter().filter_map(nearest_if_off).collect();
     let off: Vec<_> = medians.iter().copied().filter(|r| owners.contains(r)).collect();
-    let faulty = without_spikes(&off, spikes, noise);
+    let faulty = sieve(&off);
 
     let mut view = vec![];
     for direction in errors_by_direction(&faulty).into_keys() {
@@ -206,14 +211,20 @@ fn median(all: &[Reading]) -> Reading {
 }
 
 /// Keeps the suspects that agree on a fault, and the rest that the other directions don't explain.
-fn without_spikes(suspects: &[Reading], known: &[Reading], noise: i64) -> Vec<Reading> {
+fn without_spikes(
+    suspects: &[Reading],
+    moving: &[Reading],
+    known: &[Reading],
+    noise: i64,
+) -> Vec<Reading> {
     let is_short = |r: &Reading| axes(r).iter().map(|a| a * a).sum::<f64>() < FIELD.pow(2) as f64;
     let signed = |r: &Reading| if is_short(r) { -error_of(r) } else { error_of(r) };
     let places = |all: &[Reading], is_counted: &dyn Fn(&Reading) -> bool| {
         let counted = all.iter().filter(|r| error_of(r) > noise && is_counted(r));
         counted.map(place_of).collect::<BTreeSet<_>>().len()
     };
-    let (mut kept, mut scattered) = (vec![], vec![]);
+    let count = |here: &Vec<Reading>| here.iter().filter(|r| error_of(r) > 200).count();
+    let (mut kept, mut scattered, mut swept) = (vec![], vec![], vec![]);
     for direction in (0..27).map(|i| [i / 9 - 1, i / 3 % 3 - 1, i % 3 - 1]) {
         let mut here = toward(direction, suspects);
         let mut off: Vec<_> = here.iter().map(signed).filter(|e| e.abs() > noise).collect();
@@ -228,14 +239,15 @@ fn without_spikes(suspects: &[Reading], known: &[Reading], noise: i64) -> Vec<Re
                 kept.extend(here.extract_if(.., |r| is_like(r)));
             }
         }
+        if toward(direction, moving).len() >= 5 {
+            swept.push(count(&here));
+        }
         scattered.push(here);
     }
 
-    let count = |here: &Vec<Reading>| here.iter().filter(|r| error_of(r) > 200).count();
-    let mut counts: Vec<_> = scattered.iter().map(count).collect();
-    counts.sort();
-    let shown =
-        |here: &Vec<Reading>| Some(count(here)).filter(|&n| n <= 3 * counts[3] + 4).unwrap_or(0);
+    swept.sort();
+    let most = swept.get(2).map_or(usize::MAX, |quiet| 3 * quiet + 4);
+    let shown = |here: &Vec<Reading>| if count(here) <= most { count(here) } else { 0 };
     for here in &scattered {
         let elsewhere = scattered.iter().map(shown).sum::<usize>() - shown(here);
         kept.extend(best(here.clone(), elsewhere / 13 + (2 * elsewhere).isqrt()));

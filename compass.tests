@@ -378,6 +378,10 @@ test "nor is it when three other directions happen to draw only one" {
   expect with_spikes(poses_only(136), seed: 101) is :passed(:a, _)
 }
 
+test "nor is one whose five spikes happen to have about the same length" {
+  expect with_spikes(poses_only(171), seed: 6656) is :passed(:a, _)
+}
+
 test "three spikes that land near the ellipsoid in one direction don't cost a module grade A" {
   path = (cube_poses() + tumble(196)).flat_map(pose => List.filled(40, pose))
   expect with_spikes(path, seed: 493_912_073_154) is :passed(:a, _)

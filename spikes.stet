@@ -8,12 +8,13 @@ import ./samples { ByDirection, Sample, by_direction, without_worst }
 // It takes this many places to show a fault. Fewer can have spikes of one length by chance.
 const min_fault = 5
 
-// The swept directions that have the fewest spikes show how many to expect. Only this many are
-// asked, so that faults in all of the others can't raise that.
-const quiet_directions = 3
+// A swept direction has ten readings on the way. This allows for two of them being spikes.
+const min_sweep = 8
 
-// A direction was swept if it has this many readings on the way that aren't suspects.
-const min_swept = 5
+// The directions that have the fewest spikes show how many to expect. Only this many are asked, so
+// that faults in all of the others can't raise that. Each needs `min_good` readings on the way.
+const quiet_directions = 3
+const min_good = 5
 
 // What's known of one tumble's noise and spikes.
 pub type Sieve {
@@ -22,7 +23,8 @@ pub type Sieve {
   noise_limit: Int,
   // The spikes that the order of the readings gave away.
   known: ByDirection,
-  swept: List<Slot>,
+  // How many readings each direction has that were surely taken on the way.
+  moving: [Size; slot_count],
 }
 
 // `samples` is the whole tumble. `moving` is what was surely read on the way between stops.
@@ -32,17 +34,20 @@ pub fn Sieve.new(
   take known: ByDirection,
   criteria: Criteria,
 ) -> Sieve {
-  var swept = List<Slot>()
-  for slot in 0..slot_count {
-    if moving[slot].size >= min_swept { swept.push(slot) }
-  }
+  var counts = [Size(0); slot_count]
+  for slot in 0..slot_count { counts[slot] = moving[slot].size }
 
   median = whole.partition_point(limit => {
     2 * samples.count(sample => sample.error <= limit) < samples.size
   })
 
   // Plain noise is over three and a half times its median in one reading of 50.
-  Sieve { criteria, noise_limit: max(criteria.grade_b_error, median * 7 / 2), known, swept }
+  Sieve {
+    criteria,
+    noise_limit: max(criteria.grade_b_error, median * 7 / 2),
+    known,
+    moving: counts,
+  }
 }
 
 pub fn Sieve.is_off(self, sample: Sample) -> Bool { sample.error > @noise_limit }
@@ -51,9 +56,7 @@ pub fn Sieve.is_off(self, sample: Sample) -> Bool { sample.error > @noise_limit 
 // rest, each direction is let off as many as the other directions show that chance could give it.
 pub fn Sieve.without_spikes(self, suspects: ByDirection) -> ByDirection {
   var kept = by_direction(), scattered = by_direction()
-  for slot in 0..slot_count {
-    (kept[slot], scattered[slot]) = @split(suspects[slot], @known[slot])
-  }
+  for slot in 0..slot_count { (kept[slot], scattered[slot]) = @split(suspects[slot], slot) }
 
   spikes = @count_spikes(scattered)
   for slot in 0..slot_count {
@@ -66,15 +69,16 @@ pub fn Sieve.without_spikes(self, suspects: ByDirection) -> ByDirection {
 // Returns one direction's suspects that agree on a fault, and then the rest. To show one, those of
 // about the middle length have to outnumber both the others that are off, and the known spikes of
 // that length.
-fn Sieve.split(self, suspects: [Sample], known: [Sample]) -> (List<Sample>, List<Sample>) {
+fn Sieve.split(self, suspects: [Sample], slot: Slot) -> (List<Sample>, List<Sample>) {
   off = suspects.filter(sample => @is_off(sample))
   errors = off.map(sample => @signed_error(sample)).sorted()
   middle = errors.get(errors.size / 2) else return ([], copy suspects)
 
   alike = off.filter(sample => @is_like(sample, middle))
   against = count_places(off.filter(sample => not @is_like(sample, middle)))
-    + count_places(known.filter(sample => @is_like(sample, middle)))
-  if count_places(alike) < against + min_fault { return ([], copy suspects) }
+    + count_places(@known[slot].filter(sample => @is_like(sample, middle)))
+  is_swept = alike.size + @moving[slot] >= min_sweep
+  if not is_swept or count_places(alike) < against + min_fault { return ([], copy suspects) }
   (alike, suspects.filter(sample => not @is_like(sample, middle)))
 }
 
@@ -100,7 +104,12 @@ fn Sieve.count_spikes(self, scattered: ByDirection) -> List<Size> {
 
   // A fixture that only stops has no good readings to outweigh a spike, so it needs them all
   // counted.
-  quiet = @swept.map(slot => counts[slot]).sorted().get(quiet_directions - 1) else return counts
+  var swept = List<Size>()
+  for slot in 0..slot_count {
+    if @moving[slot] >= min_good { swept.push(counts[slot]) }
+  }
+
+  quiet = swept.sorted().get(quiet_directions - 1) else return counts
   counts.map(count => if count <= 3 * quiet + 4 { count } else { 0 })
 }
 

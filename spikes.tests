@@ -18,16 +18,18 @@ fn around_up(stretches: [F64]) -> List<Sample> {
   )
 }
 
-// How many suspects +z keeps, if each other direction has two spikes.
+// How many suspects +z keeps, if it has five good readings on the way, and each other direction has
+// two spikes.
 fn kept_of(suspects: [Sample], known: [Sample] = []) -> Int {
-  var all = by_direction(), spikes = by_direction()
+  var all = by_direction(), spikes = by_direction(), moving = by_direction()
   for sample in cube_poses()
       .flat_map(pose => [sample_at(pose.scale(0.5)), sample_at(pose.scale(2.0))]) {
     all[sample.slot()].push(sample)
   }
 
   (all[up.slot()], spikes[up.slot()]) = (copy suspects, copy known)
-  Sieve.new([], by_direction(), spikes, limits).without_spikes(all)[up.slot()].size
+  moving[up.slot()] = around_up(List.filled(5, 1.0))
+  Sieve.new([], moving, spikes, limits).without_spikes(all)[up.slot()].size
 }
 
 fn kept_with(stretches: [F64]) -> Int { kept_of(around_up(stretches)) }

@@ -235,7 +235,8 @@ fn without_spikes(
                 |r: &Reading| error_of(r) > noise && (signed(r) - middle).abs() <= tolerance;
             let against =
                 places(&here, &|r| !is_like(r)) + places(&toward(direction, known), &is_like);
-            if places(&here, &is_like) >= against + 5 {
+            let way = here.iter().filter(|r| is_like(r)).count() + toward(direction, moving).len();
+            if way >= 8 && places(&here, &is_like) >= against + 5 {
                 kept.extend(here.extract_if(.., |r| is_like(r)));
             }
         }

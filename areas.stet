@@ -20,13 +20,13 @@ pub fn by_area(seen: ByDirection, sieve: Sieve) -> List<Reading> {
   var view = List<Reading>()
   for slot, faulty in sieve.without_spikes(off) {
     map = maps[slot]
-    if faulty.size < min_places or 2 * map.off_area < map.other_area { continue }
+    if faulty.size < min_places or not map.is_largely_off() { continue }
 
     // With so few good readings, nothing is outweighed. A fixture that only stops looks like this.
     if 3 * seen[slot].count(sample => not sieve.is_off(sample)) < seen[slot].size { continue }
 
     // The good readings are thinned out, so that a failure never rests on more than there are.
-    count = map.off.size.mul_div(map.other_area, map.off_area, :floor) else continue
+    count = map.other_area.mul_div(map.off.size, map.off_area, :floor) else never
     for sample in map.off + quantiles(map.good, count, sample => sample.error) {
       view.push(sample.raw)
     }
@@ -43,7 +43,9 @@ data AreaMap {
   // How many probes those have, and how many are left.
   off_area: Size,
   other_area: Size,
-}
+} where off.size <= off_area
+
+fn AreaMap.is_largely_off(self) -> Bool { @off_area > 0 and 2 * @off_area >= @other_area }
 
 fn AreaMap.of(samples: [Sample], here: [Probe], sieve: Sieve) -> AreaMap {
   var places = Map<Place, List<Sample>>()

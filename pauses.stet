@@ -39,7 +39,20 @@ pub fn without_pauses(
   spots = by_spot(readings, correction)
   limit = usual_limit(spots)
   var even = List<Reading>()
-  for here in spots { even.extend(cut_down(here, limit, correction, criteria)) }
+  for done, here in spots {
+    // Each spot so far has been cut down, and the rest have nothing yet.
+    invariant every spot: Spot {
+      count_at(spot, even, correction) == if spot < done { min(spots[spot].size, limit) } else { 0 }
+    }
+
+    kept = cut_down(here, limit, correction, criteria)
+    prove every reading in kept { spot_of(correction.apply(reading)) == done }
+    prove every spot: Spot {
+      count_at(spot, kept, correction) == if spot == done { kept.size } else { 0 }
+    }
+
+    even.extend(kept)
+  }
 
   even
 }

@@ -3,7 +3,7 @@
 import ./arithmetic { Reading }
 import ./directions { Direction, Slot, slot_count }
 
-pub data Sample { raw: Reading, corrected: Reading, error: i32 }
+pub data Sample { raw: Reading, corrected: Reading, error: i32 } where error >= 0
 
 pub fn Sample.slot(self) -> Slot { Direction.of(@corrected).slot() }
 

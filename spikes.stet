@@ -60,7 +60,7 @@ pub fn Sieve.without_spikes(self, suspects: ByDirection) -> ByDirection {
 
   spikes = @count_spikes(scattered)
   for slot in 0..slot_count {
-    kept[slot].extend(without_worst(scattered[slot], by_chance(spikes.sum() - spikes[slot])))
+    kept[slot].extend(without_worst(scattered[slot], by_chance(spikes, slot)))
   }
 
   kept
@@ -99,20 +99,31 @@ fn count_places(samples: [Sample]) -> Size { Set.of(samples.map(sample => sample
 
 // How many spikes each direction shows. Plain noise can miss grade A, so it takes a larger error. A
 // direction that has far more than the quiet ones may have a fault, so it doesn't show any.
-fn Sieve.count_spikes(self, scattered: ByDirection) -> List<Size> {
-  counts = scattered.map(here => Size(here.count(sample => sample.error > @criteria.grade_b_error)))
-
-  // A fixture that only stops has no good readings to outweigh a spike, so it needs them all
-  // counted.
-  var swept = List<Size>()
-  for slot in 0..slot_count {
+fn Sieve.count_spikes(self, scattered: ByDirection) -> [Size; slot_count] {
+  var counts = [Size(0); slot_count], swept = List<Size>()
+  for slot, here in scattered {
+    counts[slot] = here.count(sample => sample.error > @criteria.grade_b_error)
     if @moving[slot] >= min_good { swept.push(counts[slot]) }
   }
 
+  // A fixture that only stops has no good readings to outweigh a spike, so all of its spikes count.
   quiet = swept.sorted().get(quiet_directions - 1) else return counts
-  counts.map(count => if count <= 3 * quiet + 4 { count } else { 0 })
+  for edit count in counts {
+    if count > 3 * quiet + 4 { count = 0 }
+  }
+
+  counts
 }
 
 // How many spikes one direction could get by chance. It's twice a fair share of those in the other
 // directions, which differ in size, and a margin.
-fn by_chance(elsewhere: Int) -> Int { elsewhere / 13 + (2 * elsewhere).isqrt() }
+fn by_chance(spikes: [Size; slot_count], slot: Slot) -> Int {
+  claim result >= 0
+
+  var elsewhere = 0
+  for other, count in spikes {
+    if other != slot { elsewhere += count }
+  }
+
+  elsewhere / 13 + (2 * elsewhere).isqrt()
+}

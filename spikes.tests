@@ -55,5 +55,6 @@ test "suspects that are like the spikes during stops aren't a fault" {
 }
 
 test "suspects of any length stay if there are more than chance gives" {
-  expect kept_with(List.filled_by(20, i => 1.1 + 0.2 * F64(i))) == 20 - by_chance(50)
+  // The 50 spikes elsewhere let off 13.
+  expect kept_with(List.filled_by(20, i => 1.1 + 0.2 * F64(i))) == 7
 }

@@ -24,7 +24,9 @@ fn Cell.is_near(self, other: Cell) -> Bool { (@middle - other.middle).length() <
 // their order, so a pose that the fixture came back to counts once.
 pub fn count_beyond_poses(ellipsoid: Ellipsoid, readings: [Reading]) -> i128 {
   var cells = Map<(Int, Int, Int), Cell>()
-  for raw in readings {
+  for at, raw in readings {
+    invariant every _, cell in cells { cell.count <= at }
+
     unit = ellipsoid.on_unit_sphere(position(raw))
     edit cell = cells.get_or_insert((step(unit.x), step(unit.y), step(unit.z)), Cell {})
     cell.count += 1

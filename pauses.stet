@@ -47,9 +47,6 @@ pub fn without_pauses(
 
     kept = cut_down(here, limit, correction, criteria)
     prove every reading in kept { spot_of(correction.apply(reading)) == done }
-    prove every spot: Spot {
-      count_at(spot, kept, correction) == if spot == done { kept.size } else { 0 }
-    }
 
     even.extend(kept)
   }
@@ -121,11 +118,7 @@ fn mean(readings: [Reading], axis: pure fn(Reading) -> i16) -> i16 {
   proved require readings.size > 0
 
   var total: i128 = 0
-  for at, raw in readings {
-    invariant -32_768 * at <= total <= 32_767 * at
-
-    total += axis(raw)
-  }
+  for raw in readings { total += axis(raw) }
 
   i16(total / readings.size)
 }

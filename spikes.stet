@@ -12,7 +12,8 @@ const min_fault = 5
 const min_sweep = 8
 
 // The directions that have the fewest spikes show how many to expect. Only this many are asked, so
-// that faults in all of the others can't raise that. Each needs `min_good` readings on the way.
+// that faults in all of the others can't raise that. Each needs `min_good` good readings on the
+// way.
 const quiet_directions = 3
 const min_good = 5
 

@@ -15,7 +15,7 @@ const pose_radius = 0.125
 // the very busiest could be a few strays that are alike.
 const candidates = 8
 
-// The readings in a cube whose side is half of that, once they're on the unit sphere.
+// The readings in a cube whose side is half of `pose_radius`, once they're on the unit sphere.
 data Cell { middle: Vector = Vector.zero(), count: Size = 0 }
 
 fn Cell.is_near(self, other: Cell) -> Bool { (@middle - other.middle).length() <= pose_radius }
@@ -35,16 +35,16 @@ pub fn count_beyond_poses(ellipsoid: Ellipsoid, readings: [Reading]) -> i128 {
 
   var rest = cells.values().sorted_by(cell => -cell.count)
   for _ in 0..max_poses {
-    pose = rest.first_items(candidates)
-        .max_by(cell => { count_in(rest.filter(other => other.is_near(cell))) })
-      else break
+    pose = rest.first_items(candidates).max_by(cell => count_near(cell, rest)) else break
     rest.retain(cell => not cell.is_near(pose))
   }
 
-  count_in(rest)
+  rest.sum(cell => i128(cell.count))
 }
 
-fn count_in(cells: [Cell]) -> i128 { cells.sum(cell => i128(cell.count)) }
+fn count_near(pose: Cell, cells: [Cell]) -> i128 {
+  cells.sum(cell => if cell.is_near(pose) { i128(cell.count) } else { 0 })
+}
 
 // An axis of a unit vector is from -1 to 1, so this is from 0 to 32.
 fn step(axis: F64) -> Int { ((axis + 1.0) * 2.0 / pose_radius).to_int_clamped(0, 32) }

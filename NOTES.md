@@ -1,14 +1,17 @@
 # Notes
 
 ## Open questions
-None.
+- Should rule 8 also except a fault whose size jumps about from one reading to the next? In nearly
+  every direction at once, or among as many real spikes, its readings are just like scattered
+  spikes, with which a good module has to pass. Today they're taken for spikes, and it can pass.
 
 ## Rules that must always hold
 1. A module is graded on the very coefficients that it will store, by the integer arithmetic that
    it will use. With a gain step, those are the ones that are rounded to the step.
 2. A tumble that missed some directions always gets a retest that names them, and never a grade or
-   a refusal. Coverage means the 26 directions. The one exception is README.md's passing magnet,
-   whose readings aren't to be looked for by their order.
+   a refusal. Coverage means the 26 directions. There are two exceptions. One is README.md's passing
+   magnet, whose readings aren't to be looked for by their order. The other is that coverage goes by
+   the stepped gains, so a step can move a reading over a direction's edge.
 3. A coefficient that doesn't fit its field is refused, and never clamped or wrapped. That
    includes a gain that only overflows once it's rounded to its step.
 4. A module that passes is accurate in every direction, however long the fixture lingered at a spot.
@@ -20,7 +23,8 @@ None.
 8. A module that's bad over most of a direction that the fixture swept never passes, however often
    and however long the fixture stopped, however many other directions are bad, and however much
    more often its good part was read. The station sweeps each direction with at least ten readings
-   between stops.
+   between stops. The exception, here and in rules 4 and 5, is that a fault that sends its readings
+   to other directions, or to zero, is taken for spikes.
 9. A tumble whose readings don't determine an ellipsoid is never graded or refused, and its retest
    names all 26 directions. That includes twelve poses or fewer with no sweep between them, and a
    few stray readings never make those look like enough.
@@ -46,12 +50,9 @@ None.
 - Outside of the twelve busiest poses, a dozen readings could be strays, and so could one more for
   every three that are over 6% off. So thirteen poses of ten readings each are told that all 26 are
   missing.
-- Pauses count in full toward coverage and toward the overall share of disturbed readings. The
-  spikes of a long pause lie around one spot, and can put the directions there in doubt.
+- Pauses count in full toward coverage and toward the overall share of disturbed readings.
 - A disturbance that leaves a reading's length within the limit isn't rejected, and counts against
   the grade.
-- A disturbed reading counts against the direction that it points in once it's corrected. So a
-  glitch that always gives the same reading counts against one direction, and can cause a retest.
 - Rejected readings can turn a pass or a failure into a retest, but don't count toward the grade or
   its error.
 - A reading that's corrected to zero counts toward the overall share, and against no direction.

@@ -15,10 +15,10 @@ Build the crate, and run the small station in hosts/rust on some simulated modul
 ```text
 good module        PASS grade A, at worst 0.37% off, toward +y
 noisy module       PASS grade B, at worst 1.64% off, toward +y
-very noisy module  FAIL 2.90% off toward +y
-weak z axis        REFUSED can't store GainZz = 40959
+very noisy module  FAIL 2.91% off toward +y
+weak z axis        REFUSED can't store GainZz = 40964
 fixture jams once  RETEST missing -z
-fixture jams once  PASS grade A, at worst 0.32% off, toward +z
+fixture jams once  PASS grade A, at worst 0.32% off, toward +y
 
 With references:
 good module        PASS grade A, at worst 0.30 degrees off at reference 0
@@ -45,9 +45,11 @@ fn test(readings: &mut [Reading]) -> Result<Option<Coefficients>, CallError> {
 }
 ```
 
-Pass the readings in the order that they were taken, and add a retest's at the end. A module with a
-dead axis, a lot of noise or a large fault in one direction gets a retest every time, so the station
-has to limit how often it tries.
+Pass the readings in the order that they were taken. After a retest that names some missing
+directions, add the new readings at the end. **After a retest for disturbed readings, or one that
+names all 26 directions, start a new list,** since the old readings would go on counting against the
+module. A module with a dead axis, a lot of noise or a large fault in one direction gets a retest
+every time, so the station has to limit how often it tries.
 
 The first verdict that applies is the one that you get:
 
@@ -79,8 +81,8 @@ A thousand readings take about 4 ms, and a million about 0.4 s.
 ### Coverage
 **A retest that names all 26 directions means to repeat the whole tumble.** That happens when other
 ellipsoids would fit the readings as well, so that any names would be a guess:
-- a fixture that never turned, or stopped at twelve poses or fewer with no sweep between them. That
-  holds with up to a dozen stray readings, and poses within about 7 degrees count as one
+- a fixture that never turned, or stopped at twelve poses or fewer with no sweep between them, even
+  with a dozen stray readings. Poses that are within about 7 degrees of each other count as one.
 - one ring or two, as when an axis jams
 - a band that's within about 15 degrees of its equator, or a patch of under about 75 degrees' radius
 - a somewhat larger part, if the module is noisy. A hemisphere is enough up to about 2% of noise on
@@ -99,9 +101,9 @@ skips 37 degrees is about a third of the time. The largest cap that can go unnot
 Where the fixture lingers, the good part of a direction could outweigh a bad one. So errors and
 doubt are measured in five *views* of the tumble, and the worst result counts.
 1. All the readings.
-2. The readings with the pauses cut out. The sphere is divided into 386 spots. Each keeps up to
-   as many readings as the twentieth busiest spot has, or three if that's more. Those are the
-   disturbed ones among its first readings, and a fair sample of all its undisturbed ones.
+2. The readings with the pauses cut out. The sphere is divided into 386 spots. Each keeps up to as
+   many readings as the twentieth busiest spot has, or three if that's more. Those are the disturbed
+   ones among its first readings, and a fair sample of all its undisturbed ones.
 3. Only the readings on the way between stops. It leaves out a direction that has over four places
    for each of those.
 4. The readings on the way, and the median reading of each *place* where the fixture stopped,
@@ -112,14 +114,17 @@ doubt are measured in five *views* of the tumble, and the worst result counts.
    neither noise nor spikes explain those.
 
 The last three go by the order of the readings. A list in another order is accepted, but stops at
-twenty spots or more can then hide a fault that lies between them.
+twenty spots or more can then hide a fault that lies between them, above all if there are spikes.
+
+The coefficients are fitted to a fair sample of the whole of each stop. So a small disturbance
+during 5% of each, whichever part that is, moves them by about 5% of its size.
 
 A *stop* is two or more readings that stay within a sixteenth of the first one's length from it,
 which is about 3.6 degrees. It goes on through up to four other readings in a row, which are taken
 for spikes. **So a turn of under 3.6 degrees a reading is taken for a row of stops.** It's judged in
-view 4, by one reading for each 4 degrees or so. A slow turn goes on through four spikes too, and
-a steady one of up to about 11 degrees a reading through one that jumps off its track. The last three
-views leave those out.
+view 4, by one reading for each 4 degrees or so. A slow turn goes on through four spikes too, and a
+steady one of up to about 11 degrees a reading through one that jumps off its track. The last three
+views leave those out, and any that points the same way as the good stop beside it.
 
 Without its stops, a direction has few readings, and a spike or two could decide it. So in views 3
 and 4 it's let off its two worst readings on the way, and its worst place. Where there are four
@@ -133,13 +138,27 @@ All of that has its limits:
 - A direction needs about ten readings on the way, or ten places, to show a fault over most of it,
   and more if the fault is near grade B's limit or there are spikes among hundreds of stops. With
   two readings or fewer, no fault on the way shows.
-- A fault whose size jumps about from one reading to the next can only be told by its count. So
-  among stops with spikes, or if it's in more than about 20 directions, it can pass for spikes.
-- If there are over a hundred poses, and the same push disturbs one reading at the edge of each
-  stop and none within them, that looks like a fault, and costs a good module its pass.
-- With about ten readings, noise or spikes now and then cost a good module its grade, as they do on a
+- With about that few, noise or spikes now and then cost a good module its grade, as they do on a
   short tumble with no stops.
-- A burst of five spikes or more during a stop counts as readings on the way.
+- **A fault whose size jumps about from one reading to the next can pass for spikes,** since only
+  its count gives it away. That can happen if there are about as many real spikes, or if it's in
+  more than about 20 directions.
+
+### What can cost a good module its pass
+- A burst of five spikes or more during a stop, which counts as readings on the way.
+- A weak magnet during one stop. If it leaves the readings within 6%, it's taken for the module's
+  own error, and means a failure and not a retest. So can a strong push during part of each stop.
+- Spikes during a long rest, which all land around one spot. With 2% of spikes, a rest of 5,000
+  readings after a sweep of 1,000 usually means a retest.
+- A glitch that always gives the same reading, such as zero, since those all count against one
+  direction. On a long tumble, one reading in a hundred can be enough for a retest.
+- Spikes during a long jam. Each direction then needs more readings than a short tumble gives, so
+  adding one may not finish the retest. Start a new list if it doesn't.
+- Good readings that are added where a retest for disturbed ones said to go. They don't make up for
+  the disturbed ones, even if there are a hundred times as many.
+- A relay that always gives the same push, if that draws a copy of the fixture's path where it never
+  went, which looks like a fault. It takes one sparse track that's repeated dozens of times, or over
+  a hundred poses that are either out of order or only disturbed at the edges of their stops.
 
 ## Check where it points
 `calibrate` only looks at length, so a sensor that's askew or has an axis reversed can get grade A.
@@ -209,7 +228,7 @@ each is in all follow from those.
 - At the nominal sensitivity, rounding adds at most about 0.6% of error at a step of 64, and 2.3% at
   256. A module that's twice as sensitive has half the gains, and can lose twice as much.
 - If rounding alone puts readings over 6% off, they count as disturbed. Such a module can get a
-  retest every time, which may name directions that the fixture reached.
+  retest every time, which may name directions that the fixture reached, or all 26.
 - Rounding turns the readings slightly, so one at a direction's edge can count for its neighbor.
 - A gain that rounds up to 32,768 is refused. A refusal lists the rounded values.
 
@@ -264,13 +283,15 @@ has the exact rules.
 - What each swap or reversal does to a direction is only tested, for all 47. The check that
   references don't overlap is only tested too.
 - The rules on length are about a direction's mean and its share of disturbed readings, and not
-  about each reading. A fault in a small part of a direction can pass, with grade A.
-- The spots' shapes and the limit on their readings are only tested. With too high a limit, nothing
-  would be cut, and the proofs would still hold.
+  about each reading. A fault in a small part of a direction can pass with grade A, however far off
+  it is. One that's far off can even get a better grade than a slight one, since it's rejected.
+- The spots' shapes, the limit on their readings and which of those they keep are only tested. With
+  too high a limit, nothing would be cut, and the proofs would still hold.
 - Which readings are in the last three views is only tested, and empty views would meet the proofs.
   So it's only tested that a fault isn't hidden by stops, by other faults, or by a good part that
   was read more often.
 - Whether the readings determine an ellipsoid is decided in floating point, and is only tested.
+  So is the limit of twelve poses.
 - A reading's direction is where it points once it's corrected, with the rounded gains. That needn't
   be where the fixture was. So a coarse step can cover a direction that was just missed.
 - A disturbed reading that still has the right length is taken for a true one. So a passing magnet
@@ -285,10 +306,11 @@ has the exact rules.
 
 ## What's only tested
 The fit is in floating point, and is tested on simulated modules, with spikes, a passing magnet,
-long pauses, many stops, slow turns, rings, partial tumbles, bad patches, a clipping axis and
-generated junk. So it's only tested that a good module passes, that the fit is rounded to the
-nearest integers and isn't clamped on the way, that headings come out right, and that the directions
-after correction are the ones that the fixture really reached. No real module has been tried.
+long pauses, many stops, stops that are partly disturbed, slow turns, rings, partial tumbles, bad
+patches, a clipping axis and generated junk. So it's only tested that a good module passes, that the
+fit follows the whole of each stop, that it's rounded to the nearest integers and isn't clamped on
+the way, that headings come out right, and that the directions after correction are the ones that
+the fixture really reached. No real module has been tried.
 
 It's only tested that a refusal gives each value under the right register's name, and that a
 correction that's too large to store is applied by the same formula when coverage is measured.

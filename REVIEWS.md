@@ -1,4 +1,6 @@
 # Reviews
+These are records of the code as it was. All seven bugs have since been fixed, and the owner has
+settled that the thirteen questions stand as limits. README.md says which limits there are today.
 
 ## 2027-01-09, at 376d27f
 I called the released crate from Rust, on simulated modules, and found three bugs.

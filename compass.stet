@@ -26,7 +26,8 @@ import ./views { views_of }
 // that they were taken, since that's how the fixture's stops are told from its turns.
 //
 // If it's graded, each reading is replaced with what the programmed module would report. After a
-// retest or a refusal they're unchanged, so the station can add more and call this again.
+// retest or a refusal they're unchanged, so the station can add more and call this again. After
+// a retest for disturbed readings, or for all 26 directions, it should start a new list instead.
 export fn calibrate(edit readings: [Reading], criteria: Criteria) -> Report {
   claim never panics
   claim terminates

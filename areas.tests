@@ -1,8 +1,7 @@
-import ./criteria { Criteria }
-import ./simulated { Vector, to_reading, tumble }
 import ./survey { strength_error }
-
-const up = Direction { x: 0, y: 0, z: 1 }
+import ./tests/helpers/constants { default_criteria, up }
+import ./tests/helpers/paths { tumble }
+import ./tests/helpers/sensors { to_reading }
 
 test "each direction has its share of the probes" {
   points = tumble(16_000).map(unit => Direction.of(to_reading(unit.scale(3000.0))))
@@ -25,7 +24,7 @@ fn percent_bad(edge: F64, good: Size, bad: Size) -> Int? {
     if sample.slot() == up.slot() { seen[up.slot()].push(sample) }
   }
 
-  view = by_area(seen, Sieve.new([], seen, by_direction(), Criteria { field: 3000 }))
+  view = by_area(seen, Sieve.new([], seen, by_direction(), default_criteria))
   if view.is_empty() {
     none
   } else {

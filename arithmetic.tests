@@ -1,14 +1,6 @@
-const identity = Coefficients {
-  offset_x: 0,
-  offset_y: 0,
-  offset_z: 0,
-  gain_xx: 16_384,
-  gain_yy: 16_384,
-  gain_zz: 16_384,
-  gain_xy: 0,
-  gain_xz: 0,
-  gain_yz: 0,
-}
+import ./tests/helpers/constants { identity }
+
+const unchanged = identity.narrowed() else panic("its gains fit")
 
 fn corrected(coefficients: Coefficients, x: i16, y: i16, z: i16) -> (i16, i16, i16) {
   var readings = [Reading { x, y, z }]
@@ -17,11 +9,11 @@ fn corrected(coefficients: Coefficients, x: i16, y: i16, z: i16) -> (i16, i16, i
 }
 
 test "unit gains change nothing" (x: i16, y: i16, z: i16) {
-  expect corrected(identity, x, y, z) == (x, y, z)
+  expect corrected(unchanged, x, y, z) == (x, y, z)
 }
 
 test "offsets are subtracted before the gains mix the axes" {
-  shifted = Coefficients { ..identity, offset_x: 10, offset_y: -20, offset_z: 30 }
+  shifted = Coefficients { ..unchanged, offset_x: 10, offset_y: -20, offset_z: 30 }
   mixed = Coefficients { ..shifted, gain_xy: 8192, gain_xz: 4096, gain_yz: -2048 }
   expect corrected(shifted, 810, 1580, 3230) == (800, 1600, 3200)
   expect corrected(mixed, 810, 1580, 3230) == (2400, 1600, 3200)
@@ -29,18 +21,18 @@ test "offsets are subtracted before the gains mix the axes" {
 }
 
 test "halves round up, on both sides of zero" {
-  half = Coefficients { ..identity, gain_xx: 8192, gain_yy: 8192, gain_zz: 8191 }
+  half = Coefficients { ..unchanged, gain_xx: 8192, gain_yy: 8192, gain_zz: 8191 }
   expect corrected(half, 3, -3, 1) == (2, -1, 0)
 }
 
 test "an output that's too large saturates" {
-  double = Coefficients { ..identity, gain_xx: 32_767, gain_yy: 32_767 }
+  double = Coefficients { ..unchanged, gain_xx: 32_767, gain_yy: 32_767 }
   expect corrected(double, 20_000, -20_000, 5) == (32_767, -32_768, 5)
 }
 
 test "the ends of a field fit, and one more is refused with its value" {
-  ends = Correction { ..identity.widened(), offset_y: -32_768, gain_zz: 32_767 }
-  expect ends.narrowed() == Coefficients { ..identity, offset_y: -32_768, gain_zz: 32_767 }
+  ends = Correction { ..identity, offset_y: -32_768, gain_zz: 32_767 }
+  expect ends.narrowed() == Coefficients { ..unchanged, offset_y: -32_768, gain_zz: 32_767 }
   expect ends.overflows().is_empty()
 
   beyond = Correction { ..ends, offset_y: -32_769, gain_zz: 32_768 }

@@ -1,22 +1,19 @@
 import math { tau }
 import random { Rng }
 import vectors { vec3 }
-import ./arithmetic { Coefficients, correct }
+import ./arithmetic { Coefficients }
 import ./fit/ellipsoid { position }
-import ./simulated {
-  Sensor, Vector, axes, cube_poses, disturb, helix, spiral, tilted, to_reading, tumble, undistorted,
-  winding, with_stops,
+import ./fit/linear { Vector }
+import ./tests/helpers/constants { default_criteria, up }
+import ./tests/helpers/paths {
+  axes, cube_poses, helix, spiral, tilted, tumble, winding, with_stops,
 }
+import ./tests/helpers/sensors { Sensor, disturb, perfect, readings_of, to_reading, undistorted }
 import ./verdict { Calibration, Verdict }
 
-const limits = Criteria { field: 3000 }
-
-fn readings_of(sensor: Sensor, path: [Vector], seed: Int = 1) -> List<Reading> {
-  var rng = random.new(seed)
-  sensor.read(path, edit rng)
+fn verdict_of(take readings: List<Reading>) -> Verdict {
+  calibrate(edit readings, default_criteria).verdict
 }
-
-fn verdict_of(take readings: List<Reading>) -> Verdict { calibrate(edit readings, limits).verdict }
 
 fn missing_from(readings: [Reading]) -> List<Direction> {
   if verdict_of(readings) is :retest(:missing_directions(missing)) { missing } else { [] }
@@ -63,7 +60,7 @@ test "a good module passes, and then reads the true field" (skews: [Skew; 6], sh
   sensor = Sensor { offset: offset_of(shifts), distortion: distortion_of(skews), noise: 0.001 }
   path = tumble(300)
   var readings = readings_of(sensor, path)
-  report = calibrate(edit readings, limits)
+  report = calibrate(edit readings, default_criteria)
   expect report.verdict is :passed(:a, _) and report.disturbed.is_empty()
   for i, reading in readings { expect distance(reading, path[i].scale(3000.0)) < 30.0 }
 }
@@ -90,13 +87,10 @@ test outcome {
 test "the spikes are rejected, and nothing else" {
   var rng = random.new(each(0..3)), readings = readings_of(Sensor {}, tumble(600))
   disturb(edit readings, 15, 8000.0, 40_000.0, edit rng)
-  report = calibrate(edit readings, limits)
+  report = calibrate(edit readings, default_criteria)
   expect report.verdict is :passed(:a, _)
   expect report.disturbed == List.filled_by(40, i => Size(i * 15))
 }
-
-const perfect = Sensor { offset: Vector.zero(), distortion: undistorted, noise: 0.0 }
-const up = Direction { x: 0, y: 0, z: 1 }
 
 // A module that's perfect, except that it reads `stretch` times too long near the unit vector
 // `toward`. That's 35 of its 1,000 readings.
@@ -216,7 +210,7 @@ test "a motor at the start or the end of each stop doesn't move the offsets" {
   push = each(25.0, 90.0)
   var readings = readings_of(perfect, cube_poses().flat_map(pose => with_motor(pose, 2000, push)))
   if each(false, true) { readings.reverse() }
-  verdict = calibrate_with_step(edit readings, limits, each(1, 64)).verdict
+  verdict = calibrate_with_step(edit readings, default_criteria, each(1, 64)).verdict
   expect verdict is :passed(:a, graded) and is_centered(graded)
 }
 
@@ -279,7 +273,7 @@ fn bad_around_up(path: [Vector], stretch: F64) -> List<Reading> {
 test "stops at 26 poses don't hide a patch that's far off between them" {
   raw = bad_around_up(with_stops(tumble(1000), cube_poses(), each(200, 2000)), 1.3)
   var readings = copy raw
-  report = calibrate(edit readings, limits)
+  report = calibrate(edit readings, default_criteria)
   expect report.verdict == :retest(:disturbed_directions([up])) and readings == raw
   expect report.disturbed.size == 34
   expect report.disturbed.all(at => position(raw[at]).length() > 3800.0)
@@ -402,7 +396,7 @@ fn with_relay(take path: List<Vector>, nth: Int, push: Vector) -> List<Vector> {
 
 test "a relay doesn't fail a good module on a long, slow tumble" {
   var readings = readings_of(perfect, with_relay(helix(100_000, 1.8), 50, vec3(170.0, 0.0, 0.0)))
-  verdict = calibrate_with_step(edit readings, limits, each(1, 64)).verdict
+  verdict = calibrate_with_step(edit readings, default_criteria, each(1, 64)).verdict
   expect verdict is :passed(:a, graded) and is_centered(graded)
 }
 
@@ -454,7 +448,8 @@ fn is_around_an_axis(unit: Vector) -> Bool { axes.any(axis => 0.93 < unit.dot(ax
 test "a module that's bad in six directions doesn't pass, with four readings between stops" {
   var readings =
     readings_of(perfect, stretched(in_short_moves(4), each(1.3, 1.05), is_around_an_axis))
-  expect calibrate_with_step(edit readings, limits, each(1, 64)).verdict is not :passed(_, _)
+  expect calibrate_with_step(edit readings, default_criteria, each(1, 64)).verdict
+    is not :passed(_, _)
 }
 
 type DirectionCount = Int where 1 <= it <= 26
@@ -533,7 +528,8 @@ fn passes_with_doubles(path: [Vector]) -> Bool {
   var readings = readings_of(perfect, path), spiked = copy path
   for at in doubled { spiked[at] = path[at].scale(2.0) }
   var with_doubles = readings_of(perfect, spiked)
-  (plain, report) = (calibrate(edit readings, limits), calibrate(edit with_doubles, limits))
+  (plain, report) =
+    (calibrate(edit readings, default_criteria), calibrate(edit with_doubles, default_criteria))
   plain.verdict is :passed(:a, _)
     and plain.disturbed.is_empty()
     and report.verdict is :passed(:a, _)
@@ -544,7 +540,8 @@ expect passes_with_doubles(in_short_moves(4))
 
 test "a bad module doesn't pass once its retest is added to a jam" {
   var readings = readings_of(perfect, stretched(jam() + spiral(1000), each(1.3, 1.05), is_low_x))
-  expect calibrate_with_step(edit readings, limits, each(1, 64)).verdict is not :passed(_, _)
+  expect calibrate_with_step(edit readings, default_criteria, each(1, 64)).verdict
+    is not :passed(_, _)
 }
 
 expect passes_with_doubles(jam() + spiral(1000))
@@ -648,7 +645,8 @@ test "a weak axis is refused, with the gain that it would need" {
   distortion = [undistorted[0], undistorted[1], vec3(0.0, 0.0, z)]
   raw = readings_of(Sensor { distortion, noise: 0.001 }, tumble(600))
   var readings = copy raw
-  :refused([overflow]) = calibrate(edit readings, limits).verdict else panic("not one refusal")
+  :refused([overflow]) =
+    calibrate(edit readings, default_criteria).verdict else panic("not one refusal")
   expect overflow.register == :gain_zz and (F64(overflow.value) * z).is_near(16_384.0, 50.0)
   expect readings == raw
 }
@@ -669,7 +667,8 @@ test "a ring is told to repeat the whole tumble, since its center could be on ei
 
   raw = readings_of(Sensor { ..perfect, offset: vec3(0.0, 0.0, -2400.0) }, ring)
   var readings = copy raw
-  expect calibrate(edit readings, limits).verdict == :retest(:missing_directions(Direction.all()))
+  expect calibrate(edit readings, default_criteria).verdict
+    == :retest(:missing_directions(Direction.all()))
   expect readings == raw
 }
 
@@ -715,13 +714,13 @@ expect missing_from(flickering([2, 3, 2], seed: 30)) == Direction.all()
 
 test "a fixture that never turned gets a retest, even if the station rejects no readings" {
   var readings = readings_of(Sensor {}, tumble(300, 1.0, 1.0), seed: each(1..4))
-  report = calibrate(edit readings, Criteria { ..limits, disturbed_error: 10_000 })
+  report = calibrate(edit readings, Criteria { ..default_criteria, disturbed_error: 10_000 })
   expect report.verdict == :retest(:missing_directions(Direction.all()))
 }
 
 test "a ring gets a retest, though under a loose limit its noise fits a flat ellipsoid" {
   var readings = readings_of(Sensor { noise: 0.015 }, tumble(1000, 0.0, 0.0), seed: each(0..3))
-  report = calibrate(edit readings, Criteria { ..limits, disturbed_error: 10_000 })
+  report = calibrate(edit readings, Criteria { ..default_criteria, disturbed_error: 10_000 })
   expect report.verdict == :retest(:missing_directions(Direction.all()))
 }
 
@@ -749,12 +748,12 @@ test "whatever the limits, a tumble that stayed in one half is told that it miss
   poor: PoorTumble,
   noise: Noise,
   seed: Int,
-  any_limits: Criteria,
+  any_criteria: Criteria,
 ) {
   raw = readings_of(Sensor { noise: F64(noise) / 1000.0 }, poor.path(), seed)
-  for disturbed_error in [any_limits.disturbed_error, 10_000] {
+  for disturbed_error in [any_criteria.disturbed_error, 10_000] {
     var readings = copy raw
-    report = calibrate(edit readings, Criteria { ..any_limits, field: 3000, disturbed_error })
+    report = calibrate(edit readings, Criteria { ..any_criteria, field: 3000, disturbed_error })
     expect report.verdict is :retest(:missing_directions(_))
   }
 }
@@ -790,12 +789,12 @@ test "readings that don't determine an ellipsoid are told to repeat the whole tu
   noise: Noise,
   has_spikes: Bool,
   seed: Int,
-  any_limits: Criteria,
+  any_criteria: Criteria,
 ) {
   sensor = Sensor { offset: offset_of(shifts), noise: F64(noise) / 1000.0 }
   var rng = random.new(seed), raw = sensor.read(tilted(shape.path(), tumble(1000)[top]), edit rng)
   if has_spikes { disturb(edit raw, 20, 900.0, 9000.0, edit rng) }
-  for criteria in [limits, Criteria { ..any_limits, field: 3000 }] {
+  for criteria in [default_criteria, Criteria { ..any_criteria, field: 3000 }] {
     var readings = copy raw
     expect calibrate(edit readings, criteria).verdict
       == :retest(:missing_directions(Direction.all()))
@@ -807,7 +806,7 @@ test "spikes don't determine a narrow band's ellipsoid, even if one reading cove
   path = tilted(Undetermined.narrow_band(2).path(), tumble(1000)[0])
   var rng = random.new(3), readings = sensor.read(path, edit rng)
   disturb(edit readings, 20, 900.0, 9000.0, edit rng)
-  tight = Criteria { ..limits, grade_a_error: 0, grade_b_error: 0, disturbed_error: 2 }
+  tight = Criteria { ..default_criteria, grade_a_error: 0, grade_b_error: 0, disturbed_error: 2 }
   report = calibrate(edit readings, Criteria { ..tight, min_per_direction: 1 })
   expect report.verdict == :retest(:missing_directions(Direction.all()))
 }
@@ -836,7 +835,7 @@ test "one spike doesn't make ten poses look like enough" {
 
   raw = readings_of(perfect, stops_at(poses, 40)) + [Reading { x: 0, y: 0, z: -3200 }]
   var readings = copy raw
-  expect calibrate_with_step(edit readings, limits, each(1, 64)).verdict
+  expect calibrate_with_step(edit readings, default_criteria, each(1, 64)).verdict
     == :retest(:missing_directions(Direction.all()))
   expect readings == raw
 }
@@ -945,9 +944,9 @@ test "a good module isn't failed for what a passing magnet put in a direction th
 
 test "a retest can be finished by adding the readings that were missing" {
   var readings = readings_of(Sensor {}, tumble(300, 0.0))
-  expect calibrate(edit readings, limits).verdict is :retest(_)
+  expect calibrate(edit readings, default_criteria).verdict is :retest(_)
   readings += readings_of(Sensor {}, tumble(300, -1.0, 0.0))
-  expect calibrate(edit readings, limits).verdict is :passed(:a, _)
+  expect calibrate(edit readings, default_criteria).verdict is :passed(:a, _)
 }
 
 test "with no usable readings, every direction is missing" {
@@ -958,21 +957,21 @@ test "with no usable readings, every direction is missing" {
 
 type FewReadings = List<Reading> where it.size < 26
 
-test "a few readings of any kind get a retest" (readings: FewReadings, any_limits: Criteria) {
+test "a few readings of any kind get a retest" (readings: FewReadings, any_criteria: Criteria) {
   var edited: List<Reading> = readings
-  expect calibrate(edit edited, any_limits).verdict is :retest(:missing_directions(_))
+  expect calibrate(edit edited, any_criteria).verdict is :retest(:missing_directions(_))
   expect edited == readings
 }
 
 test "a sensor of any size and place is judged without a panic" (
   size: u16,
   center: [i16; 3],
-  any_limits: Criteria,
+  any_criteria: Criteria,
 ) {
   offset = vec3(F64(center[0]), F64(center[1]), F64(center[2]))
   raw = readings_of(Sensor { field: F64(size), offset }, tumble(150))
   var readings = copy raw
-  report = calibrate(edit readings, any_limits)
+  report = calibrate(edit readings, any_criteria)
   expect report.verdict.calibration() is not none or readings == raw
 }
 
@@ -1013,11 +1012,11 @@ fn Stretch.readings(self) -> List<Reading> {
 
 test "readings that aren't an ellipsoid are corrected or left alone" (
   stretches: Stretches,
-  any_limits: Criteria,
+  any_criteria: Criteria,
 ) {
   raw = stretches.flat_map(stretch => stretch.readings())
   var readings = copy raw, expected = copy raw
-  report = calibrate(edit readings, any_limits)
+  report = calibrate(edit readings, any_criteria)
   if report.verdict.calibration() is some(graded) { correct(graded.coefficients, edit expected) }
   expect readings == expected
 }
@@ -1026,7 +1025,7 @@ test "readings that aren't an ellipsoid are corrected or left alone" (
 test "whatever goes wrong around a full tumble, a pass means true readings" (stretches: Stretches) {
   var readings =
     readings_of(Sensor {}, tumble(1200)) + stretches.flat_map(stretch => stretch.readings())
-  match calibrate(edit readings, limits).verdict {
+  match calibrate(edit readings, default_criteria).verdict {
     :passed(_, graded) => expect furthest_from_true(graded.coefficients) < 60.0
     :refused(_) => panic("this module's coefficients fit")
     :failed(_) | :retest(_) => {}

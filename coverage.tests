@@ -1,7 +1,6 @@
 import ./directions { slot_count }
 import ./survey { Tally }
-
-const up = Direction { x: 0, y: 0, z: 1 }
+import ./tests/helpers/constants { up }
 
 // Every other direction has plenty of readings.
 fn is_up_missing(count: Size, disturbed: Size) -> Bool {

@@ -1,6 +1,5 @@
 // Calibrates modules that can only store gains that are multiples of a step.
 
-import random
 import vectors { vec3 }
 import ./arithmetic { GainStep, Reading, Register, correct }
 import ./compass {
@@ -9,27 +8,27 @@ import ./compass {
 import ./criteria { AngleLimits, Criteria }
 import ./directions { Direction }
 import ./pointing { PointingVerdict }
-import ./simulated { Sensor, Vector, axes, axis_references, on_axes, spiral, undistorted }
+import ./tests/helpers/constants { default_criteria }
+import ./tests/helpers/paths { axes, axis_references, on_axes, spiral }
+import ./tests/helpers/sensors { Sensor, perfect, readings_of }
 import ./verdict { Calibration, Report }
 
-const usual = Criteria { field: 3000 }
-const perfect = Sensor { offset: Vector.zero(), distortion: undistorted, noise: 0.0 }
 const steps: List<GainStep> = [1, 2, 4, 8, 16, 32, 64, 128, 256]
 
-fn readings_of(sensor: Sensor, seed: Int = 1) -> List<Reading> {
-  var rng = random.new(seed)
-  sensor.read(spiral(1000) + on_axes(10), edit rng)
-}
+const path = spiral(1000) + on_axes(10)
 
 // A perfect module, except that its x axis is this many times as sensitive.
 fn with_x(sensitivity: F64) -> List<Reading> {
-  readings_of(Sensor { ..perfect, distortion: [axes[0].scale(sensitivity), axes[2], axes[4]] })
+  readings_of(
+    Sensor { ..perfect, distortion: [axes[0].scale(sensitivity), axes[2], axes[4]] },
+    path,
+  )
 }
 
 // It also checks that the readings are corrected by the coefficients in the report, or not at all.
 fn report_of(raw: [Reading], step: GainStep) -> Report {
   var readings = copy raw, expected = copy raw
-  report = calibrate_with_step(edit readings, usual, step)
+  report = calibrate_with_step(edit readings, default_criteria, step)
   if report.verdict.calibration() is some(graded) { correct(graded.coefficients, edit expected) }
   expect readings == expected
   report
@@ -51,7 +50,7 @@ fn outcome(raw: [Reading], step: GainStep) -> Text {
 }
 
 test "offsets aren't rounded to the step" {
-  raw = readings_of(Sensor { ..perfect, offset: vec3(501.0, -303.0, 207.0) })
+  raw = readings_of(Sensor { ..perfect, offset: vec3(501.0, -303.0, 207.0) }, path)
   expect outcome(raw, 256) == "a [501, -303, 207, 16384, 16384, 16384, 0, 0, 0]"
 }
 
@@ -76,7 +75,7 @@ test outcome_with_x {
 
 fn outcome_when_sheared(step: GainStep) -> Text {
   distortion = [vec3(1.0, 0.05, 0.0), vec3(0.05, 1.0, 0.0), axes[4]]
-  outcome(readings_of(Sensor { ..perfect, distortion }), step)
+  outcome(readings_of(Sensor { ..perfect, distortion }, path), step)
 }
 
 test outcome_when_sheared {
@@ -91,14 +90,13 @@ test "a fixture that never turned is told to repeat the whole tumble, with a ste
 }
 
 test "a step doesn't change what half a tumble is told that it missed" {
-  var rng = random.new(1)
-  raw = Sensor {}.read(spiral(1000)[500..], edit rng)
+  raw = readings_of(Sensor {}, spiral(1000)[500..])
   expect report_of(raw, each(steps)).verdict
     == :retest(:missing_directions(Direction.all().filter(direction => direction.z < 0)))
 }
 
 test "a module whose gains all round to zero gets a retest, with every reading disturbed" {
-  raw = readings_of(Sensor { ..perfect, field: 20_000.0 })
+  raw = readings_of(Sensor { ..perfect, field: 20_000.0 }, path)
   var readings = copy raw
   report = calibrate_with_step(edit readings, Criteria { field: 100 }, 256)
   expect report.verdict == :retest(:missing_directions(Direction.all()))
@@ -116,9 +114,9 @@ test "each gain is the one for no step, rounded, and a step of 1 changes nothing
 ) {
   [xx, yy, zz, xy, xz, yz] = skews.map(skew => F64(skew) / 100.0) else panic("there are six")
   distortion = [vec3(1.0 + xx, xy, xz), vec3(xy, 1.0 + yy, yz), vec3(xz, yz, 1.0 + zz)]
-  (raw, step) = (readings_of(Sensor { distortion }, seed), steps[number])
+  (raw, step) = (readings_of(Sensor { distortion }, path, seed), steps[number])
   var readings = copy raw
-  plain = calibrate(edit readings, usual)
+  plain = calibrate(edit readings, default_criteria)
   expect report_of(raw, 1) == plain
 
   exact = registers(plain.verdict.calibration() else panic("it's a good module"))
@@ -133,8 +131,9 @@ const six = axis_references(first: 1000, count: 10)
 // It also checks that the references leave the coefficients as they are for the same step.
 fn verdict_with_references(raw: [Reading], step: GainStep) -> PointingVerdict {
   var readings = copy raw, expected = copy raw
-  plain = calibrate_with_step(edit expected, usual, step)
-  report = calibrate_with_references_and_step(edit readings, usual, six, AngleLimits {}, step)
+  plain = calibrate_with_step(edit expected, default_criteria, step)
+  report =
+    calibrate_with_references_and_step(edit readings, default_criteria, six, AngleLimits {}, step)
   expect report.verdict.calibration() == plain.verdict.calibration()
   expect report.disturbed == plain.disturbed and readings == expected
   report.verdict
@@ -156,7 +155,7 @@ test "so does one that points wrong" {
 test "the angles are those of the rounded gains" {
   // Its xy gain of -115 rounds to 0, which leaves x and y 0.4 degrees off.
   distortion = [vec3(1.0, 0.007, 0.0), vec3(0.007, 1.0, 0.0), axes[4]]
-  raw = readings_of(Sensor { ..perfect, distortion })
+  raw = readings_of(Sensor { ..perfect, distortion }, path)
   expect verdict_with_references(raw, 1) is :passed(:a, _, exact)
     and exact.angles == [0, 0, 0, 0, 0, 0]
   expect verdict_with_references(raw, 256) is :passed(:a, _, rounded)
@@ -172,6 +171,6 @@ test "good references don't make up for what a step costs a module" {
 test "with references too, a step of 1 changes nothing" {
   raw = with_x(each(1.25, -1.25, 0.4, 0.0))
   var readings = copy raw
-  expect calibrate_with_references(edit readings, usual, six, AngleLimits {}).verdict
+  expect calibrate_with_references(edit readings, default_criteria, six, AngleLimits {}).verdict
     == verdict_with_references(raw, 1)
 }

@@ -1,11 +1,9 @@
 import ./directions { Direction }
-import ./fit/ellipsoid { Ellipsoid }
-import ./simulated { to_reading, tumble }
+import ./tests/helpers/constants { default_criteria, identity }
+import ./tests/helpers/paths { tumble }
+import ./tests/helpers/sensors { perfect, readings_of }
 
-const identity = Ellipsoid.nominal(3000).correction(3000)
-const limits = Criteria { field: 3000 }
-
-fn sweep(count: Size) -> List<Reading> { tumble(count).map(unit => to_reading(unit.scale(3000.0))) }
+fn sweep(count: Size) -> List<Reading> { readings_of(perfect, tumble(count)) }
 
 test "there are 386 spots, and each lies in one direction" {
   var directions = Map<Spot, Direction>()
@@ -19,7 +17,7 @@ test "there are 386 spots, and each lies in one direction" {
 
 test "an even tumble loses few readings" {
   count = each(100, 1000, 10_000)
-  expect without_pauses(sweep(count), identity, limits).size * 100 >= count * 97
+  expect without_pauses(sweep(count), identity, default_criteria).size * 100 >= count * 97
 }
 
 // How many readings are left of a fixture that stops at this many poses, and doesn't read between.
@@ -27,7 +25,7 @@ fn left_of_poses(poses: Size, readings_each: Size) -> Int {
   without_pauses(
     sweep(poses).flat_map(pose => List.filled(readings_each, pose)),
     identity,
-    limits,
+    default_criteria,
   ).size
 }
 
@@ -42,7 +40,7 @@ test left_of_poses {
 test "a fit keeps all of an even tumble, and few readings of any number of stops" {
   even = sweep(100_000)
   expect evened_out(even, identity).map(raw => spot_of(raw))
-    == without_pauses(even, identity, limits).map(raw => spot_of(raw))
+    == without_pauses(even, identity, default_criteria).map(raw => spot_of(raw))
 
   stops = sweep(26).flat_map(pose => List.filled(1000, pose))
   expect evened_out(stops, identity).size == 26 * enough_to_fit
@@ -50,14 +48,15 @@ test "a fit keeps all of an even tumble, and few readings of any number of stops
 
 test "a pause of any length adds no more than a busy spot has" (at: Reading, length: u8) {
   paused = sweep(1000) + List.filled(10 * Int(length), at)
-  expect without_pauses(paused, identity, limits).size <= 1006
+  expect without_pauses(paused, identity, default_criteria).size <= 1006
 }
 
 fn on_z(z: i16, count: Size) -> List<Reading> { List.filled(count, Reading { x: 0, y: 0, z }) }
 
 test "a spot keeps the disturbed readings that it began with, and typical ones of the rest" {
   pause = on_z(3900, 1) + on_z(3090, 5) + on_z(3000, 50) + on_z(3900, 50) + on_z(3030, 50)
-  expect without_pauses(pause, identity, limits) == on_z(3900, 1) + on_z(3000, 1) + on_z(3030, 1)
+  expect without_pauses(pause, identity, default_criteria)
+    == on_z(3900, 1) + on_z(3000, 1) + on_z(3030, 1)
 }
 
 test "in a fit, the part of a pause that's pushed into the next spot is cut as the rest is" {

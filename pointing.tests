@@ -2,10 +2,9 @@ import random
 import vectors { vec3 }
 import ./arithmetic { correct }
 import ./compass { calibrate, calibrate_with_references }
-import ./simulated { Sensor, Vector, axes, axis_references, disturb, on_axes, spiral, undistorted }
-
-const usual = Criteria { field: 3000 }
-const perfect = Sensor { offset: Vector.zero(), distortion: undistorted, noise: 0.0 }
+import ./tests/helpers/constants { default_criteria }
+import ./tests/helpers/paths { axes, axis_references, on_axes, spiral }
+import ./tests/helpers/sensors { Sensor, disturb, perfect, readings_of, undistorted }
 
 const stretched = Sensor {
   ..perfect,
@@ -13,14 +12,9 @@ const stretched = Sensor {
   distortion: [vec3(1.25, 0.0, 0.0), undistorted[1], undistorted[2]],
 }
 
-fn path() -> List<Vector> { spiral(1000) + on_axes(40) }
+const posed_tumble = spiral(1000) + on_axes(40)
 
 const six = axis_references(first: 1000, count: 40)
-
-fn readings_of(sensor: Sensor, seed: Int = 1) -> List<Reading> {
-  var rng = random.new(seed)
-  sensor.read(path(), edit rng)
-}
 
 fn turned(degrees: F64) -> Sensor {
   (sine, cosine) = (degrees.to_radians().sin(), degrees.to_radians().cos())
@@ -34,8 +28,8 @@ fn report_of(
   limits: AngleLimits = AngleLimits {},
 ) -> PointingReport {
   var corrected = copy raw, readings = copy raw
-  plain = calibrate(edit corrected, usual)
-  report = calibrate_with_references(edit readings, usual, references, limits)
+  plain = calibrate(edit corrected, default_criteria)
+  report = calibrate_with_references(edit readings, default_criteria, references, limits)
   expect report.disturbed == plain.disturbed
   expect readings == if report.verdict is :retest(_, _) { raw } else { corrected[..] }
   match report.verdict {
@@ -64,11 +58,11 @@ fn outcome(
 }
 
 test "a module whose metal is corrected points true" {
-  expect outcome(readings_of(stretched)) == "a [0, 0, 0, 0, 0, 0] worst 0"
+  expect outcome(readings_of(stretched, posed_tumble)) == "a [0, 0, 0, 0, 0, 0] worst 0"
 }
 
 fn with_spikes(seed: Int) -> List<Reading> {
-  var rng = random.new(seed), raw = Sensor { ..perfect, noise: 0.003 }.read(path(), edit rng)
+  var rng = random.new(seed), raw = Sensor { ..perfect, noise: 0.003 }.read(posed_tumble, edit rng)
   disturb(edit raw, 20, 900.0, 9000.0, edit rng)
   raw
 }
@@ -80,7 +74,7 @@ test "a good module with noise and spikes gets grade A" {
 test "wherever the spikes land, references don't cost a good module grade A" (seed: Int) {
   var raw = with_spikes(seed)
   is_a = report_of(raw).verdict is :passed(:a, _, _)
-  expect is_a == (calibrate(edit raw, usual).verdict is :passed(:a, _))
+  expect is_a == (calibrate(edit raw, default_criteria).verdict is :passed(:a, _))
 }
 
 test "ten spikes that happen to land in one direction still mean the tumble's retest" {
@@ -88,7 +82,7 @@ test "ten spikes that happen to land in one direction still mean the tumble's re
     == :not_passed(:retest(:disturbed_directions([Direction { x: -1, y: 1, z: 1 }])))
 }
 
-fn turned_by(degrees: F64) -> Text { outcome(readings_of(turned(degrees))) }
+fn turned_by(degrees: F64) -> Text { outcome(readings_of(turned(degrees), posed_tumble)) }
 
 test turned_by {
   2.0 => "b [201, 201, 201, 201, 0, 0] worst 0"
@@ -96,7 +90,8 @@ test turned_by {
 }
 
 fn grade_under(grade_a_angle: Int, grade_b_angle: Int) -> Text {
-  outcome(readings_of(turned(2.0)), six, AngleLimits { grade_a_angle, grade_b_angle }).cut(' ').0
+  outcome(readings_of(turned(2.0), posed_tumble), six, AngleLimits { grade_a_angle, grade_b_angle })
+    .cut(' ').0
 }
 
 test grade_under {
@@ -108,12 +103,12 @@ test grade_under {
 
 test "limits of zero pass a perfect module" {
   limits = AngleLimits { grade_a_angle: 0, grade_b_angle: 0 }
-  expect report_of(readings_of(perfect), six, limits).verdict is :passed(:a, _, _)
+  expect report_of(readings_of(perfect, posed_tumble), six, limits).verdict is :passed(:a, _, _)
 }
 
 // A perfect module whose x, y and z measure the field along these of `axes`.
 fn wired(x: Size, y: Size, z: Size) -> Text {
-  outcome(readings_of(Sensor { ..perfect, distortion: [axes[x], axes[y], axes[z]] }))
+  outcome(readings_of(Sensor { ..perfect, distortion: [axes[x], axes[y], axes[z]] }, posed_tumble))
 }
 
 test wired {
@@ -126,7 +121,8 @@ test "each swap or reversal is named, through a module's metal, noise and spikes
   (x, y, z) = (each(0..6), each(0..6), each(0..6))
   if x / 2 == y / 2 or y / 2 == z / 2 or z / 2 == x / 2 or (x, y, z) == (0, 2, 4) { return }
 
-  measured = path().map(field => vec3(field.dot(axes[x]), field.dot(axes[y]), field.dot(axes[z])))
+  measured =
+    posed_tumble.map(field => vec3(field.dot(axes[x]), field.dot(axes[y]), field.dot(axes[z])))
   var rng = random.new(1), raw = Sensor {}.read(measured, edit rng)
   disturb(edit raw, 20, 900.0, 9000.0, edit rng)
   names = ["+x", "-x", "+y", "-y", "+z", "-z"]
@@ -138,7 +134,7 @@ test "a swap is named only if undoing it brings every reference within grade B's
   expect turned_by(93.1).starts_with("wrong ")
 
   // The last reference is wrong in a way that the reversal of x doesn't explain.
-  var raw = readings_of(Sensor { ..perfect, distortion: [axes[1], axes[2], axes[4]] })
+  var raw = readings_of(Sensor { ..perfect, distortion: [axes[1], axes[2], axes[4]] }, posed_tumble)
   for edit reading in raw[1229..] { reading = Reading { x: 1800, y: 0, z: -2400 } }
 
   expect outcome(raw) == "wrong [18000, 18000, 0, 0, 0, 3687] worst 0"
@@ -146,7 +142,7 @@ test "a swap is named only if undoing it brings every reference within grade B's
 
 // A perfect module, except for the last `count` readings of reference 0.
 fn ending_with(count: Size, x: i16, y: i16) -> List<Reading> {
-  var raw = readings_of(perfect)
+  var raw = readings_of(perfect, posed_tumble)
   for edit reading in raw[1040 - count..1040] { reading = Reading { x, y, z: 0 } }
 
   raw
@@ -166,7 +162,7 @@ test "a quarter of a reference may be disturbed, and no more" {
 }
 
 test "a reference needs only the minimum, however many readings were disturbed elsewhere" {
-  var rng = random.new(1), raw = perfect.read(spiral(10_000) + on_axes(10), edit rng)
+  var raw = readings_of(perfect, spiral(10_000) + on_axes(10))
   doubled = List.filled_by(500, i => Size(20 * i))
   for at in doubled {
     raw[at] = Reading { x: 2 * raw[at].x, y: 2 * raw[at].y, z: 2 * raw[at].z }
@@ -187,13 +183,13 @@ test "references are numbered by their place in the list" {
 }
 
 test "an axis with no reference is named in a retest" {
-  expect outcome(readings_of(stretched), six[..5]) == "retest [] [-z]"
-  expect outcome(readings_of(stretched), []) == "retest [] [-x, -y, -z, +z, +y, +x]"
+  expect outcome(readings_of(stretched, posed_tumble), six[..5]) == "retest [] [-z]"
+  expect outcome(readings_of(stretched, posed_tumble), []) == "retest [] [-x, -y, -z, +z, +y, +x]"
 }
 
 test "a retest names all that's wrong with the references, even if the module points wrong" {
   short = [0, 1, 2, 3].map(i => Reference { ..six[i], count: 2 + i % 2 })
-  expect outcome(readings_of(turned(30.0)), short) == "retest [0, 2] [-z, +z]"
+  expect outcome(readings_of(turned(30.0), posed_tumble), short) == "retest [0, 2] [-z, +z]"
 }
 
 test "long or many good references in the same direction don't outweigh a bad one" {
@@ -205,17 +201,21 @@ test "long or many good references in the same direction don't outweigh a bad on
 }
 
 test "a module that's refused is refused as ever, however it points" {
-  raw = readings_of(Sensor { ..perfect, distortion: [axes[1], axes[2], axes[4].scale(0.4)] })
+  raw = readings_of(
+    Sensor { ..perfect, distortion: [axes[1], axes[2], axes[4].scale(0.4)] },
+    posed_tumble,
+  )
   expect report_of(raw, six[..each(0, 6)]).verdict is :not_passed(:refused([overflow]))
     and overflow.register == :gain_zz
 }
 
 test "good references don't improve a module that's noisy" {
   limits = AngleLimits { grade_a_angle: 1000, grade_b_angle: 1000 }
-  expect report_of(readings_of(Sensor { noise: 0.012 }), six, limits).verdict is :passed(:b, _, _)
-  expect report_of(readings_of(Sensor { noise: 0.028 }), six, limits).verdict
+  expect report_of(readings_of(Sensor { noise: 0.012 }, posed_tumble), six, limits).verdict
+    is :passed(:b, _, _)
+  expect report_of(readings_of(Sensor { noise: 0.028 }, posed_tumble), six, limits).verdict
     is :not_passed(:failed(_))
-  expect report_of(readings_of(Sensor { noise: 0.045 }), six, limits).verdict
+  expect report_of(readings_of(Sensor { noise: 0.045 }, posed_tumble), six, limits).verdict
     is :not_passed(:retest(_))
 }
 
@@ -229,8 +229,11 @@ test "a module that passes is within its limit, and one that points wrong isn't"
   limits: AngleLimits,
   seed: Int,
 ) {
-  var readings =
-    readings_of(Sensor { ..turned(F64(tilt) / 100.0), noise: F64(noise) / 1000.0 }, seed)
+  var readings = readings_of(
+    Sensor { ..turned(F64(tilt) / 100.0), noise: F64(noise) / 1000.0 },
+    posed_tumble,
+    seed,
+  )
   verdict = report_of(readings, six, limits).verdict
   graded = verdict.calibration() else panic("it should be graded")
   correct(graded.coefficients, edit readings)

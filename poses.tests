@@ -1,16 +1,4 @@
-const identity = Correction {
-  offset_x: 0,
-  offset_y: 0,
-  offset_z: 0,
-  gain_xx: 16_384,
-  gain_yy: 16_384,
-  gain_zz: 16_384,
-  gain_xy: 0,
-  gain_xz: 0,
-  gain_yz: 0,
-}
-
-const limits = Criteria { field: 3000 }
+import ./tests/helpers/constants { default_criteria, identity }
 
 // Readings of a field toward +x. The spike points the right way, and is disturbed.
 table Kind | x: i16 | y: i16 | angle: Int? {
@@ -26,7 +14,7 @@ fn pose_of(kinds: [Kind]) -> Pose {
   around = List.filled(1, Kind.exact)
   readings = (around + kinds + around).map(kind => Reading { x: kind.x, y: kind.y, z: 0 })
   reference = Reference { first: 1, count: kinds.size, direction: Reading { x: 7, y: 0, z: 0 } }
-  Pose.of(reference, readings, identity, limits)
+  Pose.of(reference, readings, identity, default_criteria)
 }
 
 type Kinds = List<Kind> where 1 <= it.size <= 13
@@ -36,15 +24,15 @@ test "a pose's angle is the one three quarters of the way up, with spikes last" 
   pose = pose_of(kinds)
   if in_order.get((3 * kinds.size).ceil_div(4) - 1) is some(expected) {
     expect pose.angle() == expected
-    expect pose.is_usable(limits) == (in_order.size >= 3)
+    expect pose.is_usable(default_criteria) == (in_order.size >= 3)
   } else {
-    expect not pose.is_usable(limits) and not pose.is_within(pose.truth, half_turn)
+    expect not pose.is_usable(default_criteria) and not pose.is_within(pose.truth, half_turn)
   }
 }
 
 fn is_usable_with(sound: Size, spikes: Size, minimum: Int) -> Bool {
   pose = pose_of(List.filled(sound, Kind.exact) + List.filled(spikes, Kind.spike))
-  pose.is_usable(Criteria { ..limits, min_per_direction: minimum })
+  pose.is_usable(Criteria { ..default_criteria, min_per_direction: minimum })
 }
 
 test is_usable_with {

@@ -1,9 +1,8 @@
-import ./directions { Direction }
-import ./simulated { Vector, cube_poses, to_reading, tumble }
+import ./fit/linear { Vector }
 import ./survey { strength_error }
-
-const limits = Criteria { field: 3000 }
-const up = Direction { x: 0, y: 0, z: 1 }
+import ./tests/helpers/constants { default_criteria, up }
+import ./tests/helpers/paths { cube_poses, tumble }
+import ./tests/helpers/sensors { to_reading }
 
 fn sample_at(point: Vector) -> Sample {
   raw = to_reading(point.scale(3000.0))
@@ -29,7 +28,7 @@ fn kept_of(suspects: [Sample], known: [Sample] = []) -> Int {
 
   (all[up.slot()], spikes[up.slot()]) = (copy suspects, copy known)
   moving[up.slot()] = around_up(List.filled(5, 1.0))
-  Sieve.new([], moving, spikes, limits).without_spikes(all)[up.slot()].size
+  Sieve.new([], moving, spikes, default_criteria).without_spikes(all)[up.slot()].size
 }
 
 fn kept_with(stretches: [F64]) -> Int { kept_of(around_up(stretches)) }

@@ -1,15 +1,11 @@
 import random
 import vectors { vec3 }
-import ./fit/ellipsoid { Ellipsoid }
-import ./simulated { Vector, cube_poses, disturb, to_reading, tumble, winding, with_stops }
+import ./fit/linear { Vector }
+import ./tests/helpers/constants { default_criteria, identity }
+import ./tests/helpers/paths { cube_poses, tumble, winding }
+import ./tests/helpers/sensors { disturb, perfect, readings_of }
 
-const identity = Ellipsoid.nominal(3000).correction(3000)
-
-fn readings_of(path: [Vector]) -> List<Reading> { path.map(unit => to_reading(unit.scale(3000.0))) }
-
-fn motion_of(readings: [Reading]) -> Motion {
-  Motion.of(readings, identity, Criteria { field: 3000 })
-}
+fn motion_of(readings: [Reading]) -> Motion { Motion.of(readings, identity, default_criteria) }
 
 // In this sketch of a tumble, "o" is at +z, "n" is just near that, "f" is just too far from it, and
 // "!" is a spike.
@@ -40,28 +36,29 @@ test first_stop {
 
 test "stops add nothing to the way, and one reading each to the rest" (length: u8, returns: u8) {
   stops = cube_poses().flat_map(pose => List.filled(2 + Int(length), pose))
-  plain = motion_of(readings_of(tumble(500) + cube_poses().flat_map(pose => [pose, pose])))
-  motion = motion_of(readings_of(tumble(500) + stops.repeat(1 + Int(returns) / 16)))
+  plain = motion_of(readings_of(perfect, tumble(500) + cube_poses().flat_map(pose => [pose, pose])))
+  motion = motion_of(readings_of(perfect, tumble(500) + stops.repeat(1 + Int(returns) / 16)))
   expect motion == plain
   expect motion.on_the_way.size == 500 - 26 * spare_readings
   expect motion.stops_once.size == motion.on_the_way.size + 26 - 26 * spare_places
 }
 
 test "spikes during a stop aren't on the way" {
-  var rng = random.new(each(0..3)), stop = readings_of(List.filled(1000, vec3(0.0, 0.0, 1.0)))
+  var rng = random.new(each(0..3))
+  var stop = readings_of(perfect, List.filled(1000, vec3(0.0, 0.0, 1.0)))
   disturb(edit stop[1..999], 2, 900.0, 9000.0, edit rng)
-  sweep = readings_of(tumble(500))
+  sweep = readings_of(perfect, tumble(500))
   expect motion_of(stop + sweep).on_the_way == motion_of(sweep).on_the_way
 }
 
 test "a turn counts about the same, however slow it is" {
   // The track is 6,900 degrees long, which is 1,920 stops of 3.6 degrees.
-  motion = motion_of(readings_of(winding(each(10_000, 30_000, 100_000))))
+  motion = motion_of(readings_of(perfect, winding(each(10_000, 30_000, 100_000))))
   expect motion.on_the_way.is_empty() and 1440 < motion.stops_once.size < 1920
 }
 
 test "nor are the spikes of a slow turn, or those that jump off a faster one" {
-  var readings = readings_of(winding(each(30_000, 1000)))
+  var readings = readings_of(perfect, winding(each(30_000, 1000)))
   for at in 10..readings.size - 10 by 50 { readings[at] = Reading { x: 4000, y: 4000, z: 6000 } }
   expect motion_of(readings).stops_once.all(reading => reading.z < 6000)
 }
@@ -77,5 +74,5 @@ test "a direction keeps a fault's strays, and is let off scattered ones" {
 fn strays_kept(strays: [Vector]) -> Int {
   poses = cube_poses()
   path = List.filled_by(26, i => List.filled(10, poses[i]) + [strays[i]]).flatten()
-  motion_of(readings_of(path)).on_the_way.size
+  motion_of(readings_of(perfect, path)).on_the_way.size
 }

@@ -1,14 +1,4 @@
-const identity = Correction {
-  offset_x: 0,
-  offset_y: 0,
-  offset_z: 0,
-  gain_xx: 16_384,
-  gain_yy: 16_384,
-  gain_zz: 16_384,
-  gain_xy: 0,
-  gain_xz: 0,
-  gain_yz: 0,
-}
+import ./tests/helpers/constants { identity }
 
 fn on_x(x: i16) -> Reading { Reading { x, y: 0, z: 0 } }
 

@@ -1,19 +1,11 @@
-const limits = Criteria { field: 10_000 }
-const up = Direction { x: 0, y: 0, z: 1 }
+import ./tests/helpers/constants { identity, up }
+
+// In this field, an error of one count is one basis point.
+const strong_field = Criteria { field: 10_000 }
 const down = Direction { x: 0, y: 0, z: -1 }
 
 // The readings below are 100 too high on x, and this puts that right.
-const shift = Correction {
-  offset_x: 100,
-  offset_y: 0,
-  offset_z: 0,
-  gain_xx: 16_384,
-  gain_yy: 16_384,
-  gain_zz: 16_384,
-  gain_xy: 0,
-  gain_xz: 0,
-  gain_yz: 0,
-}
+const shift = Correction { ..identity, offset_x: 100 }
 
 const determined = Fit { correction: shift, is_determined: true }
 
@@ -29,7 +21,7 @@ fn even_tumble(skipped: [Direction] = []) -> List<Reading> {
 fn on_z(z: i16, count: Size) -> List<Reading> { List.filled(count, Reading { x: 100, y: 0, z }) }
 
 fn verdict_of(take readings: List<Reading>, correction: Correction = shift) -> Verdict {
-  judge(edit readings, Fit { correction, is_determined: true }, limits).verdict
+  judge(edit readings, Fit { correction, is_determined: true }, strong_field).verdict
 }
 
 // The grade of a module whose three readings of +z have these errors.
@@ -53,7 +45,7 @@ test grade_with {
 test "a graded module's readings are all corrected, even the disturbed ones" {
   raw = even_tumble() + on_z(20_000, 1)
   var readings = copy raw
-  report = judge(edit readings, determined, limits)
+  report = judge(edit readings, determined, strong_field)
   expect report.verdict is :passed(:a, _) and report.disturbed == [78]
   expect readings == raw.map(reading => Reading { ..reading, x: reading.x - 100 })
 }
@@ -83,14 +75,14 @@ test "a direction whose only pause starts with disturbed readings is doubtful" {
 
 test "missing directions are named, and the readings are left alone" {
   var readings = even_tumble([up, down])
-  expect judge(edit readings, determined, limits).verdict
+  expect judge(edit readings, determined, strong_field).verdict
     == :retest(:missing_directions([down, up]))
   expect readings == even_tumble([up, down])
 }
 
 test "a guessed correction gets a retest of every direction, however well it fits" {
   var readings = even_tumble()
-  report = judge(edit readings, Fit { ..determined, is_determined: false }, limits)
+  report = judge(edit readings, Fit { ..determined, is_determined: false }, strong_field)
   expect report.verdict == :retest(:missing_directions(Direction.all()))
   expect readings == even_tumble()
 }
@@ -153,13 +145,16 @@ test outcome_with {
 
 test "a tight limit on disturbance doesn't let most of a direction be thrown out" {
   var readings = even_tumble() + on_z(-10_000, 100) + on_z(10_500, 9)
-  report = judge(edit readings, determined, Criteria { ..limits, disturbed_error: 250 })
+  report = judge(edit readings, determined, Criteria { ..strong_field, disturbed_error: 250 })
   expect report.verdict == :retest(:disturbed_directions([up]))
 }
 
 test "a reading of zero is disturbed under any limit, since no direction would grade it" {
   var readings = even_tumble() + on_z(0, 20)
-  report =
-    judge(edit readings, determined, Criteria { ..limits, disturbed_error: each(600, 10_000) })
+  report = judge(edit readings, determined, Criteria {
+    ..strong_field,
+    disturbed_error: each(600, 10_000),
+  })
+
   expect report.verdict == :retest(:too_many_disturbed) and report.disturbed.size == 20
 }

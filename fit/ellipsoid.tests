@@ -1,9 +1,8 @@
-import random
-import ../simulated { Sensor, tumble }
+import ../tests/helpers/paths { tumble }
+import ../tests/helpers/sensors { Sensor, readings_of }
 
 fn correction_for(sensor: Sensor, directions: [Vector], field: Field) -> Correction? {
-  var rng = random.new(1)
-  Ellipsoid.fit(sensor.read(directions, edit rng).map(reading => position(reading)))
+  Ellipsoid.fit(readings_of(sensor, directions).map(reading => position(reading)))
     ?.correction(field)
 }
 
@@ -26,10 +25,9 @@ test "an ellipsoid far from the origin gives its center and the inverse of its d
 }
 
 test "the correction restores each direction, and not just its length" {
-  var rng = random.new(1)
   sensor = Sensor { noise: 0.0 }
   correction = correction_for(sensor, tumble(100), 3000) else panic("it's an ellipsoid")
-  for i, raw in sensor.read(tumble(50), edit rng) {
+  for i, raw in readings_of(sensor, tumble(50)) {
     expect (position(correction.apply(raw)) - tumble(50)[i].scale(3000.0)).length() < 2.0
   }
 }

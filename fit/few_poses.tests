@@ -1,12 +1,10 @@
-import random
-import ../simulated { Sensor, tumble, undistorted }
+import ../tests/helpers/paths { tumble }
+import ../tests/helpers/sensors { Sensor, perfect, readings_of }
 
 // The fixture goes round this many poses twice, and takes 20 readings at each.
 fn beyond(poses: Size, noise: F64) -> i128 {
-  var rng = random.new(1)
   path = tumble(poses).flat_map(pose => List.filled(20, pose)).repeat(2)
-  sensor = Sensor { offset: Vector.zero(), distortion: undistorted, noise }
-  count_beyond_poses(Ellipsoid.nominal(3000), sensor.read(path, edit rng))
+  count_beyond_poses(Ellipsoid.nominal(3000), readings_of(Sensor { ..perfect, noise }, path))
 }
 
 test beyond {
@@ -19,9 +17,8 @@ test beyond {
 }
 
 test "strays that are alike don't take the place of a noisy pose that has more readings" {
-  var rng = random.new(each(0..20))
-  sensor = Sensor { offset: Vector.zero(), distortion: undistorted, noise: 0.02 }
-  poses = sensor.read(tumble(12).flat_map(pose => List.filled(13, pose)), edit rng)
+  path = tumble(12).flat_map(pose => List.filled(13, pose))
+  poses = readings_of(Sensor { ..perfect, noise: 0.02 }, path, seed: each(0..20))
   strays = List.filled(11, Reading { x: 0, y: 0, z: 3000 })
   expect count_beyond_poses(Ellipsoid.nominal(3000), strays + poses) == 11
 }

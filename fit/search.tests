@@ -1,10 +1,11 @@
-import ../simulated { Sensor, disturb, tumble, undistorted }
+import ../tests/helpers/constants { default_criteria }
+import ../tests/helpers/paths { tumble }
+import ../tests/helpers/sensors { Sensor, disturb, readings_of, undistorted }
 
 // Whether the readings give an ellipsoid that's within 0.3% of the default sensor's everywhere.
 fn finds_the_sensor(readings: [Reading]) -> Bool {
-  var rng = random.new(0)
-  found = Search.new(readings, Criteria { field: 3000 }).best_ellipsoid() else return false
-  Sensor { noise: 0.0 }.read(tumble(100), edit rng)
+  found = Search.new(readings, default_criteria).best_ellipsoid() else return false
+  readings_of(Sensor { noise: 0.0 }, tumble(100))
     .all(reading => { found.relative_length(position(reading)).is_near(1.0, 0.003) })
 }
 
@@ -32,13 +33,13 @@ test "a fixture that stands still for most of the time doesn't move the fit" {
 
 test "no ellipsoid is found in no readings, or in one that repeats" {
   readings = List.filled(each(0, 1, 100), Reading { x: 3000, y: 0, z: 0 })
-  expect Search.new(readings, Criteria { field: 3000 }).best_ellipsoid() is none
+  expect Search.new(readings, default_criteria).best_ellipsoid() is none
 }
 
 test "a ring or a patch gives the center of its sphere" {
   var rng = random.new(each(0..3))
   sensor = Sensor { distortion: undistorted }
   readings = sensor.read(each(tumble(300, 0.6, 0.6), tumble(300, -1.0, -0.8)), edit rng)
-  found = Search.new(readings, Criteria { field: 3000 }).best_sphere()
+  found = Search.new(readings, default_criteria).best_sphere()
   expect (found.center - sensor.offset).length() < 100.0
 }

@@ -1,9 +1,10 @@
-import ../simulated { Sensor, cube_poses, tumble }
+import ../tests/helpers/constants { default_criteria }
+import ../tests/helpers/paths { cube_poses, tumble }
+import ../tests/helpers/sensors { Sensor, readings_of }
 import ./search { Search }
 
-fn determines(path: [Vector], noise: F64, criteria: Criteria = Criteria { field: 3000 }) -> Bool {
-  var rng = random.new(1)
-  readings = Sensor { noise }.read(path, edit rng)
+fn determines(path: [Vector], noise: F64, criteria: Criteria = default_criteria) -> Bool {
+  readings = readings_of(Sensor { noise }, path)
   Search.new(readings, criteria).best_ellipsoid() is some(ellipsoid)
     and is_determined(ellipsoid, readings, criteria)
 }

@@ -5,8 +5,9 @@ import ./arithmetic { Coefficients }
 import ./fit/ellipsoid { position }
 import ./fit/linear { Vector }
 import ./tests/helpers/constants { default_criteria, up }
+import ./tests/helpers/drawn { Shift, Skew, distortion_of, offset_of }
 import ./tests/helpers/paths {
-  axes, cube_poses, helix, spiral, tilted, tumble, winding, with_stops,
+  axes, cube_poses, helix, spiral, stops_at, tilted, tumble, winding, with_stops,
 }
 import ./tests/helpers/sensors { Sensor, disturb, perfect, readings_of, to_reading, undistorted }
 import ./verdict { Calibration, Verdict }
@@ -41,19 +42,6 @@ fn furthest_from_true(coefficients: Coefficients) -> F64 {
   }
 
   furthest
-}
-
-// A module's metal, in hundredths of the field.
-type Skew = Int where -15 <= it <= 15
-type Shift = Int where -800 <= it <= 800
-
-fn offset_of(shifts: [Shift; 3]) -> Vector {
-  vec3(F64(shifts[0]), F64(shifts[1]), F64(shifts[2])).scale(30.0)
-}
-
-fn distortion_of(skews: [Skew; 6]) -> [Vector; 3] {
-  [xx, yy, zz, xy, xz, yz] = skews.map(skew => F64(skew) / 100.0) else panic("there are six")
-  [vec3(1.0 + xx, xy, xz), vec3(xy, 1.0 + yy, yz), vec3(xz, yz, 1.0 + zz)]
 }
 
 test "a good module passes, and then reads the true field" (skews: [Skew; 6], shifts: [Shift; 3]) {
@@ -165,7 +153,7 @@ test "however the fixture pauses, a good module passes, and then reads the true 
   rests: Rests,
   noise: LowNoise,
 ) {
-  path = tumble(500) + resting(rests).flat_map(unit => List.filled(30, unit))
+  path = tumble(500) + stops_at(resting(rests), 30)
   verdict = verdict_of(readings_of(Sensor { noise: F64(noise) / 1000.0 }, path))
   expect verdict is :passed(_, graded) and furthest_from_true(graded.coefficients) < 30.0
 }
@@ -256,7 +244,7 @@ test "whichever twentieth of each stop is disturbed, it only has a twentieth of 
 
 test "a fixture that only reads at one pose in each direction passes, despite spikes" {
   var rng = random.new(each(0..5))
-  var readings = Sensor {}.read(cube_poses().flat_map(pose => List.filled(40, pose)), edit rng)
+  var readings = Sensor {}.read(stops_at(cube_poses(), 40), edit rng)
   disturb(edit readings, 20, 300.0, 6000.0, edit rng)
   expect verdict_of(readings) is :passed(:a, _)
 }
@@ -286,10 +274,7 @@ test "stops at 26 poses don't hide a patch that fails between them" {
 
 test "a good module with spikes passes, whether or not it's read between the poses" {
   var rng = random.new(each(0..3))
-  path = each(
-    with_stops(tumble(1000), cube_poses(), 200),
-    cube_poses().flat_map(pose => List.filled(40, pose)),
-  )
+  path = each(with_stops(tumble(1000), cube_poses(), 200), stops_at(cube_poses(), 40))
 
   // At the poses alone, the spikes include each stop's first reading, or its last, or neither.
   var readings = Sensor { ..perfect, noise: 0.003 }.read(path, edit rng)
@@ -304,7 +289,7 @@ type Sweep = jumps | hops | turn | slow_turn
 fn Sweep.path(self) -> List<Vector> {
   match self {
     :jumps => tumble(1000)
-    :hops => tumble(1000).flat_map(unit => List.filled(3, unit))
+    :hops => stops_at(tumble(1000), 3)
     :turn => winding(2000)
     :slow_turn => winding(10_000)
   }
@@ -321,7 +306,7 @@ fn Stops.poses(self) -> List<Vector> { cube_poses() + tumble(@more_poses) }
 
 fn Stops.added_to(self, sweep: Sweep) -> List<Vector> {
   length = max(100 * @hundreds / (@poses().size * (@returns + 1)), 2)
-  round = @poses().flat_map(pose => List.filled(length, pose))
+  round = stops_at(@poses(), length)
   with_stops(sweep.path(), @poses(), length) + round.repeat(@returns)
 }
 
@@ -360,8 +345,7 @@ test "so does one that's only read at its poses, though each stop begins with a 
 
 // Each direction has enough readings that the spikes of other poses won't be a quarter of them.
 fn poses_only(more_poses: Size) -> List<Vector> {
-  cube_poses().flat_map(pose => List.filled(100, pose))
-    + tumble(more_poses).flat_map(pose => List.filled(40, pose))
+  stops_at(cube_poses(), 100) + stops_at(tumble(more_poses), 40)
 }
 
 test "a direction that draws six times its share of the stops' first readings isn't doubtful" {
@@ -377,7 +361,7 @@ test "nor is one whose five spikes happen to have about the same length" {
 }
 
 test "three spikes that land near the ellipsoid in one direction don't cost a module grade A" {
-  path = (cube_poses() + tumble(196)).flat_map(pose => List.filled(40, pose))
+  path = stops_at(cube_poses() + tumble(196), 40)
   expect with_spikes(path, seed: 493_912_073_154) is :passed(:a, _)
 }
 
@@ -778,7 +762,7 @@ fn Undetermined.path(self) -> List<Vector> {
     :narrow_band(middle) =>
       tumble(300, max(F64(middle - 1) / 10.0, -1.0), min(F64(middle + 1) / 10.0, 1.0))
     :patch(degrees) => tumble(300, F64(degrees).to_radians().cos())
-    :poses(count) => tumble(count).flat_map(pose => List.filled(40, pose))
+    :poses(count) => stops_at(tumble(count), 40)
   }
 }
 
@@ -813,10 +797,6 @@ test "spikes don't determine a narrow band's ellipsoid, even if one reading cove
 
 fn unit_toward(x: Int, y: Int, z: Int) -> Vector {
   vec3(F64(x), F64(y), F64(z)).normalize_or_zero()
-}
-
-fn stops_at(poses: [Vector], count: Size) -> List<Vector> {
-  poses.flat_map(pose => List.filled(count, pose))
 }
 
 test "one spike doesn't make ten poses look like enough" {

@@ -9,13 +9,14 @@ import ./criteria { AngleLimits, Criteria }
 import ./directions { Direction }
 import ./pointing { PointingVerdict }
 import ./tests/helpers/constants { default_criteria }
-import ./tests/helpers/paths { axes, axis_references, on_axes, spiral }
+import ./tests/helpers/drawn { Skew, distortion_of }
+import ./tests/helpers/paths { axes, axis_references, spiral, stops_at }
 import ./tests/helpers/sensors { Sensor, perfect, readings_of }
 import ./verdict { Calibration, Report }
 
 const steps: List<GainStep> = [1, 2, 4, 8, 16, 32, 64, 128, 256]
 
-const path = spiral(1000) + on_axes(10)
+const path = spiral(1000) + stops_at(axes, 10)
 
 // A perfect module, except that its x axis is this many times as sensitive.
 fn with_x(sensitivity: F64) -> List<Reading> {
@@ -103,8 +104,6 @@ test "a module whose gains all round to zero gets a retest, with every reading d
   expect report.disturbed.size == raw.size and readings == raw
 }
 
-// In hundredths of the field.
-type Skew = Int where -15 <= it <= 15
 type StepNumber = Int where 0 <= it <= 8
 
 test "each gain is the one for no step, rounded, and a step of 1 changes nothing" (
@@ -112,9 +111,8 @@ test "each gain is the one for no step, rounded, and a step of 1 changes nothing
   number: StepNumber,
   seed: Int,
 ) {
-  [xx, yy, zz, xy, xz, yz] = skews.map(skew => F64(skew) / 100.0) else panic("there are six")
-  distortion = [vec3(1.0 + xx, xy, xz), vec3(xy, 1.0 + yy, yz), vec3(xz, yz, 1.0 + zz)]
-  (raw, step) = (readings_of(Sensor { distortion }, path, seed), steps[number])
+  (raw, step) =
+    (readings_of(Sensor { distortion: distortion_of(skews) }, path, seed), steps[number])
   var readings = copy raw
   plain = calibrate(edit readings, default_criteria)
   expect report_of(raw, 1) == plain

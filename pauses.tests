@@ -1,6 +1,6 @@
 import ./directions { Direction }
 import ./tests/helpers/constants { default_criteria, identity }
-import ./tests/helpers/paths { tumble }
+import ./tests/helpers/paths { stops_at, tumble }
 import ./tests/helpers/sensors { perfect, readings_of }
 
 fn sweep(count: Size) -> List<Reading> { readings_of(perfect, tumble(count)) }
@@ -22,11 +22,8 @@ test "an even tumble loses few readings" {
 
 // How many readings are left of a fixture that stops at this many poses, and doesn't read between.
 fn left_of_poses(poses: Size, readings_each: Size) -> Int {
-  without_pauses(
-    sweep(poses).flat_map(pose => List.filled(readings_each, pose)),
-    identity,
-    default_criteria,
-  ).size
+  stops = readings_of(perfect, stops_at(tumble(poses), readings_each))
+  without_pauses(stops, identity, default_criteria).size
 }
 
 test left_of_poses {
@@ -42,7 +39,7 @@ test "a fit keeps all of an even tumble, and few readings of any number of stops
   expect evened_out(even, identity).map(raw => spot_of(raw))
     == without_pauses(even, identity, default_criteria).map(raw => spot_of(raw))
 
-  stops = sweep(26).flat_map(pose => List.filled(1000, pose))
+  stops = readings_of(perfect, stops_at(tumble(26), 1000))
   expect evened_out(stops, identity).size == 26 * enough_to_fit
 }
 
@@ -61,7 +58,7 @@ test "a spot keeps the disturbed readings that it began with, and typical ones o
 
 test "in a fit, the part of a pause that's pushed into the next spot is cut as the rest is" {
   (main, pushed) = (Reading { x: 350, y: 0, z: 3000 }, Reading { x: 450, y: 0, z: 3000 })
-  others = sweep(26).filter(raw => raw.z < 2500).flat_map(pose => List.filled(1000, pose))
+  others = readings_of(perfect, stops_at(tumble(26), 1000)).filter(raw => raw.z < 2500)
   even = evened_out(List.filled(100, pushed) + List.filled(2000, main) + others, identity)
   expect even.count(raw => raw == main) == 100 and even.count(raw => raw == pushed) == 5
 }

@@ -3,7 +3,7 @@ import vectors { vec3 }
 import ./arithmetic { correct }
 import ./compass { calibrate, calibrate_with_references }
 import ./tests/helpers/constants { default_criteria }
-import ./tests/helpers/paths { axes, axis_references, on_axes, spiral }
+import ./tests/helpers/paths { axes, axis_references, spiral, stops_at }
 import ./tests/helpers/sensors { Sensor, disturb, perfect, readings_of, undistorted }
 
 const stretched = Sensor {
@@ -12,7 +12,7 @@ const stretched = Sensor {
   distortion: [vec3(1.25, 0.0, 0.0), undistorted[1], undistorted[2]],
 }
 
-const posed_tumble = spiral(1000) + on_axes(40)
+const posed_tumble = spiral(1000) + stops_at(axes, 40)
 
 const six = axis_references(first: 1000, count: 40)
 
@@ -162,7 +162,7 @@ test "a quarter of a reference may be disturbed, and no more" {
 }
 
 test "a reference needs only the minimum, however many readings were disturbed elsewhere" {
-  var raw = readings_of(perfect, spiral(10_000) + on_axes(10))
+  var raw = readings_of(perfect, spiral(10_000) + stops_at(axes, 10))
   doubled = List.filled_by(500, i => Size(20 * i))
   for at in doubled {
     raw[at] = Reading { x: 2 * raw[at].x, y: 2 * raw[at].y, z: 2 * raw[at].z }

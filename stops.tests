@@ -2,7 +2,7 @@ import random
 import vectors { vec3 }
 import ./fit/linear { Vector }
 import ./tests/helpers/constants { default_criteria, identity }
-import ./tests/helpers/paths { cube_poses, tumble, winding }
+import ./tests/helpers/paths { cube_poses, stops_at, tumble, winding }
 import ./tests/helpers/sensors { disturb, perfect, readings_of }
 
 fn motion_of(readings: [Reading]) -> Motion { Motion.of(readings, identity, default_criteria) }
@@ -35,8 +35,8 @@ test first_stop {
 }
 
 test "stops add nothing to the way, and one reading each to the rest" (length: u8, returns: u8) {
-  stops = cube_poses().flat_map(pose => List.filled(2 + Int(length), pose))
-  plain = motion_of(readings_of(perfect, tumble(500) + cube_poses().flat_map(pose => [pose, pose])))
+  stops = stops_at(cube_poses(), 2 + Int(length))
+  plain = motion_of(readings_of(perfect, tumble(500) + stops_at(cube_poses(), 2)))
   motion = motion_of(readings_of(perfect, tumble(500) + stops.repeat(1 + Int(returns) / 16)))
   expect motion == plain
   expect motion.on_the_way.size == 500 - 26 * spare_readings

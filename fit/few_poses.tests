@@ -1,9 +1,9 @@
-import ../tests/helpers/paths { tumble }
+import ../tests/helpers/paths { stops_at, tumble }
 import ../tests/helpers/sensors { Sensor, perfect, readings_of }
 
 // The fixture goes round this many poses twice, and takes 20 readings at each.
 fn beyond(poses: Size, noise: F64) -> i128 {
-  path = tumble(poses).flat_map(pose => List.filled(20, pose)).repeat(2)
+  path = stops_at(tumble(poses), 20).repeat(2)
   count_beyond_poses(Ellipsoid.nominal(3000), readings_of(Sensor { ..perfect, noise }, path))
 }
 
@@ -17,7 +17,7 @@ test beyond {
 }
 
 test "strays that are alike don't take the place of a noisy pose that has more readings" {
-  path = tumble(12).flat_map(pose => List.filled(13, pose))
+  path = stops_at(tumble(12), 13)
   poses = readings_of(Sensor { ..perfect, noise: 0.02 }, path, seed: each(0..20))
   strays = List.filled(11, Reading { x: 0, y: 0, z: 3000 })
   expect count_beyond_poses(Ellipsoid.nominal(3000), strays + poses) == 11

@@ -7,35 +7,33 @@ import ../../fit/linear { Vector }
 import ../../references { Reference }
 import ./sensors { to_reading, undistorted }
 
-// Unit vectors that spiral evenly over the part of the sphere between two heights.
-pub fn tumble(count: Size, lowest: F64 = -1.0, highest: F64 = 1.0) -> List<Vector> {
+// Unit vectors that rise evenly between two heights, and turn this many degrees about z each time.
+pub fn helix(count: Size, degrees: F64, lowest: F64 = -1.0, highest: F64 = 1.0) -> List<Vector> {
   List.filled_by(count, i => {
     z = lowest + (highest - lowest) * (F64(i) + 0.5) / F64(count)
-    angle = (F64(i) * 0.381_966_011_25).floor_mod(1.0) * tau
-    across = (1.0 - z * z).sqrt()
+    (across, angle) = ((1.0 - z * z).sqrt(), (F64(i) * degrees).to_radians())
     vec3(across * angle.cos(), across * angle.sin(), z)
   })
 }
 
-// The same over the whole sphere, with the turn that the owner's cases give.
+// A helix that turns by the golden angle, which spreads it evenly.
+pub fn tumble(count: Size, lowest: F64 = -1.0, highest: F64 = 1.0) -> List<Vector> {
+  helix(count, 137.507_764_05, lowest, highest)
+}
+
+// The owner's cases round that angle, which moves readings by a count or more. Some past failures
+// were found with each, and their tests need the exact readings.
 pub fn spiral(count: Size) -> List<Vector> { helix(count, 137.5078) }
 
-// Unit vectors that rise evenly from -z to +z, and turn this many degrees about z each time.
-pub fn helix(count: Size, degrees: F64) -> List<Vector> {
-  List.filled_by(count, i => {
-    (z, angle) = (F64(2 * i + 1) / F64(count) - 1.0, (F64(i) * degrees).to_radians())
-    across = (1.0 - z * z).sqrt()
-    vec3(across * angle.cos(), across * angle.sin(), z)
-  })
+// A stop of `count` readings at each pose, with nothing between them.
+pub fn stops_at(poses: [Vector], count: Size) -> List<Vector> {
+  poses.flat_map(pose => List.filled(count, pose))
 }
 
 // +x, -x, +y, -y, +z and -z.
 pub const axes = undistorted.flat_map(axis => [axis, axis.scale(-1.0)])
 
-// A stop of `count` readings at each of those.
-pub fn on_axes(count: Size) -> List<Vector> { axes.flat_map(axis => List.filled(count, axis)) }
-
-// The references for those stops, if they begin at `first`.
+// The references for `stops_at(axes, count)`, if those begin at `first`.
 pub fn axis_references(first: Size, count: Size) -> List<Reference> {
   List.filled_by(6, i => {
     Reference { first: first + count * i, count, direction: to_reading(axes[i]) }

@@ -202,7 +202,7 @@ test "a motor at the start or the end of each stop doesn't move the offsets" {
   expect verdict is :passed(:a, graded) and is_centered(graded)
 }
 
-test "nor does it fail a module whose other stops are shorter than the motor runs" {
+test "a motor doesn't fail a module whose other stops are shorter than the motor runs" {
   path =
     cube_poses().flat_map(pose => with_motor(pose, if axes.has(pose) { 2000 } else { 40 }, 90.0))
   expect verdict_of(readings_of(perfect, path)) is :passed(:a, graded) and is_centered(graded)
@@ -336,7 +336,7 @@ test "however the fixture stops, a good module with scattered spikes passes" (
   expect with_spikes(stops.added_to(sweep), seed) is :passed(:a, _)
 }
 
-test "so does one that's only read at its poses, though each stop begins with a spike" (
+test "a good module that's only read at its poses passes, though each stop begins with a spike" (
   more_poses: u8,
   seed: Int,
 ) {
@@ -352,11 +352,11 @@ test "a direction that draws six times its share of the stops' first readings is
   expect with_spikes(poses_only(34), seed: -32_767) is :passed(:a, _)
 }
 
-test "nor is it when three other directions happen to draw only one" {
+test "a direction isn't doubtful because three others happen to draw only one spike" {
   expect with_spikes(poses_only(136), seed: 101) is :passed(:a, _)
 }
 
-test "nor is one whose five spikes happen to have about the same length" {
+test "a direction isn't doubtful because its five spikes happen to have about the same length" {
   expect with_spikes(poses_only(171), seed: 6656) is :passed(:a, _)
 }
 
@@ -489,7 +489,7 @@ test "however many directions are bad, a module that's read in short moves never
     is not :passed(_, _)
 }
 
-test "nor do scattered spikes excuse six bad directions" (
+test "scattered spikes don't excuse six bad directions" (
   between: Between,
   fault: Fault,
   seed: Int,

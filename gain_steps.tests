@@ -143,7 +143,7 @@ test "a module with references gets rounded gains" {
     and found.angles == [0, 0, 0, 0, 0, 0]
 }
 
-test "so does one that points wrong" {
+test "a module that points wrong gets rounded gains" {
   expect verdict_with_references(with_x(-1.25), 64) is :points_wrong(graded, found, some(wiring))
     and registers(graded) == [0, 0, 0, 13_120, 16_384, 16_384, 0, 0, 0]
     and found.angles == [18_000, 18_000, 0, 0, 0, 0]

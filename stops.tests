@@ -57,7 +57,7 @@ test "a turn counts about the same, however slow it is" {
   expect motion.on_the_way.is_empty() and 1440 < motion.stops_once.size < 1920
 }
 
-test "nor are the spikes of a slow turn, or those that jump off a faster one" {
+test "the spikes of a slow turn are left out, and so are those that jump off a faster one" {
   var readings = readings_of(perfect, winding(each(30_000, 1000)))
   for at in 10..readings.size - 10 by 50 { readings[at] = Reading { x: 4000, y: 4000, z: 6000 } }
   expect motion_of(readings).stops_once.all(reading => reading.z < 6000)

@@ -282,18 +282,28 @@ test "a good module with spikes passes, whether or not it's read between the pos
   expect verdict_of(readings) is :passed(:a, _)
 }
 
-// How the fixture gets around the sphere: in jumps, in jumps that are each read three times, or
-// along a track at about 5 or 1 degrees a reading.
-type Sweep = jumps | hops | turn | slow_turn
+// How the fixture gets around the sphere.
+type Sweep = jumps | hops | stops | turn | slow_turn | slow_helix
 
-fn Sweep.path(self) -> List<Vector> {
+// At a `scale` of 1, the turns go at about 5 and 1 degrees a reading. A larger one has that many
+// times the readings.
+fn Sweep.path(self, scale: Size = 1) -> List<Vector> {
   match self {
-    :jumps => tumble(1000)
-    :hops => stops_at(tumble(1000), 3)
-    :turn => winding(2000)
-    :slow_turn => winding(10_000)
+    :jumps => tumble(1000 * scale)
+    :hops => stops_at(tumble(1000 * scale), 3)
+    :stops => stops_at(tumble(300 * scale), 4)
+    :turn => winding(2000 * scale)
+    :slow_turn => winding(10_000 * scale)
+    :slow_helix => helix(2000 * scale, 1.8)
   }
 }
+
+// These are dense enough to show a fault at a scale of 1.
+type DenseSweep = Sweep where it is :jumps | :hops | :turn | :slow_turn
+
+// These are light enough to run at any Scale.
+type LightSweep = Sweep where it is :jumps | :stops | :slow_helix
+type Scale = Int where 2 <= it <= 12
 
 // During its sweep, the fixture stops at the cube's poses and some more. Then it goes round them
 // again `returns` times. All of those stops together take about `hundreds` hundred readings.
@@ -311,7 +321,7 @@ fn Stops.added_to(self, sweep: Sweep) -> List<Vector> {
 }
 
 test "however the fixture stops, a module that's bad in most of a swept direction never passes" (
-  sweep: Sweep,
+  sweep: DenseSweep,
   stops: Stops,
   toward: Point,
   fault: Fault,
@@ -329,7 +339,7 @@ test "however the fixture stops, a module that's bad in most of a swept directio
 }
 
 test "however the fixture stops, a good module with scattered spikes passes" (
-  sweep: Sweep,
+  sweep: DenseSweep,
   stops: Stops,
   seed: Int,
 ) {
@@ -543,19 +553,9 @@ test "hundreds of stops in the good part of a direction don't hide the rest" {
   expect verdict_of(readings_of(perfect, bad)) is not :passed(_, _)
 }
 
-// How the fixture goes over part of the sphere again, and where that comes in the list.
-type Repeat = jumps | stops | slow_turn
+// Where in the list the fixture goes over part of the sphere again.
 type Order = first | last | shuffled
-type Thousands = Int where 2 <= it <= 12
 type SweepSize = Int where 500 <= it <= 1500
-
-fn Repeat.path(self, thousands: Thousands) -> List<Vector> {
-  match self {
-    :jumps => tumble(1000 * thousands)
-    :stops => stops_at(tumble(300 * thousands), 4)
-    :slow_turn => helix(2000 * thousands, 1.8)
-  }
-}
 
 fn Order.joined(self, repeat: [Vector], sweep: [Vector], edit rng: Rng) -> List<Vector> {
   var path = if self is :first { repeat + sweep } else { sweep + repeat }
@@ -574,8 +574,8 @@ fn lowest_thirds(side: Vector) -> Map<Direction, F64> {
 }
 
 test "however often the good third of a bad direction is read, the module never passes" (
-  repeat: Repeat,
-  thousands: Thousands,
+  repeat: LightSweep,
+  scale: Scale,
   order: Order,
   sweep: SweepSize,
   side: Point,
@@ -586,7 +586,7 @@ test "however often the good third of a bad direction is read, the module never 
 ) {
   // The fixture only goes over the parts where the module is right again.
   (toward, thirds) = (tumble(1000)[side], lowest_thirds(tumble(1000)[side]))
-  again = repeat.path(thousands).filter(unit => unit.dot(toward) < thirds[direction_of(unit)])
+  again = repeat.path(scale).filter(unit => unit.dot(toward) < thirds[direction_of(unit)])
   var rng = random.new(seed)
   path = order.joined(again, tumble(sweep), edit rng)
   bad = faults.applied(path, count, edit rng, unit => unit.dot(toward) > thirds[direction_of(unit)])
@@ -595,14 +595,14 @@ test "however often the good third of a bad direction is read, the module never 
 }
 
 test "however often part of the sphere is read, a good module passes, despite spikes" (
-  repeat: Repeat,
-  thousands: Thousands,
+  repeat: LightSweep,
+  scale: Scale,
   order: Order,
   top: Point,
   seed: Int,
 ) {
   var rng = random.new(seed)
-  again = tilted(repeat.path(thousands).filter(unit => unit.z > 0.1), tumble(1000)[top])
+  again = tilted(repeat.path(scale).filter(unit => unit.z > 0.1), tumble(1000)[top])
   var readings = Sensor {}.read(order.joined(again, tumble(2000), edit rng), edit rng)
   disturb(edit readings, 100, 900.0, 9000.0, edit rng)
   expect verdict_of(readings) is :passed(:a, _)

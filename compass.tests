@@ -320,6 +320,9 @@ fn Stops.added_to(self, sweep: Sweep) -> List<Vector> {
   with_stops(sweep.path(), @poses(), length) + round.repeat(@returns)
 }
 
+// Whether it's over 4 degrees from every pose.
+fn is_between(poses: [Vector], unit: Vector) -> Bool { poses.all(pose => unit.dot(pose) < 0.9975) }
+
 test "however the fixture stops, a module that's bad in most of a swept direction never passes" (
   sweep: DenseSweep,
   stops: Stops,
@@ -330,7 +333,7 @@ test "however the fixture stops, a module that's bad in most of a swept directio
   // In that direction, the module is only right within 4 degrees of a pose.
   (bad, poses) = (direction_of(tumble(1000)[toward]), stops.poses())
   path = stops.added_to(sweep).map(unit => {
-    is_bad = direction_of(unit) == bad and poses.all(pose => unit.dot(pose) < 0.9975)
+    is_bad = direction_of(unit) == bad and is_between(poses, unit)
     if is_bad { unit.scale(fault.stretch) } else { unit }
   })
 
@@ -446,55 +449,47 @@ test "a module that's bad in six directions doesn't pass, with four readings bet
     is not :passed(_, _)
 }
 
-type DirectionCount = Int where 1 <= it <= 26
 type Between = Int where 1 <= it <= 4
 
-// How far off a bad reading is: the same everywhere, or drawn for each direction or each reading.
-type Faults = alike(Fault) | by_direction | erratic
+// How many directions are bad, and how far off a bad reading is: the same everywhere, or drawn for
+// each direction or for each reading.
+type Faults = alike(DirectionCount, Fault) | by_direction(DirectionCount) | erratic(ErraticCount)
+type DirectionCount = Int where 1 <= it <= 26
 
-// A module that's bad in `count` directions, wherever `is_bad` holds there.
-fn Faults.applied(
-  self,
-  path: [Vector],
-  count: Size,
-  edit rng: Rng,
-  is_bad: fn(Vector) -> Bool,
-) -> List<Vector> {
-  // README.md says that an erratic fault in nearly every direction is taken for spikes.
+// An erratic fault in more than about 20 directions is an exception to NOTES.md's rule on accuracy.
+type ErraticCount = Int where 1 <= it <= 19
+
+fn Faults.count(self) -> Size {
+  match self {
+    :alike(count, _) | :by_direction(count) => count
+    :erratic(count) => count
+  }
+}
+
+// Picks the bad directions at random, and stretches the path wherever `is_bad` holds in those.
+fn Faults.applied(self, path: [Vector], edit rng: Rng, is_bad: fn(Vector) -> Bool) -> List<Vector> {
   var stretches = Map<Direction, F64>()
-  for direction in rng.sample(
-    Direction.all(),
-    if self is :erratic { min(count, 19) } else { count },
-  ) {
-    stretches[direction] = if self is :alike(fault) {
-      fault.stretch
-    } else {
-      Fault.all[rng.below(4)].stretch
-    }
+  for direction in rng.sample(Direction.all(), @count()) {
+    fault = if self is :alike(_, same) { same } else { Fault.all[rng.below(4)] }
+    stretches[direction] = fault.stretch
   }
 
   path.map(unit => {
     stretch = stretches.get(direction_of(unit)) else return unit
     if not is_bad(unit) { return unit }
-    unit.scale(if self is :erratic { 1.1 + rng.float() } else { stretch })
+    unit.scale(if self is :erratic(_) { 1.1 + rng.float() } else { stretch })
   })
 }
 
 test "however many directions are bad, a module that's read in short moves never passes" (
   between: Between,
-  count: DirectionCount,
   faults: Faults,
   noise: LowNoise,
   seed: Int,
 ) {
   // In those directions, the module is only right within 4 degrees of the pose.
   var rng = random.new(seed), poses = cube_poses()
-  path = faults.applied(
-    in_short_moves(between),
-    count,
-    edit rng,
-    unit => poses.all(pose => unit.dot(pose) < 0.9975),
-  )
+  path = faults.applied(in_short_moves(between), edit rng, unit => is_between(poses, unit))
   expect verdict_of(readings_of(Sensor { noise: F64(noise) / 1000.0 }, path, seed))
     is not :passed(_, _)
 }
@@ -579,7 +574,6 @@ test "however often the good third of a bad direction is read, the module never 
   order: Order,
   sweep: SweepSize,
   side: Point,
-  count: DirectionCount,
   faults: Faults,
   noise: LowNoise,
   seed: Int,
@@ -589,7 +583,7 @@ test "however often the good third of a bad direction is read, the module never 
   again = repeat.path(scale).filter(unit => unit.dot(toward) < thirds[direction_of(unit)])
   var rng = random.new(seed)
   path = order.joined(again, tumble(sweep), edit rng)
-  bad = faults.applied(path, count, edit rng, unit => unit.dot(toward) > thirds[direction_of(unit)])
+  bad = faults.applied(path, edit rng, unit => unit.dot(toward) > thirds[direction_of(unit)])
   expect verdict_of(readings_of(Sensor { noise: F64(noise) / 1000.0 }, bad, seed))
     is not :passed(_, _)
 }

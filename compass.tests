@@ -1,47 +1,26 @@
 import math { tau }
 import random { Rng }
 import vectors { vec3 }
-import ./arithmetic { Coefficients }
 import ./fit/ellipsoid { position }
 import ./fit/linear { Vector }
 import ./tests/helpers/constants { default_criteria, up }
-import ./tests/helpers/drawn { Shift, Skew, distortion_of, offset_of }
+import ./tests/helpers/drawn {
+  Between, DenseSweep, Height, LightSweep, LowNoise, Noise, Order, Point, Rest, Rests, Scale, Shift,
+  Skew, Stops, distortion_of, offset_of, resting,
+}
 import ./tests/helpers/paths {
-  axes, cube_poses, helix, spiral, stops_at, tilted, tumble, winding, with_stops,
+  axes, cube_poses, direction_of, helix, in_short_moves, jam, spiral, stops_at, tilted, tumble,
+  unit_toward, with_stops,
 }
 import ./tests/helpers/sensors { Sensor, disturb, perfect, readings_of, to_reading, undistorted }
-import ./verdict { Calibration, Verdict }
-
-fn verdict_of(take readings: List<Reading>) -> Verdict {
-  calibrate(edit readings, default_criteria).verdict
+import ./tests/helpers/verdicts {
+  distance, furthest_from_true, is_centered, missing_from, verdict_of, with_spikes,
 }
-
-fn missing_from(readings: [Reading]) -> List<Direction> {
-  if verdict_of(readings) is :retest(:missing_directions(missing)) { missing } else { [] }
-}
-
-fn direction_of(unit: Vector) -> Direction { Direction.of(to_reading(unit.scale(30_000.0))) }
 
 // The directions that the fixture really left out.
 fn never_reached(path: [Vector]) -> List<Direction> {
   reached = Set.of(path.map(unit => direction_of(unit)))
   Direction.all().filter(direction => not reached.has(direction))
-}
-
-fn distance(reading: Reading, point: Vector) -> F64 {
-  (vec3(F64(reading.x), F64(reading.y), F64(reading.z)) - point).length()
-}
-
-// How many counts from the true field the default sensor can read, once it stores these.
-fn furthest_from_true(coefficients: Coefficients) -> F64 {
-  path = tumble(100)
-  var in_use = readings_of(Sensor { noise: 0.0 }, path), furthest = 0.0
-  correct(coefficients, edit in_use)
-  for i, reading in in_use {
-    furthest = max(furthest, distance(reading, path[i].scale(3000.0)))
-  }
-
-  furthest
 }
 
 test "a good module passes, and then reads the true field" (skews: [Skew; 6], shifts: [Shift; 3]) {
@@ -108,16 +87,6 @@ test "a pause at a good spot doesn't hide a bad patch in the same direction" {
   expect verdict_of(with_bad_patch(z, 1.05) + paused) is :failed(_)
 }
 
-// The fixture rests for `count` readings at one point of the tumble.
-type Rest { at: Point, count: RestCount }
-type Point = Int where 0 <= it < 1000
-type RestCount = Int where 0 <= it <= 2000
-type Rests = List<Rest> where it.size <= 2
-
-fn resting(rests: [Rest]) -> List<Vector> {
-  rests.flat_map(rest => List.filled(rest.count, tumble(1000)[rest.at]))
-}
-
 table Fault | stretch: F64 {
   far_short | 0.7
   short     | 0.95
@@ -147,8 +116,6 @@ test "a long rest doesn't cost a good module its grade" {
   expect verdict_of(readings_of(Sensor { noise: 0.008 }, path)) is :passed(:a, _)
 }
 
-type LowNoise = Int where 0 <= it <= 10
-
 test "however the fixture pauses, a good module passes, and then reads the true field" (
   rests: Rests,
   noise: LowNoise,
@@ -177,12 +144,6 @@ test "wherever the fixture's stops lie, they don't move a good module's coeffici
   path = with_stops(tumble(500), stops, 100_000 / poses)
   verdict = verdict_of(readings_of(Sensor { noise: F64(noise) / 1000.0 }, path))
   expect verdict is :passed(_, graded) and furthest_from_true(graded.coefficients) < 30.0
-}
-
-fn is_centered(graded: Calibration, offset: Vector = Vector.zero()) -> Bool {
-  stored = graded.coefficients
-  found = position(Reading { x: stored.offset_x, y: stored.offset_y, z: stored.offset_z })
-  (found - offset).length() <= 10.0
 }
 
 // A motor stays on for the first 5% of this stop, and adds `push` counts to x.
@@ -282,44 +243,6 @@ test "a good module with spikes passes, whether or not it's read between the pos
   expect verdict_of(readings) is :passed(:a, _)
 }
 
-// How the fixture gets around the sphere.
-type Sweep = jumps | hops | stops | turn | slow_turn | slow_helix
-
-// At a `scale` of 1, the turns go at about 5 and 1 degrees a reading. A larger one has that many
-// times the readings.
-fn Sweep.path(self, scale: Size = 1) -> List<Vector> {
-  match self {
-    :jumps => tumble(1000 * scale)
-    :hops => stops_at(tumble(1000 * scale), 3)
-    :stops => stops_at(tumble(300 * scale), 4)
-    :turn => winding(2000 * scale)
-    :slow_turn => winding(10_000 * scale)
-    :slow_helix => helix(2000 * scale, 1.8)
-  }
-}
-
-// These are dense enough to show a fault at a scale of 1.
-type DenseSweep = Sweep where it is :jumps | :hops | :turn | :slow_turn
-
-// These are light enough to run at any Scale.
-type LightSweep = Sweep where it is :jumps | :stops | :slow_helix
-type Scale = Int where 2 <= it <= 12
-
-// During its sweep, the fixture stops at the cube's poses and some more. Then it goes round them
-// again `returns` times. All of those stops together take about `hundreds` hundred readings.
-data Stops { more_poses: PoseCount, returns: Returns, hundreds: Hundreds }
-type PoseCount = Int where 0 <= it <= 120
-type Returns = Int where 0 <= it <= 20
-type Hundreds = Int where 1 <= it <= 300
-
-fn Stops.poses(self) -> List<Vector> { cube_poses() + tumble(@more_poses) }
-
-fn Stops.added_to(self, sweep: Sweep) -> List<Vector> {
-  length = max(100 * @hundreds / (@poses().size * (@returns + 1)), 2)
-  round = stops_at(@poses(), length)
-  with_stops(sweep.path(), @poses(), length) + round.repeat(@returns)
-}
-
 // Whether it's over 4 degrees from every pose.
 fn is_between(poses: [Vector], unit: Vector) -> Bool { poses.all(pose => unit.dot(pose) < 0.9975) }
 
@@ -378,13 +301,6 @@ test "three spikes that land near the ellipsoid in one direction don't cost a mo
   expect with_spikes(path, seed: 493_912_073_154) is :passed(:a, _)
 }
 
-// The verdict on a good module, one in 20 of whose readings is a spike.
-fn with_spikes(path: [Vector], seed: Int) -> Verdict {
-  var rng = random.new(seed), readings = Sensor {}.read(path, edit rng)
-  disturb(edit readings, 20, 900.0, 9000.0, edit rng)
-  verdict_of(readings)
-}
-
 // A relay adds `push` counts to every `nth` reading.
 fn with_relay(take path: List<Vector>, nth: Int, push: Vector) -> List<Vector> {
   for at in 0..path.size by nth { path[at] += push.scale(1.0 / 3000.0) }
@@ -429,17 +345,6 @@ test "a long, slow tumble still fails a bad module" {
   expect verdict_of(readings) is :failed(graded) and graded.worst_direction == direction_of(axes[0])
 }
 
-// The fixture takes `between` readings of a spiral, and then stops at the next of the cube's poses.
-fn in_short_moves(between: Size) -> List<Vector> {
-  var path = List<Vector>(), poses = cube_poses()
-  for at, unit in spiral(416) {
-    path.push(unit)
-    if at % between == between - 1 { path.grow_by(40, poses[at / between % 26]) }
-  }
-
-  path
-}
-
 fn is_around_an_axis(unit: Vector) -> Bool { axes.any(axis => 0.93 < unit.dot(axis) < 0.9975) }
 
 test "a module that's bad in six directions doesn't pass, with four readings between stops" {
@@ -448,8 +353,6 @@ test "a module that's bad in six directions doesn't pass, with four readings bet
   expect calibrate_with_step(edit readings, default_criteria, each(1, 64)).verdict
     is not :passed(_, _)
 }
-
-type Between = Int where 1 <= it <= 4
 
 // How many directions are bad, and how far off a bad reading is: the same everywhere, or drawn for
 // each direction or for each reading.
@@ -548,15 +451,7 @@ test "hundreds of stops in the good part of a direction don't hide the rest" {
   expect verdict_of(readings_of(perfect, bad)) is not :passed(_, _)
 }
 
-// Where in the list the fixture goes over part of the sphere again.
-type Order = first | last | shuffled
 type SweepSize = Int where 500 <= it <= 1500
-
-fn Order.joined(self, repeat: [Vector], sweep: [Vector], edit rng: Rng) -> List<Vector> {
-  var path = if self is :first { repeat + sweep } else { sweep + repeat }
-  if self is :shuffled { rng.shuffle(edit path) }
-  path
-}
 
 // For each direction, how far toward `side` its lowest third reaches.
 fn lowest_thirds(side: Vector) -> Map<Direction, F64> {
@@ -707,8 +602,6 @@ test "poor coverage gets a retest, even from a module that would be refused" {
   expect missing_from(readings_of(Sensor { field: 1200.0 }, path)) == never_reached(path)
 }
 
-// In tenths of a percent of the field.
-type Noise = Int where 0 <= it <= 20
 type UpperHeight = Int where 0 <= it <= 10
 type PoorTumble = still | ring(UpperHeight) | cap(UpperHeight) | band(UpperHeight)
 
@@ -787,10 +680,6 @@ test "spikes don't determine a narrow band's ellipsoid, even if one reading cove
   tight = Criteria { ..default_criteria, grade_a_error: 0, grade_b_error: 0, disturbed_error: 2 }
   report = calibrate(edit readings, Criteria { ..tight, min_per_direction: 1 })
   expect report.verdict == :retest(:missing_directions(Direction.all()))
-}
-
-fn unit_toward(x: Int, y: Int, z: Int) -> Vector {
-  vec3(F64(x), F64(y), F64(z)).normalize_or_zero()
 }
 
 test "one spike doesn't make ten poses look like enough" {
@@ -872,9 +761,6 @@ test "twelve long stops pass if there's a sweep or a short stop in the other dir
   path = stops_at(cube_poses()[..12], 2000) + each(tumble(300), stops_at(cube_poses()[12..], 3))
   expect verdict_of(readings_of(Sensor {}, path)) is :passed(:a, _)
 }
-
-// A tumble that jams before it reaches the lower half.
-fn jam() -> List<Vector> { spiral(6000).filter(unit => unit.z > 0.1) }
 
 test "a jam is told just the nine directions that it missed" {
   expect missing_from(readings_of(perfect, jam()))
@@ -958,7 +844,6 @@ type Stretch =
   | patch(toward: Reading, tenths: u8)
   | anything([Reading; 30])
 
-type Height = Int where -10 <= it <= 10
 type Stretches = List<Stretch> where 1 <= it.size <= 4
 
 fn Stretch.readings(self) -> List<Reading> {

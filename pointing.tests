@@ -3,6 +3,7 @@ import vectors { vec3 }
 import ./arithmetic { correct }
 import ./compass { calibrate, calibrate_with_references }
 import ./tests/helpers/constants { default_criteria }
+import ./tests/helpers/drawn { LowNoise }
 import ./tests/helpers/paths { axes, axis_references, spiral, stops_at }
 import ./tests/helpers/sensors { Sensor, disturb, perfect, readings_of, undistorted }
 
@@ -220,12 +221,11 @@ test "good references don't improve a module that's noisy" {
 }
 
 type Tilt = Int where 0 <= it <= 1200
-type Noise = Int where 0 <= it <= 10
 
 // This goes by the module's output in floating point, and so checks the table of cosines too.
 test "a module that passes is within its limit, and one that points wrong isn't" (
   tilt: Tilt,
-  noise: Noise,
+  noise: LowNoise,
   limits: AngleLimits,
   seed: Int,
 ) {

@@ -70,3 +70,23 @@ pub fn with_stops(path: [Vector], poses: [Vector], count: Size) -> List<Vector> 
 
   legs.flat_map(leg => leg)
 }
+
+pub fn direction_of(unit: Vector) -> Direction { Direction.of(to_reading(unit.scale(30_000.0))) }
+
+pub fn unit_toward(x: Int, y: Int, z: Int) -> Vector {
+  vec3(F64(x), F64(y), F64(z)).normalize_or_zero()
+}
+
+// A tumble that jams before it reaches the lower half.
+pub fn jam() -> List<Vector> { spiral(6000).filter(unit => unit.z > 0.1) }
+
+// The fixture takes `between` readings of a spiral, and then stops at the next of the cube's poses.
+pub fn in_short_moves(between: Size) -> List<Vector> {
+  var path = List<Vector>(), poses = cube_poses()
+  for at, unit in spiral(416) {
+    path.push(unit)
+    if at % between == between - 1 { path.grow_by(40, poses[at / between % 26]) }
+  }
+
+  path
+}

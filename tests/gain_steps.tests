@@ -1,18 +1,18 @@
 // Calibrates modules that can only store gains that are multiples of a step.
 
 import vectors { vec3 }
-import ./arithmetic { GainStep, Reading, Register, correct }
-import ./compass {
+import ../arithmetic { GainStep, Reading, Register, correct }
+import ../compass {
   calibrate, calibrate_with_references, calibrate_with_references_and_step, calibrate_with_step,
 }
-import ./criteria { AngleLimits, Criteria }
-import ./directions { Direction }
-import ./pointing { PointingVerdict }
-import ./tests/helpers/constants { default_criteria }
-import ./tests/helpers/drawn { Skew, distortion_of }
-import ./tests/helpers/paths { axes, axis_references, spiral, stops_at }
-import ./tests/helpers/sensors { Sensor, perfect, readings_of }
-import ./verdict { Calibration, Report }
+import ../criteria { AngleLimits, Criteria }
+import ../directions { Direction }
+import ../pointing { PointingVerdict }
+import ../verdict { Calibration, Report }
+import ./helpers/constants { default_criteria }
+import ./helpers/drawn { Skew, distortion_of }
+import ./helpers/paths { axes, axis_references, spiral, stops_at }
+import ./helpers/sensors { Sensor, perfect, readings_of }
 
 const steps: List<GainStep> = [1, 2, 4, 8, 16, 32, 64, 128, 256]
 

@@ -28,9 +28,7 @@ fn stretched(path: [Vector], stretch: F64, is_bad: fn(Vector) -> Bool) -> List<V
 // A module that's perfect, except that it reads `stretch` times too long near the unit vector
 // `toward`. That's 35 of its 1,000 readings.
 fn with_bad_patch(toward: Vector, stretch: F64) -> List<Reading> {
-  readings_of(perfect, tumble(1000).map(unit => {
-    if unit.dot(toward) > 0.93 { unit.scale(stretch) } else { unit }
-  }))
+  readings_of(perfect, stretched(tumble(1000), stretch, unit => unit.dot(toward) > 0.93))
 }
 
 test "a module that fails in one direction doesn't pass by being further off there" {
@@ -75,9 +73,8 @@ test "however the fixture pauses, a module that's bad in most of a direction nev
 ) {
   // The module is only right within 4 degrees of where the fixture rests.
   spot = tumble(1000)[good.at]
-  path = (tumble(1000) + resting([good] + others)).map(unit => {
-    is_bad = direction_of(unit) == direction_of(spot) and unit.dot(spot) < 0.9975
-    if is_bad { unit.scale(fault.stretch) } else { unit }
+  path = stretched(tumble(1000) + resting([good] + others), fault.stretch, unit => {
+    direction_of(unit) == direction_of(spot) and unit.dot(spot) < 0.9975
   })
 
   sensor = Sensor { noise: F64(noise) / 1000.0 }
@@ -86,11 +83,7 @@ test "however the fixture pauses, a module that's bad in most of a direction nev
 
 // A module that reads `stretch` times too long over most of +z, though not at the pose there.
 fn bad_around_up(path: [Vector], stretch: F64) -> List<Reading> {
-  readings_of(perfect, path.map(unit => if 0.93 < unit.z < 0.9975 {
-    unit.scale(stretch)
-  } else {
-    unit
-  }))
+  readings_of(perfect, stretched(path, stretch, unit => 0.93 < unit.z < 0.9975))
 }
 
 test "stops at 26 poses don't hide a patch that's far off between them" {
@@ -119,9 +112,8 @@ test "however the fixture stops, a module that's bad in most of a swept directio
 ) {
   // In that direction, the module is only right within 4 degrees of a pose.
   (bad, poses) = (direction_of(tumble(1000)[toward]), stops.poses())
-  path = stops.added_to(sweep).map(unit => {
-    is_bad = direction_of(unit) == bad and is_between(poses, unit)
-    if is_bad { unit.scale(fault.stretch) } else { unit }
+  path = stretched(stops.added_to(sweep), fault.stretch, unit => {
+    direction_of(unit) == bad and is_between(poses, unit)
   })
 
   sensor = Sensor { noise: F64(noise) / 1000.0 }

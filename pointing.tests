@@ -5,13 +5,7 @@ import ./compass { calibrate, calibrate_with_references }
 import ./tests/helpers/constants { default_criteria }
 import ./tests/helpers/drawn { LowNoise }
 import ./tests/helpers/paths { axes, axis_references, spiral, stops_at }
-import ./tests/helpers/sensors { Sensor, disturb, perfect, readings_of, undistorted }
-
-const stretched = Sensor {
-  ..perfect,
-  offset: vec3(500.0, -300.0, 200.0),
-  distortion: [vec3(1.25, 0.0, 0.0), undistorted[1], undistorted[2]],
-}
+import ./tests/helpers/sensors { Sensor, disturb, perfect, readings_of, shifted_and_stretched }
 
 const posed_tumble = spiral(1000) + stops_at(axes, 40)
 
@@ -59,7 +53,7 @@ fn outcome(
 }
 
 test "a module whose metal is corrected points true" {
-  expect outcome(readings_of(stretched, posed_tumble)) == "a [0, 0, 0, 0, 0, 0] worst 0"
+  expect outcome(readings_of(shifted_and_stretched, posed_tumble)) == "a [0, 0, 0, 0, 0, 0] worst 0"
 }
 
 fn with_spikes(seed: Int) -> List<Reading> {
@@ -184,13 +178,35 @@ test "references are numbered by their place in the list" {
 }
 
 test "an axis with no reference is named in a retest" {
-  expect outcome(readings_of(stretched, posed_tumble), six[..5]) == "retest [] [-z]"
-  expect outcome(readings_of(stretched, posed_tumble), []) == "retest [] [-x, -y, -z, +z, +y, +x]"
+  expect outcome(readings_of(shifted_and_stretched, posed_tumble), six[..5]) == "retest [] [-z]"
+  expect outcome(readings_of(shifted_and_stretched, posed_tumble), [])
+    == "retest [] [-x, -y, -z, +z, +y, +x]"
 }
 
 test "a retest names all that's wrong with the references, even if the module points wrong" {
   short = [0, 1, 2, 3].map(i => Reference { ..six[i], count: 2 + i % 2 })
   expect outcome(readings_of(turned(30.0), posed_tumble), short) == "retest [0, 2] [-z, +z]"
+}
+
+// Forty readings of +x, and their reference if they're added to the posed tumble.
+const more_on_x = List.filled(40, Reading { x: 3000, y: 0, z: 0 })
+const seventh = Reference { ..six[0], first: 1240 }
+
+test "a reference between two axes is judged, but stands for neither" {
+  raw = readings_of(perfect, posed_tumble) + more_on_x
+  seven = six + [Reference { ..seventh, direction: Reading { x: 1, y: 1, z: 0 } }]
+  expect outcome(raw, seven) == "wrong [0, 0, 0, 0, 0, 0, 4501] worst 6"
+  expect outcome(raw, seven[1..]) == "retest [] [+x]"
+}
+
+test "a good reference only replaces an unusable one once that's left out of the list" {
+  expect outcome(ending_with(11, 6000, 0)) == "retest [0] []"
+  (raw, seven) = (ending_with(11, 6000, 0) + more_on_x, six + [seventh])
+  expect outcome(raw, seven) == "retest [0] []"
+
+  report = report_of(raw, seven[1..])
+  expect report.verdict is :passed(:a, _, _)
+  expect report.disturbed == List.filled_by(11, i => Size(1029 + i))
 }
 
 test "long or many good references in the same direction don't outweigh a bad one" {

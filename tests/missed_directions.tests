@@ -8,15 +8,9 @@ import ../directions { Direction }
 import ../fit/linear { Vector }
 import ./helpers/constants { default_criteria }
 import ./helpers/drawn { Noise, Point, Shift, Skew, distortion_of, offset_of }
-import ./helpers/paths { cube_poses, direction_of, jam, stops_at, tilted, tumble }
+import ./helpers/paths { cube_poses, direction_of, jam, never_reached, stops_at, tilted, tumble }
 import ./helpers/sensors { Sensor, disturb, perfect, readings_of }
 import ./helpers/verdicts { missing_from, verdict_of }
-
-// The directions that the fixture really left out.
-fn never_reached(path: [Vector]) -> List<Direction> {
-  reached = Set.of(path.map(unit => direction_of(unit)))
-  Direction.all().filter(direction => not reached.has(direction))
-}
 
 test "a tumble that left out a pole or a half is told just which directions it missed" {
   var rng = random.new(1)

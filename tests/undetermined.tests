@@ -10,7 +10,7 @@ import ../directions { Direction }
 import ../fit/linear { Vector }
 import ./helpers/constants { default_criteria }
 import ./helpers/drawn { Height, Noise, Point, Shift, offset_of }
-import ./helpers/paths { cube_poses, stops_at, tilted, tumble, unit_toward }
+import ./helpers/paths { axes, cube_poses, never_reached, stops_at, tilted, tumble, unit_toward }
 import ./helpers/sensors { Sensor, disturb, perfect, readings_of }
 import ./helpers/verdicts { missing_from }
 
@@ -164,9 +164,18 @@ test "three readings of zero don't make eight poses look like enough" {
   expect missing_from(List.filled(3, Reading { x: 0, y: 0, z: 0 }) + readings) == Direction.all()
 }
 
+const edges = cube_poses().filter(pose => [pose.x, pose.y, pose.z].count(axis => axis == 0.0) == 1)
+
 test "twelve poses are told that every direction is missing" {
-  edges = cube_poses().filter(pose => [pose.x, pose.y, pose.z].count(axis => axis == 0.0) == 1)
   expect missing_from(readings_of(perfect, stops_at(edges, 40))) == Direction.all()
+}
+
+test "a thirteenth pose only counts if it has more readings than could be strays" {
+  poses = edges + [axes[0]]
+  expect missing_from(readings_of(perfect, stops_at(poses, 12))) == Direction.all()
+
+  missing = missing_from(readings_of(perfect, stops_at(poses, 13)))
+  expect missing == never_reached(poses) and missing.size == 13
 }
 
 type UpToTwelve = Int where 0 <= it <= 12

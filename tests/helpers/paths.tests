@@ -73,6 +73,12 @@ pub fn with_stops(path: [Vector], poses: [Vector], count: Size) -> List<Vector> 
 
 pub fn direction_of(unit: Vector) -> Direction { Direction.of(to_reading(unit.scale(30_000.0))) }
 
+// The directions that the fixture really left out.
+pub fn never_reached(path: [Vector]) -> List<Direction> {
+  reached = Set.of(path.map(unit => direction_of(unit)))
+  Direction.all().filter(direction => not reached.has(direction))
+}
+
 pub fn unit_toward(x: Int, y: Int, z: Int) -> Vector {
   vec3(F64(x), F64(y), F64(z)).normalize_or_zero()
 }

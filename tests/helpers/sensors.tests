@@ -24,6 +24,12 @@ pub data Sensor {
 
 pub const perfect = Sensor { offset: Vector.zero(), distortion: undistorted, noise: 0.0 }
 
+pub const shifted_and_stretched = Sensor {
+  ..perfect,
+  offset: vec3(500.0, -300.0, 200.0),
+  distortion: [vec3(1.25, 0.0, 0.0), undistorted[1], undistorted[2]],
+}
+
 // What the sensor reads when the field points along each of these vectors.
 pub fn Sensor.read(self, directions: [Vector], edit rng: Rng) -> List<Reading> {
   directions.map(direction => {

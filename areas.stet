@@ -23,7 +23,10 @@ pub fn by_area(seen: ByDirection, sieve: Sieve) -> List<Reading> {
     if faulty.size < min_places or not map.is_largely_off() { continue }
 
     // With so few good readings, nothing is outweighed. A fixture that only stops looks like this.
-    if 3 * seen[slot].count(sample => not sieve.is_off(sample)) < seen[slot].size { continue }
+    if 3 * seen[slot].count(sample => not sieve.thresholds.is_beyond_noise(sample))
+        < seen[slot].size {
+      continue
+    }
 
     // The good readings are thinned out, so that a failure never rests on more than there are.
     count = map.other_area.mul_div(map.off.size, map.off_area, :floor) else never
@@ -54,11 +57,11 @@ fn AreaMap.of(samples: [Sample], here: [Probe], sieve: Sieve) -> AreaMap {
 
   owners = here.filter_map(probe => {
     nearest = try medians.max_by(sample => probe.closeness(sample.corrected))
-    if sieve.is_off(nearest) { nearest } else { none }
+    if sieve.thresholds.is_beyond_noise(nearest) { nearest } else { none }
   })
 
   AreaMap {
-    good: medians.filter(sample => not sieve.is_off(sample)),
+    good: medians.filter(sample => not sieve.thresholds.is_beyond_noise(sample)),
     off: Set.of(owners).keys(),
     off_area: owners.size,
     other_area: here.size - owners.size,

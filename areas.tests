@@ -1,7 +1,7 @@
-import ./survey { strength_error }
 import ./tests/helpers/constants { default_criteria, up }
 import ./tests/helpers/paths { tumble }
-import ./tests/helpers/sensors { to_reading }
+import ./tests/helpers/sensors { sample_at, to_reading }
+import ./thresholds { Thresholds }
 
 test "each direction has its share of the probes" {
   points = tumble(16_000).map(unit => Direction.of(to_reading(unit.scale(3000.0))))
@@ -19,12 +19,11 @@ fn percent_bad(edge: F64, good: Size, bad: Size) -> Int? {
     + tumble(bad).filter(unit => unit.x > edge).map(unit => unit.scale(1.05))
   var seen = by_direction()
   for point in path {
-    raw = to_reading(point.scale(3000.0))
-    sample = Sample { raw, corrected: raw, error: i32(strength_error(raw, 3000)) }
+    sample = sample_at(point)
     if sample.slot() == up.slot() { seen[up.slot()].push(sample) }
   }
 
-  view = by_area(seen, Sieve.new([], seen, by_direction(), default_criteria))
+  view = by_area(seen, Sieve.new(seen, by_direction(), Thresholds.of([], default_criteria)))
   if view.is_empty() {
     none
   } else {

@@ -1,9 +1,16 @@
 // Readings with what the correction makes of them, and ways to sort and pick among those.
 
-import ./arithmetic { Reading }
+import ./arithmetic { Correction, Reading }
+import ./criteria { Criteria }
 import ./directions { Direction, Slot, slot_count }
+import ./survey { strength_error }
 
 pub data Sample { raw: Reading, corrected: Reading, error: i32 } where error >= 0
+
+pub fn Sample.of(raw: Reading, correction: Correction, criteria: Criteria) -> Sample {
+  corrected = correction.apply(raw)
+  Sample { raw, corrected, error: i32(strength_error(corrected, criteria.field)) }
+}
 
 pub fn Sample.slot(self) -> Slot { Direction.of(@corrected).slot() }
 

@@ -1,9 +1,9 @@
 // Tells a fault from spikes, among readings that could be either. Spikes scatter, both in length
 // and over the directions, and a fault doesn't.
 
-import ./criteria { Criteria, whole }
 import ./directions { Slot, slot_count }
 import ./samples { ByDirection, Sample, by_direction, without_worst }
+import ./thresholds { Thresholds }
 
 // It takes this many places to show a fault. Fewer can have spikes of one length by chance.
 const min_fault = 5
@@ -19,39 +19,20 @@ const min_good = 5
 
 // What's known of one tumble's noise and spikes.
 pub type Sieve {
-  criteria: Criteria,
-  // A larger error than this misses grade B, and is too large to be noise.
-  noise_limit: Int,
+  pub readonly thresholds: Thresholds,
   // The spikes that the order of the readings gave away.
   known: ByDirection,
   // How many readings each direction has that were surely taken on the way.
   moving: [Size; slot_count],
 }
 
-// `samples` is the whole tumble. `moving` is what was surely read on the way between stops.
-pub fn Sieve.new(
-  samples: [Sample],
-  moving: ByDirection,
-  take known: ByDirection,
-  criteria: Criteria,
-) -> Sieve {
+// `moving` is what was surely read on the way between stops.
+pub fn Sieve.new(moving: ByDirection, take known: ByDirection, thresholds: Thresholds) -> Sieve {
   var counts = [Size(0); slot_count]
   for slot in 0..slot_count { counts[slot] = moving[slot].size }
 
-  median = whole.partition_point(limit => {
-    2 * samples.count(sample => sample.error <= limit) < samples.size
-  })
-
-  // Plain noise is over three and a half times its median in one reading of 50.
-  Sieve {
-    criteria,
-    noise_limit: max(criteria.grade_b_error, median * 7 / 2),
-    known,
-    moving: counts,
-  }
+  Sieve { thresholds, known, moving: counts }
 }
-
-pub fn Sieve.is_off(self, sample: Sample) -> Bool { sample.error > @noise_limit }
 
 // Returns the suspects that spikes don't explain. Those that agree on a fault all stay. Of the
 // rest, each direction is let off as many as the other directions show that chance could give it.
@@ -71,7 +52,7 @@ pub fn Sieve.without_spikes(self, suspects: ByDirection) -> ByDirection {
 // about the middle length have to outnumber both the others that are off, and the known spikes of
 // that length.
 fn Sieve.split(self, suspects: [Sample], slot: Slot) -> (List<Sample>, List<Sample>) {
-  off = suspects.filter(sample => @is_off(sample))
+  off = suspects.filter(sample => @thresholds.is_beyond_noise(sample))
   errors = off.map(sample => @signed_error(sample)).sorted()
   middle = errors.get(errors.size / 2) else return ([], copy suspects)
 
@@ -85,25 +66,27 @@ fn Sieve.split(self, suspects: [Sample], slot: Slot) -> (List<Sample>, List<Samp
 
 // Whether a sample is off by about this much, and the same way. A larger fault may vary more.
 fn Sieve.is_like(self, sample: Sample, error: i32) -> Bool {
-  tolerance = max(@noise_limit, min(Int(error).abs() / 4, @criteria.disturbed_error))
-  @is_off(sample) and (Int(@signed_error(sample)) - error).abs() <= tolerance
+  tolerance =
+    max(@thresholds.noise_limit, min(Int(error).abs() / 4, @thresholds.criteria.disturbed_error))
+  @thresholds.is_beyond_noise(sample) and (Int(@signed_error(sample)) - error).abs() <= tolerance
 }
 
 // It's negative if the reading is too short.
 fn Sieve.signed_error(self, sample: Sample) -> i32 {
-  is_short = sample.corrected.squared_length() < @criteria.field * @criteria.field
+  is_short =
+    sample.corrected.squared_length() < @thresholds.criteria.field * @thresholds.criteria.field
   if is_short { -sample.error } else { sample.error }
 }
 
 // A glitch that repeats counts once.
 fn count_places(samples: [Sample]) -> Size { Set.of(samples.map(sample => sample.place())).size }
 
-// How many spikes each direction shows. Plain noise can miss grade A, so it takes a larger error. A
+// How many spikes each direction shows. A
 // direction that has far more than the quiet ones may have a fault, so it doesn't show any.
 fn Sieve.count_spikes(self, scattered: ByDirection) -> [Size; slot_count] {
   var counts = [Size(0); slot_count], swept = List<Size>()
   for slot, here in scattered {
-    counts[slot] = here.count(sample => sample.error > @criteria.grade_b_error)
+    counts[slot] = here.count(sample => @thresholds.misses_grade_b(sample))
     if @moving[slot] >= min_good { swept.push(counts[slot]) }
   }
 

@@ -1,13 +1,6 @@
-import ./fit/linear { Vector }
-import ./survey { strength_error }
 import ./tests/helpers/constants { default_criteria, up }
 import ./tests/helpers/paths { cube_poses, tumble }
-import ./tests/helpers/sensors { to_reading }
-
-fn sample_at(point: Vector) -> Sample {
-  raw = to_reading(point.scale(3000.0))
-  Sample { raw, corrected: raw, error: i32(strength_error(raw, 3000)) }
-}
+import ./tests/helpers/sensors { sample_at }
 
 // Samples at different places of +z, that are this many times too long.
 fn around_up(stretches: [F64]) -> List<Sample> {
@@ -28,7 +21,7 @@ fn kept_of(suspects: [Sample], known: [Sample] = []) -> Int {
 
   (all[up.slot()], spikes[up.slot()]) = (copy suspects, copy known)
   moving[up.slot()] = around_up(List.filled(5, 1.0))
-  Sieve.new([], moving, spikes, default_criteria).without_spikes(all)[up.slot()].size
+  Sieve.new(moving, spikes, Thresholds.of([], default_criteria)).without_spikes(all)[up.slot()].size
 }
 
 fn kept_with(stretches: [F64]) -> Int { kept_of(around_up(stretches)) }

@@ -8,7 +8,7 @@ import ./criteria { Criteria }
 import ./directions { slot_count }
 import ./samples { ByDirection, Place, Sample, by_direction, median, without_worst }
 import ./spikes { Sieve }
-import ./survey { strength_error }
+import ./thresholds { Thresholds }
 
 // A stop goes on through this many spikes in a row.
 const max_spikes = 4
@@ -38,18 +38,15 @@ pub data Motion {
 pub fn Motion.of(readings: [Reading], correction: Correction, criteria: Criteria) -> Motion {
   claim never panics
 
-  samples = readings.map(raw => {
-    corrected = correction.apply(raw)
-    Sample { raw, corrected, error: i32(strength_error(corrected, criteria.field)) }
-  })
-
-  parts = Parts.of(samples, criteria)
+  samples = readings.map(raw => Sample.of(raw, correction, criteria))
+  thresholds = Thresholds.of(samples, criteria)
+  parts = Parts.of(samples, thresholds)
   var typical = by_direction()
   for _, stopped in parts.places {
     if median(stopped) is some(sample) { typical[sample.slot()].push(sample) }
   }
 
-  sieve = Sieve.new(samples, parts.moving, parts.spikes, criteria)
+  sieve = Sieve.new(parts.moving, parts.spikes, thresholds)
   var seen = by_direction()
   for slot in 0..slot_count {
     seen[slot] = typical[slot] + parts.moving[slot] + parts.strays[slot]
@@ -83,7 +80,7 @@ type Parts {
   spikes: ByDirection,
 }
 
-fn Parts.of(samples: [Sample], criteria: Criteria) -> Parts {
+fn Parts.of(samples: [Sample], thresholds: Thresholds) -> Parts {
   var parts = Parts {
     places: Map(),
     strays: by_direction(),
@@ -95,7 +92,7 @@ fn Parts.of(samples: [Sample], criteria: Criteria) -> Parts {
   while first < samples.size {
     last = last_of_stop(samples, first)
     if last > first {
-      parts.add_way(samples, way_start, first, criteria)
+      parts.add_way(samples, way_start, first, thresholds)
       parts.add_stop(samples[first..=last])
       way_start = last + 1
     }
@@ -103,7 +100,7 @@ fn Parts.of(samples: [Sample], criteria: Criteria) -> Parts {
     first = last + 1
   }
 
-  parts.add_way(samples, way_start, samples.size, criteria)
+  parts.add_way(samples, way_start, samples.size, thresholds)
   parts
 }
 
@@ -117,17 +114,17 @@ fn Parts.add_stop(edit self, stop: [Sample]) {
 }
 
 // Adds the samples from `start` to `end`, which lie between two stops or at an end of the tumble.
-fn Parts.add_way(edit self, samples: [Sample], start: Size, end: Size, criteria: Criteria) {
+fn Parts.add_way(edit self, samples: [Sample], start: Size, end: Size, thresholds: Thresholds) {
   proved require start <= end <= samples.size
 
   is_short = end - start <= max_spikes
   for at in start..end {
     sample = samples[at]
-    is_spike = sample.error > criteria.grade_a_error
+    is_spike = thresholds.misses_grade_a(sample)
       and if is_short {
         is_slow_turn(samples, start, end)
-          or is_at_stop(sample, samples.get(start - 1), criteria)
-          or is_at_stop(sample, samples.get(end), criteria)
+          or is_at_stop(sample, samples.get(start - 1), thresholds)
+          or is_at_stop(sample, samples.get(end), thresholds)
       } else {
         leaves_the_track(samples, at)
       }
@@ -135,7 +132,7 @@ fn Parts.add_way(edit self, samples: [Sample], start: Size, end: Size, criteria:
     // A turn's places don't grow with its length, so its spikes would outweigh them on the way.
     if is_spike {
       @spikes[sample.slot()].push(sample)
-    } else if is_short and sample.error > criteria.grade_a_error {
+    } else if is_short and thresholds.misses_grade_a(sample) {
       @strays[sample.slot()].push(sample)
     } else {
       @moving[sample.slot()].push(sample)
@@ -144,9 +141,9 @@ fn Parts.add_way(edit self, samples: [Sample], start: Size, end: Size, criteria:
 }
 
 // Whether a sample points the same way as a good one that was read at a stop.
-fn is_at_stop(sample: Sample, stopped: Sample?, criteria: Criteria) -> Bool {
+fn is_at_stop(sample: Sample, stopped: Sample?, thresholds: Thresholds) -> Bool {
   stopped is some(other)
-    and other.error <= criteria.grade_b_error
+    and not thresholds.misses_grade_b(other)
     and are_within(sample.corrected, other.corrected, slow_step)
 }
 

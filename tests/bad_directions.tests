@@ -8,6 +8,7 @@ import ../criteria { Criteria }
 import ../directions { Direction }
 import ../fit/ellipsoid { position }
 import ../fit/linear { Vector }
+import ../samples { by_direction }
 import ./helpers/constants { default_criteria, up }
 import ./helpers/drawn {
   Between, DenseSweep, LightSweep, LowNoise, Noise, Order, Point, Rest, Rests, Scale, Stops,

@@ -4,6 +4,8 @@ import random { Rng }
 import vectors { vec3 }
 import ../../arithmetic { Reading }
 import ../../fit/linear { Vector }
+import ../../samples { Sample }
+import ./constants { default_criteria, identity }
 
 pub const undistorted = [vec3(1.0, 0.0, 0.0), vec3(0.0, 1.0, 0.0), vec3(0.0, 0.0, 1.0)]
 
@@ -43,6 +45,11 @@ pub fn Sensor.read(self, directions: [Vector], edit rng: Rng) -> List<Reading> {
 pub fn readings_of(sensor: Sensor, path: [Vector], seed: Int = 1) -> List<Reading> {
   var rng = random.new(seed)
   sensor.read(path, edit rng)
+}
+
+// What a perfect module reads at one point of a path, with no correction.
+pub fn sample_at(point: Vector) -> Sample {
+  Sample.of(to_reading(point.scale(perfect.field)), identity, default_criteria)
 }
 
 pub fn to_reading(point: Vector) -> Reading {

@@ -4,33 +4,37 @@
 import ./arithmetic { Reading }
 import ./directions { Direction, Slot, slot_count }
 import ./quantiles { quantiles }
-import ./samples { ByDirection, Place, Sample, by_direction, median }
-import ./spikes { Sieve }
+import ./roles { Roles }
+import ./samples { Place, Sample, by_direction, median }
+import ./spikes { without_spikes }
+import ./thresholds { Thresholds }
 
 // Where a direction is read sparsely, a spike or two can be the nearest to much of it.
 const min_places = 3
 
 // Returns readings in proportion to area, for each direction that has a fault over a third of it or
 // more. Any other is left to the rest of the views, which have more readings to judge it by.
-pub fn by_area(seen: ByDirection, sieve: Sieve) -> List<Reading> {
-  maps = List.filled_by(slot_count, slot => AreaMap.of(seen[slot], probes[slot], sieve))
-  var off = by_direction()
-  for slot in 0..slot_count { off[slot] = maps[slot].off }
+pub fn by_area(roles: Roles) -> List<Reading> {
+  maps = List.filled_by(slot_count, slot => {
+    seen = roles.stopped[slot] + roles.moving[slot] + roles.suspects[slot]
+    AreaMap.of(seen, probes[slot], roles.thresholds)
+  })
+
+  // Any of the bad places could be a spike, so here they're all suspects.
+  var suspects = by_direction()
+  for slot in 0..slot_count { suspects[slot] = maps[slot].bad }
 
   var view = List<Reading>()
-  for slot, faulty in sieve.without_spikes(off) {
+  for slot, faulty in without_spikes(suspects, roles) {
     map = maps[slot]
-    if faulty.size < min_places or not map.is_largely_off() { continue }
+    if faulty.size < min_places or not map.is_largely_bad() { continue }
 
     // With so few good readings, nothing is outweighed. A fixture that only stops looks like this.
-    if 3 * seen[slot].count(sample => not sieve.thresholds.is_beyond_noise(sample))
-        < seen[slot].size {
-      continue
-    }
+    if map.has_few_good_readings { continue }
 
     // The good readings are thinned out, so that a failure never rests on more than there are.
-    count = map.other_area.mul_div(map.off.size, map.off_area, :floor) else never
-    for sample in map.off + quantiles(map.good, count, sample => sample.error) {
+    count = map.other_area.mul_div(map.bad.size, map.bad_area, :floor) else never
+    for sample in map.bad + quantiles(map.good, count, sample => sample.error) {
       view.push(sample.raw)
     }
   }
@@ -41,30 +45,34 @@ pub fn by_area(seen: ByDirection, sieve: Sieve) -> List<Reading> {
 // One direction, with the median reading of each place. Each probe goes to the nearest of those.
 data AreaMap {
   good: List<Sample>,
-  // Those that are off, and have a probe. One that's hemmed in by good readings has none.
-  off: List<Sample>,
+  // Those that are beyond noise, and have a probe. One that's hemmed in by good readings has none.
+  bad: List<Sample>,
   // How many probes those have, and how many are left.
-  off_area: Size,
+  bad_area: Size,
   other_area: Size,
-} where off.size <= off_area
+  // Whether under a third of all that was seen here is good.
+  has_few_good_readings: Bool,
+} where bad.size <= bad_area
 
-fn AreaMap.is_largely_off(self) -> Bool { @off_area > 0 and 2 * @off_area >= @other_area }
+fn AreaMap.is_largely_bad(self) -> Bool { @bad_area > 0 and 2 * @bad_area >= @other_area }
 
-fn AreaMap.of(samples: [Sample], here: [Probe], sieve: Sieve) -> AreaMap {
+fn AreaMap.of(seen: [Sample], here: [Probe], thresholds: Thresholds) -> AreaMap {
   var places = Map<Place, List<Sample>>()
-  for sample in samples { places.get_or_insert(sample.place(), []).push(sample) }
+  for sample in seen { places.get_or_insert(sample.place(), []).push(sample) }
   medians = places.filter_map((_, alike) => median(alike))
 
   owners = here.filter_map(probe => {
     nearest = try medians.max_by(sample => probe.closeness(sample.corrected))
-    if sieve.thresholds.is_beyond_noise(nearest) { nearest } else { none }
+    if thresholds.is_beyond_noise(nearest) { nearest } else { none }
   })
 
+  good_readings = seen.count(sample => not thresholds.is_beyond_noise(sample))
   AreaMap {
-    good: medians.filter(sample => not sieve.thresholds.is_beyond_noise(sample)),
-    off: Set.of(owners).keys(),
-    off_area: owners.size,
+    good: medians.filter(sample => not thresholds.is_beyond_noise(sample)),
+    bad: Set.of(owners).keys(),
+    bad_area: owners.size,
     other_area: here.size - owners.size,
+    has_few_good_readings: 3 * good_readings < seen.size,
   }
 }
 

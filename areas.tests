@@ -1,7 +1,6 @@
 import ./tests/helpers/constants { default_criteria, up }
 import ./tests/helpers/paths { tumble }
 import ./tests/helpers/sensors { sample_at, to_reading }
-import ./thresholds { Thresholds }
 
 test "each direction has its share of the probes" {
   points = tumble(16_000).map(unit => Direction.of(to_reading(unit.scale(3000.0))))
@@ -23,7 +22,7 @@ fn percent_bad(edge: F64, good: Size, bad: Size) -> Int? {
     if sample.slot() == up.slot() { seen[up.slot()].push(sample) }
   }
 
-  view = by_area(seen, Sieve.new(seen, by_direction(), Thresholds.of([], default_criteria)))
+  view = by_area(Roles { moving: seen, thresholds: Thresholds.of([], default_criteria) })
   if view.is_empty() {
     none
   } else {

@@ -135,6 +135,11 @@ pub inline fn Reading.largest_axis(self) -> Int {
 
 pub inline fn Reading.squared_length(self) -> Int { Int(@x) * @x + Int(@y) * @y + Int(@z) * @z }
 
+pub inline fn Reading.squared_distance(self, other: Reading) -> Int {
+  (x, y, z) = (Int(@x) - other.x, Int(@y) - other.y, Int(@z) - other.z)
+  x * x + y * y + z * z
+}
+
 pub fn Coefficients.widened(self) -> Correction {
   Correction {
     offset_x: @offset_x,

@@ -12,16 +12,17 @@ fn around_up(stretches: [F64]) -> List<Sample> {
 
 // How many suspects +z keeps, if it has five good readings on the way, and each other direction has
 // two spikes.
-fn kept_of(suspects: [Sample], known: [Sample] = []) -> Int {
-  var all = by_direction(), spikes = by_direction(), moving = by_direction()
+fn kept_of(suspects: [Sample], spikes: [Sample] = []) -> Int {
+  var roles = Roles { thresholds: Thresholds.of([], default_criteria) }
   for sample in cube_poses()
       .flat_map(pose => [sample_at(pose.scale(0.5)), sample_at(pose.scale(2.0))]) {
-    all[sample.slot()].push(sample)
+    roles.suspects[sample.slot()].push(sample)
   }
 
-  (all[up.slot()], spikes[up.slot()]) = (copy suspects, copy known)
-  moving[up.slot()] = around_up(List.filled(5, 1.0))
-  Sieve.new(moving, spikes, Thresholds.of([], default_criteria)).without_spikes(all)[up.slot()].size
+  roles.suspects[up.slot()] = copy suspects
+  roles.spikes[up.slot()] = copy spikes
+  roles.moving[up.slot()] = around_up(List.filled(5, 1.0))
+  without_spikes(roles.suspects, roles)[up.slot()].size
 }
 
 fn kept_with(stretches: [F64]) -> Int { kept_of(around_up(stretches)) }
@@ -42,8 +43,8 @@ test "a glitch that repeats at one place isn't a fault" {
 
 test "suspects that are like the spikes during stops aren't a fault" {
   suspects = around_up(List.filled(6, 1.3))
-  expect kept_of(suspects, known: suspects) == 0
-  expect kept_of(suspects, known: around_up(List.filled(6, 2.0))) == 6
+  expect kept_of(suspects, spikes: suspects) == 0
+  expect kept_of(suspects, spikes: around_up(List.filled(6, 2.0))) == 6
 }
 
 test "suspects of any length stay if there are more than chance gives" {

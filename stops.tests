@@ -63,16 +63,16 @@ test "the spikes of a slow turn are left out, and so are those that jump off a f
   expect motion_of(readings).stops_once.all(reading => reading.z < 6000)
 }
 
-test "a direction keeps a fault's strays, and is let off scattered ones" {
+test "a direction keeps a fault's suspects, and is let off scattered ones" {
   around = tumble(1000).filter(unit => unit.z > 0.94).first_items(26).map(unit => unit.scale(1.3))
   scattered = cube_poses().reversed().map(pose => pose.scale(1.3))
-  expect strays_kept(around) == 26 - spare_readings
-  expect strays_kept(scattered) == 0
+  expect suspects_kept(around) == 26 - spare_readings
+  expect suspects_kept(scattered) == 0
 }
 
 // How many of these 26 readings are kept, if each comes alone after a stop at one of the poses.
-fn strays_kept(strays: [Vector]) -> Int {
+fn suspects_kept(suspects: [Vector]) -> Int {
   poses = cube_poses()
-  path = List.filled_by(26, i => List.filled(10, poses[i]) + [strays[i]]).flatten()
+  path = List.filled_by(26, i => List.filled(10, poses[i]) + [suspects[i]]).flatten()
   motion_of(readings_of(perfect, path)).on_the_way.size
 }

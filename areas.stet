@@ -15,6 +15,8 @@ const min_places = 3
 // Returns readings in proportion to area, for each direction that has a fault over a third of it or
 // more. Any other is left to the rest of the views, which have more readings to judge it by.
 pub fn by_area(roles: Roles) -> List<Reading> {
+  claim never panics
+
   maps = List.filled_by(slot_count, slot => {
     seen = roles.stopped[slot] + roles.moving[slot] + roles.suspects[slot]
     AreaMap.of(seen, probes[slot], roles.thresholds)

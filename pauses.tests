@@ -1,19 +1,8 @@
-import ./directions { Direction }
 import ./tests/helpers/constants { default_criteria, identity }
 import ./tests/helpers/paths { stops_at, tumble }
 import ./tests/helpers/sensors { perfect, readings_of }
 
 fn sweep(count: Size) -> List<Reading> { readings_of(perfect, tumble(count)) }
-
-test "there are 386 spots, and each lies in one direction" {
-  var directions = Map<Spot, Direction>()
-  for reading in sweep(20_000) + [Reading { x: 1000, y: 400, z: -400 }] {
-    direction = Direction.of(reading)
-    expect directions.get_or_insert(spot_of(reading), direction) == direction
-  }
-
-  expect directions.size == used_spots
-}
 
 test "an even tumble loses few readings" {
   count = each(100, 1000, 10_000)
@@ -34,15 +23,6 @@ test left_of_poses {
   26, 50 => 1300
 }
 
-test "a fit keeps all of an even tumble, and few readings of any number of stops" {
-  even = sweep(100_000)
-  expect evened_out(even, identity).map(raw => spot_of(raw))
-    == without_pauses(even, identity, default_criteria).map(raw => spot_of(raw))
-
-  stops = readings_of(perfect, stops_at(tumble(26), 1000))
-  expect evened_out(stops, identity).size == 26 * enough_to_fit
-}
-
 test "a pause of any length adds no more than a busy spot has" (at: Reading, length: u8) {
   paused = sweep(1000) + List.filled(10 * Int(length), at)
   expect without_pauses(paused, identity, default_criteria).size <= 1006
@@ -54,11 +34,4 @@ test "a spot keeps the disturbed readings that it began with, and typical ones o
   pause = on_z(3900, 1) + on_z(3090, 5) + on_z(3000, 50) + on_z(3900, 50) + on_z(3030, 50)
   expect without_pauses(pause, identity, default_criteria)
     == on_z(3900, 1) + on_z(3000, 1) + on_z(3030, 1)
-}
-
-test "in a fit, the part of a pause that's pushed into the next spot is cut as the rest is" {
-  (main, pushed) = (Reading { x: 350, y: 0, z: 3000 }, Reading { x: 450, y: 0, z: 3000 })
-  others = readings_of(perfect, stops_at(tumble(26), 1000)).filter(raw => raw.z < 2500)
-  even = evened_out(List.filled(100, pushed) + List.filled(2000, main) + others, identity)
-  expect even.count(raw => raw == main) == 100 and even.count(raw => raw == pushed) == 5
 }

@@ -4,8 +4,8 @@
 import random { Rng }
 import ../arithmetic { Reading }
 import ../criteria { Criteria, Field, whole }
-import ../pauses { evened_out }
 import ./ellipsoid { Ellipsoid, position }
+import ./even_out { evened_out }
 import ./linear { Vector }
 
 // Nine points determine an ellipsoid, and a few more steady it against noise.

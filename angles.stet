@@ -9,18 +9,20 @@ pub const half_turn = 18_000
 pub type Angle = Int where 0 <= it <= half_turn
 
 // A direction of any length. Unlike a Reading, it still fits when an axis is reversed.
-pub data Vector { x: Component, y: Component, z: Component }
+pub data IntVector { x: Component, y: Component, z: Component }
 
 pub type Component = Int where -32_768 <= it <= 32_768
 
-pub fn Vector.of(reading: Reading) -> Vector { Vector { x: reading.x, y: reading.y, z: reading.z } }
+pub fn IntVector.of(reading: Reading) -> IntVector {
+  IntVector { x: reading.x, y: reading.y, z: reading.z }
+}
 
-fn Vector.dot(self, other: Vector) -> Int { @x * other.x + @y * other.y + @z * other.z }
+fn IntVector.dot(self, other: IntVector) -> Int { @x * other.x + @y * other.y + @z * other.z }
 
 // Whether the angle between a reading and a direction is at most `limit`. It never flatters a
 // module, so it may say no to an angle that's within 0.00002 degrees of the limit.
-pub fn points_within(reading: Reading, toward: Vector, limit: Angle) -> Bool {
-  from = Vector.of(reading)
+pub fn points_within(reading: Reading, toward: IntVector, limit: Angle) -> Bool {
+  from = IntVector.of(reading)
   dot = from.dot(toward)
   lengths = i128(from.dot(from)) * toward.dot(toward)
   i128(dot) * dot.abs() * one >= lengths * squared_cosines[limit]
@@ -28,15 +30,15 @@ pub fn points_within(reading: Reading, toward: Vector, limit: Angle) -> Bool {
 
 // The same for the angle between two readings.
 pub fn are_within(a: Reading, b: Reading, limit: Angle) -> Bool {
-  points_within(a, Vector.of(b), limit)
+  points_within(a, IntVector.of(b), limit)
 }
 
 // A reading that's within one limit is within any wider one.
-pub proof fn wider_is_within(reading: Reading, toward: Vector, narrow: Angle, wide: Angle) {
+pub proof fn wider_is_within(reading: Reading, toward: IntVector, narrow: Angle, wide: Angle) {
   require narrow <= wide
   claim if points_within(reading, toward, narrow) { points_within(reading, toward, wide) }
 
-  from = Vector.of(reading)
+  from = IntVector.of(reading)
   lengths = from.dot(from) * toward.dot(toward)
   cosines_fall(narrow, wide)
   prove lengths >= 0
@@ -51,10 +53,10 @@ proof fn cosines_fall(narrow: Angle, wide: Angle) {
 }
 
 // Every reading is within half a turn.
-pub proof fn half_turn_is_within(reading: Reading, toward: Vector) {
+pub proof fn half_turn_is_within(reading: Reading, toward: IntVector) {
   claim points_within(reading, toward, half_turn)
 
-  (a, b) = (Vector.of(reading), toward)
+  (a, b) = (IntVector.of(reading), toward)
   (x, y, z) = (a.y * b.z - a.z * b.y, a.z * b.x - a.x * b.z, a.x * b.y - a.y * b.x)
 
   // The dot product falls short of the lengths by the square of the cross product.

@@ -1,6 +1,6 @@
 // The smallest limit that a reading is within.
 fn angle_of(reading: Reading, toward: Reading) -> Int {
-  half_turn.partition_point(limit => { not points_within(reading, Vector.of(toward), limit) })
+  half_turn.partition_point(limit => { not points_within(reading, IntVector.of(toward), limit) })
 }
 
 fn angle_from_x(x: i16, y: i16, z: i16) -> Int {
@@ -43,7 +43,7 @@ test "an angle is rounded up, and is at most one more than that" (a: Nonzero, b:
   sine = cross.map(part => F64(part) * F64(part)).sum().sqrt()
   exact = hundredths(sine, F64(x * b.x + y * b.y + z * b.z))
   expect exact - 0.000_000_001 <= F64(angle_of(a, b)) < exact + 1.002
-  expect points_within(a, Vector.of(b), half_turn)
+  expect points_within(a, IntVector.of(b), half_turn)
 }
 
 test "the largest readings don't overflow" {

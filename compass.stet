@@ -15,7 +15,7 @@ import ./fit/search { Search }
 import ./fit/support { is_determined }
 import ./pointing { PointingReport, judge_pointing }
 import ./pointing_rules
-import ./poses { output_points_true, points_true }
+import ./observations { output_points_true, points_true }
 import ./references { Reference, are_apart, are_inside }
 import ./rules
 import ./survey { count_toward, error_toward, is_within }

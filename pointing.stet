@@ -5,7 +5,7 @@ import ./arithmetic { Reading }
 import ./criteria { AngleLimits, Criteria }
 import ./directions { Direction }
 import ./pointing_rules
-import ./poses { Pose }
+import ./observations { Observation }
 import ./references { Reference, are_inside, unreferenced_axes }
 import ./verdict { Calibration, Grade, Report, Verdict }
 import ./wiring { Wiring, find_mix_up }
@@ -78,32 +78,35 @@ pub fn judge_pointing(
 
   correction = calibration.coefficients.widened()
   prove every reference in references { reference.end() <= raw.size }
-  poses = references.map(reference => Pose.of(reference, raw, correction, criteria))
-  unusable = unusable_among(poses, criteria)
+  observations = references.map(reference => Observation.of(reference, raw, correction, criteria))
+  unusable = unusable_among(observations, criteria)
   missing = unreferenced_axes(references)
   if not unusable.is_empty() or not missing.is_empty() { return :retest(unusable, missing) }
 
-  prove every number, pose in poses { not unusable.has(number) and pose.is_most(pose.kept.size) }
+  prove every number, seen in observations {
+    not unusable.has(number) and seen.is_most(seen.kept.size)
+  }
+
   prove not missing.has(Direction { x: 1, y: 0, z: 0 })
   prove references.size > 0
-  angles = poses.map(pose => pose.angle())
+  angles = observations.map(seen => seen.angle())
   worst_reference = angles.find_max_by(angle => angle) else panic("each axis has a reference")
   worst = angles[worst_reference]
   pointing = Pointing { angles, worst_reference }
   if worst > limits.grade_b_angle {
-    return :points_wrong(calibration, pointing, find_mix_up(poses, limits.grade_b_angle))
+    return :points_wrong(calibration, pointing, find_mix_up(observations, limits.grade_b_angle))
   }
 
   :passed(if worst <= limits.grade_a_angle { grade } else { :b }, calibration, pointing)
 }
 
-fn unusable_among(poses: [Pose], criteria: Criteria) -> List<Size> {
-  claim every number in result { number < poses.size }
-  claim every number, pose in poses { result.has(number) == not pose.is_usable(criteria) }
+fn unusable_among(observations: [Observation], criteria: Criteria) -> List<Size> {
+  claim every number in result { number < observations.size }
+  claim every number, seen in observations { result.has(number) == not seen.is_usable(criteria) }
 
   var unusable = List<Size>()
-  for number, pose in poses {
-    if not pose.is_usable(criteria) { unusable.push(number) }
+  for number, seen in observations {
+    if not seen.is_usable(criteria) { unusable.push(number) }
   }
 
   unusable

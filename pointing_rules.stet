@@ -2,12 +2,12 @@
 // which is the report on them without references. `judge_pointing` claims each of the rules, and so
 // does `calibrate_with_references_and_step`, which every call with references goes through.
 
-import ./angles { Angle, Vector }
+import ./angles { Angle, IntVector }
 import ./arithmetic { Correction, Reading }
 import ./criteria { AngleLimits, Criteria }
 import ./directions { Direction }
 import ./pointing { PointingVerdict }
-import ./poses { is_mostly_within, is_unusable }
+import ./observations { is_mostly_within, is_unusable }
 import ./references { Reference, lacks_reference }
 import ./verdict { Report }
 import ./wiring { Wiring }
@@ -64,7 +64,7 @@ pub spec fn measures_each_angle(
     every limit: Angle {
       (found.angles[number] <= limit) == is_mostly_within(
         reference,
-        Vector.of(reference.direction),
+        IntVector.of(reference.direction),
         limit,
         raw,
         correction,
@@ -128,7 +128,7 @@ spec fn explains(
   wiring.is_mix_up() and every reference in references {
     is_mostly_within(
       reference,
-      wiring.read(Vector.of(reference.direction)),
+      wiring.read(IntVector.of(reference.direction)),
       limit,
       raw,
       correction,

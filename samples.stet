@@ -24,11 +24,15 @@ pub type Place = (Int, Int, Int)
 
 pub fn Sample.place(self) -> Place {
   largest = max(@corrected.largest_axis(), 1)
-  (step(@corrected.x, largest), step(@corrected.y, largest), step(@corrected.z, largest))
+  (
+    place_coordinate(@corrected.x, largest),
+    place_coordinate(@corrected.y, largest),
+    place_coordinate(@corrected.z, largest),
+  )
 }
 
 // Rounds an axis to the nearest fifteenth of the largest.
-fn step(axis: i16, largest: Int) -> Int {
+fn place_coordinate(axis: i16, largest: Int) -> Int {
   proved require 1 <= largest <= 32_768
 
   (30 * Int(axis) + largest).floor_div(2 * largest)

@@ -1,7 +1,7 @@
 // Finds the swap or reversal of axes that explains why a module points wrong.
 
-import ./angles { Angle, Component, Vector }
-import ./poses { Pose }
+import ./angles { Angle, Component, IntVector }
+import ./observations { Observation }
 
 // It prints as "+x" or "-z".
 pub table SignedAxis | sign: Int | letter: Char {
@@ -34,11 +34,11 @@ pub fn Wiring.is_mix_up(self) -> Bool {
 
 // What a module that's wired this way reads in a field. A reading is as far from that as it would
 // be from the field, with the wiring undone.
-pub fn Wiring.read(self, field: Vector) -> Vector {
-  Vector { x: @x.read(field), y: @y.read(field), z: @z.read(field) }
+pub fn Wiring.read(self, field: IntVector) -> IntVector {
+  IntVector { x: @x.read(field), y: @y.read(field), z: @z.read(field) }
 }
 
-fn SignedAxis.read(self, field: Vector) -> Component {
+fn SignedAxis.read(self, field: IntVector) -> Component {
   match self {
     :plus_x => field.x
     :minus_x => -field.x
@@ -49,21 +49,23 @@ fn SignedAxis.read(self, field: Vector) -> Component {
   }
 }
 
-// Returns a mix-up whose undoing brings every pose within `limit`, if there's one. With a pose near
-// each axis there can't be two, since they'd be over 40 degrees apart at one of those.
-pub fn find_mix_up(poses: [Pose], limit: Angle) -> Wiring? {
-  claim if result is some(found) { found.explains(poses, limit) }
+// Returns a mix-up whose undoing brings every observation within `limit`, if there's one. With one
+// near each axis there can't be two, since they'd be over 40 degrees apart at one of those.
+pub fn find_mix_up(observations: [Observation], limit: Angle) -> Wiring? {
+  claim if result is some(found) { found.explains(observations, limit) }
   claim if result is none {
-    every wiring: Wiring { not wiring.explains(poses, limit) }
+    every wiring: Wiring { not wiring.explains(observations, limit) }
   }
 
   // The list has all 47, and nothing else.
   prove every wiring: Wiring { mix_ups.has(wiring) == wiring.is_mix_up() }
-  mix_ups.first_where(wiring => poses.all(pose => pose.is_within(wiring.read(pose.truth), limit)))
+  mix_ups.first_where(
+    wiring => observations.all(seen => seen.is_within(wiring.read(seen.truth), limit))
+  )
 }
 
-pub spec fn Wiring.explains(self, poses: [Pose], limit: Angle) -> Bool {
-  @is_mix_up() and every pose in poses { pose.is_within(@read(pose.truth), limit) }
+pub spec fn Wiring.explains(self, observations: [Observation], limit: Angle) -> Bool {
+  @is_mix_up() and every seen in observations { seen.is_within(@read(seen.truth), limit) }
 }
 
 const mix_ups = all_wirings().filter(wiring => wiring.is_mix_up())

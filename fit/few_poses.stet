@@ -28,7 +28,8 @@ pub fn count_beyond_poses(ellipsoid: Ellipsoid, readings: [Reading]) -> i128 {
     invariant every _, cell in cells { cell.count <= at }
 
     unit = ellipsoid.on_unit_sphere(position(raw))
-    edit cell = cells.get_or_insert((step(unit.x), step(unit.y), step(unit.z)), Cell {})
+    key = (cell_coordinate(unit.x), cell_coordinate(unit.y), cell_coordinate(unit.z))
+    edit cell = cells.get_or_insert(key, Cell {})
     cell.count += 1
     cell.middle += (unit - cell.middle).scale(1.0 / F64(cell.count))
   }
@@ -47,4 +48,4 @@ fn count_near(pose: Cell, cells: [Cell]) -> i128 {
 }
 
 // An axis of a unit vector is from -1 to 1, so this is from 0 to 32.
-fn step(axis: F64) -> Int { ((axis + 1.0) * 2.0 / pose_radius).to_int_clamped(0, 32) }
+fn cell_coordinate(axis: F64) -> Int { ((axis + 1.0) * 2.0 / pose_radius).to_int_clamped(0, 32) }

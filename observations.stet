@@ -1,6 +1,6 @@
 // Measures where a module pointed during one reference.
 
-import ./angles { Angle, Vector, half_turn, half_turn_is_within, points_within, wider_is_within }
+import ./angles { Angle, IntVector, half_turn, half_turn_is_within, points_within, wider_is_within }
 import ./arithmetic { Coefficients, Correction, Reading, is_module_output }
 import ./criteria { Criteria }
 import ./references { Reference }
@@ -10,7 +10,7 @@ import ./survey { is_disturbed, undisturbed }
 // direction once they're corrected.
 pub spec fn is_mostly_within(
   reference: Reference,
-  toward: Vector,
+  toward: IntVector,
   limit: Angle,
   readings: [Reading],
   correction: Correction,
@@ -22,7 +22,7 @@ pub spec fn is_mostly_within(
 
 spec fn count_within(
   readings: [Reading],
-  toward: Vector,
+  toward: IntVector,
   limit: Angle,
   correction: Correction,
   criteria: Criteria,
@@ -46,27 +46,27 @@ pub spec fn is_unusable(
 }
 
 // What the programmed module would have reported during a reference.
-pub data Pose {
+pub data Observation {
   // The field's true direction.
-  truth: Vector,
+  truth: IntVector,
   // How many readings there are, with the disturbed ones.
   count: Size,
   // The undisturbed ones, corrected.
   kept: List<Reading>,
 }
 
-pub fn Pose.of(
+pub fn Observation.of(
   reference: Reference,
   readings: [Reading],
   correction: Correction,
   criteria: Criteria,
-) -> Pose {
+) -> Observation {
   require reference.end() <= readings.size
 
-  claim result.truth == Vector.of(reference.direction)
+  claim result.truth == IntVector.of(reference.direction)
   claim result.is_usable(criteria) == not is_unusable(reference, readings, correction, criteria)
 
-  claim every toward: Vector {
+  claim every toward: IntVector {
     every limit: Angle {
       result.is_within(toward, limit)
         == is_mostly_within(reference, toward, limit, readings, correction, criteria)
@@ -81,7 +81,7 @@ pub fn Pose.of(
       == at
 
     // The kept ones point as the corrected readings do.
-    invariant every toward: Vector {
+    invariant every toward: IntVector {
       every limit: Angle {
         kept.count(reading => points_within(reading, toward, limit))
           == count_within(stretch[..at], toward, limit, correction, criteria)
@@ -91,21 +91,21 @@ pub fn Pose.of(
     if undisturbed(raw, correction, criteria) is some(corrected) { kept.push(corrected) }
   }
 
-  Pose { truth: Vector.of(reference.direction), count: reference.count, kept }
+  Observation { truth: IntVector.of(reference.direction), count: reference.count, kept }
 }
 
-pub fn Pose.is_usable(self, criteria: Criteria) -> Bool {
+pub fn Observation.is_usable(self, criteria: Criteria) -> Bool {
   @is_most(@kept.size) and @kept.size >= criteria.min_per_direction
 }
 
 // Whether three quarters of the readings are within `limit` of a direction. A disturbed one never
 // is.
-pub fn Pose.is_within(self, toward: Vector, limit: Angle) -> Bool {
+pub fn Observation.is_within(self, toward: IntVector, limit: Angle) -> Bool {
   @is_most(@kept.count(reading => points_within(reading, toward, limit)))
 }
 
-// Returns the smallest angle from the truth that three quarters of a usable pose are within.
-pub fn Pose.angle(self) -> Angle {
+// Returns the smallest angle from the truth that three quarters of a usable observation are within.
+pub fn Observation.angle(self) -> Angle {
   require @is_most(@kept.size)
 
   claim every limit: Angle { (result <= limit) == @is_within(@truth, limit) }
@@ -126,28 +126,28 @@ pub fn Pose.angle(self) -> Angle {
   angle
 }
 
-// A pose that's within one limit is within any wider one.
-proof fn wider_holds(pose: Pose, narrow: Angle, wide: Angle) {
+// An observation that's within one limit is within any wider one.
+proof fn wider_holds(seen: Observation, narrow: Angle, wide: Angle) {
   require narrow <= wide
-  claim if pose.is_within(pose.truth, narrow) { pose.is_within(pose.truth, wide) }
+  claim if seen.is_within(seen.truth, narrow) { seen.is_within(seen.truth, wide) }
 
-  prove every reading in pose.kept {
-    if points_within(reading, pose.truth, narrow) { points_within(reading, pose.truth, wide) }
+  prove every reading in seen.kept {
+    if points_within(reading, seen.truth, narrow) { points_within(reading, seen.truth, wide) }
   } by {
-    wider_is_within(reading, pose.truth, narrow, wide)
+    wider_is_within(reading, seen.truth, narrow, wide)
   }
 }
 
-pub fn Pose.is_most(self, part: Size) -> Bool { 4 * part >= 3 * @count }
+pub fn Observation.is_most(self, part: Size) -> Bool { 4 * part >= 3 * @count }
 
 // Whether a module's output is within `limit` of the truth on three quarters of a reference. It
 // says nothing of disturbance, except that a reading of zero has no angle.
 pub spec fn points_true(reference: Reference, limit: Angle, output: [Reading]) -> Bool {
-  4 * count_true(reference.among(output), Vector.of(reference.direction), limit)
+  4 * count_true(reference.among(output), IntVector.of(reference.direction), limit)
     >= 3 * reference.count
 }
 
-spec fn count_true(output: [Reading], truth: Vector, limit: Angle) -> Int {
+spec fn count_true(output: [Reading], truth: IntVector, limit: Angle) -> Int {
   output.count(
     reading => reading != Reading { x: 0, y: 0, z: 0 } and points_within(reading, truth, limit)
   )
@@ -166,7 +166,7 @@ pub proof fn output_points_true(
   require every i, raw in readings { is_module_output(stored, raw, output[i]) }
   require is_mostly_within(
     reference,
-    Vector.of(reference.direction),
+    IntVector.of(reference.direction),
     limit,
     readings,
     stored.widened(),
@@ -177,7 +177,7 @@ pub proof fn output_points_true(
   kept_are_output(
     reference.among(readings),
     reference.among(output),
-    Vector.of(reference.direction),
+    IntVector.of(reference.direction),
     limit,
     stored,
     criteria,
@@ -187,7 +187,7 @@ pub proof fn output_points_true(
 proof fn kept_are_output(
   readings: [Reading],
   output: [Reading],
-  truth: Vector,
+  truth: IntVector,
   limit: Angle,
   stored: Coefficients,
   criteria: Criteria,

@@ -10,29 +10,31 @@ table Kind | x: i16 | y: i16 | angle: Int? {
 }
 
 // The readings just before and after the reference could change the answer if they were counted.
-fn pose_of(kinds: [Kind]) -> Pose {
+fn observation_of(kinds: [Kind]) -> Observation {
   around = List.filled(1, Kind.exact)
   readings = (around + kinds + around).map(kind => Reading { x: kind.x, y: kind.y, z: 0 })
   reference = Reference { first: 1, count: kinds.size, direction: Reading { x: 7, y: 0, z: 0 } }
-  Pose.of(reference, readings, identity, default_criteria)
+  Observation.of(reference, readings, identity, default_criteria)
 }
 
 type Kinds = List<Kind> where 1 <= it.size <= 13
 
-test "a pose's angle is the one three quarters of the way up, with spikes last" (kinds: Kinds) {
+test "an observation's angle is the one three quarters of the way up, with spikes last" (
+  kinds: Kinds,
+) {
   in_order = kinds.filter_map(kind => kind.angle).sorted()
-  pose = pose_of(kinds)
+  seen = observation_of(kinds)
   if in_order.get((3 * kinds.size).ceil_div(4) - 1) is some(expected) {
-    expect pose.angle() == expected
-    expect pose.is_usable(default_criteria) == (in_order.size >= 3)
+    expect seen.angle() == expected
+    expect seen.is_usable(default_criteria) == (in_order.size >= 3)
   } else {
-    expect not pose.is_usable(default_criteria) and not pose.is_within(pose.truth, half_turn)
+    expect not seen.is_usable(default_criteria) and not seen.is_within(seen.truth, half_turn)
   }
 }
 
 fn is_usable_with(sound: Size, spikes: Size, minimum: Int) -> Bool {
-  pose = pose_of(List.filled(sound, Kind.exact) + List.filled(spikes, Kind.spike))
-  pose.is_usable(Criteria { ..default_criteria, min_per_direction: minimum })
+  seen = observation_of(List.filled(sound, Kind.exact) + List.filled(spikes, Kind.spike))
+  seen.is_usable(Criteria { ..default_criteria, min_per_direction: minimum })
 }
 
 test is_usable_with {

@@ -21,6 +21,17 @@ const min_readings = 3
 // 14 that one reading in each direction leaves there.
 const max_strays = 12
 
+// For this many spikes that are far from the ellipsoid, one more could have landed on it. Both
+// checks allow for that, by margins that were set separately. The count of poses can be generous,
+// since a sweep has far more readings outside of twelve poses. The other check gives up its most
+// telling witnesses, which are also the edge of a partial tumble, so it allows for fewer. Changing
+// either moves a few borderline retests to or from naming all 26 directions.
+const far_per_stray = 3
+const far_per_false_witness = 4.0
+
+// This many witnesses could be spikes even if no reading is far from the ellipsoid.
+const min_false_witnesses = 2.0
+
 // The most witnesses from one direction, so that a long tumble takes little longer.
 const sample_size = 200
 
@@ -46,10 +57,16 @@ data Witness {
 // away from them.
 pub fn is_determined(ellipsoid: Ellipsoid, readings: [Reading], criteria: Criteria) -> Bool {
   (close, far) = find_close(ellipsoid, readings, criteria)
+  has_enough_poses(ellipsoid, close, far) and is_held_firm(ellipsoid, close, far)
+}
 
-  // For every three spikes that are far from the ellipsoid, one more could have landed on it.
-  if count_beyond_poses(ellipsoid, close.flatten()) <= max_strays + far / 3 { return false }
+// Whether more readings lie outside of the busiest poses than could be strays.
+fn has_enough_poses(ellipsoid: Ellipsoid, close: [List<Reading>], far: Size) -> Bool {
+  count_beyond_poses(ellipsoid, close.flatten()) > max_strays + far / far_per_stray
+}
 
+// Whether every change to the ellipsoid would show at the readings, by more than their noise.
+fn is_held_firm(ellipsoid: Ellipsoid, close: [List<Reading>], far: Size) -> Bool {
   // Of the ellipsoids through a ring, the fit picks one that meets some spikes too. So it has to be
   // determined without the witnesses that say the most, up to as many as could be spikes. This
   // ranks them without weights, which would make a spike in an empty direction look ordinary.
@@ -58,10 +75,11 @@ pub fn is_determined(ellipsoid: Ellipsoid, readings: [Reading], criteria: Criter
   factor = all.factor() else return false
   witnesses.sort_by(witness => -factor.leverage(witness.changes))
 
-  var suspects = 2.0 + F64(far) / 4.0, rest = LeastSquares<9>.new(), variance = 0.0
+  var to_skip = min_false_witnesses + F64(far) / far_per_false_witness
+  var rest = LeastSquares<9>.new(), variance = 0.0
   for witness in witnesses {
-    if suspects > 0.0 {
-      suspects -= witness.readings
+    if to_skip > 0.0 {
+      to_skip -= witness.readings
     } else {
       var row = copy witness.changes
       for edit change in row { change *= witness.weight.sqrt() }
@@ -79,7 +97,7 @@ fn find_close(
   ellipsoid: Ellipsoid,
   readings: [Reading],
   criteria: Criteria,
-) -> (List<List<Reading>>, Int) {
+) -> (List<List<Reading>>, Size) {
   correction = ellipsoid.correction(criteria.field)
   var close = List.filled(slot_count, List<Reading>()), far = 0
   for raw in readings {

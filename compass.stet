@@ -10,7 +10,8 @@ import ./arithmetic {
 }
 import ./criteria { AngleLimits, Criteria }
 import ./directions { Direction, nowhere }
-import ./doubt { all_toward, capped_error_toward, count_failing, is_doubtful }
+import ./doubt { all_toward, capped_error_toward, is_doubtful }
+import ./failure { count_failing }
 import ./fit/search { Search }
 import ./fit/support { is_determined }
 import ./pointing { PointingReport, judge_pointing }

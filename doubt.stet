@@ -3,8 +3,10 @@
 
 import ./arithmetic { Correction, Reading }
 import ./criteria { Criteria, whole }
-import ./directions { Direction, Slot, nowhere, slot_count }
-import ./survey { Survey, Tally, count_toward, disturbed_toward, error_toward, strength_error }
+import ./directions { Direction, nowhere }
+import ./survey {
+  Survey, Tally, are_surveys_of, count_toward, disturbed_toward, error_toward, strength_error,
+}
 
 // Whether too large a share of a direction's readings is disturbed, or it would miss grade B if
 // each of those had been kept, with the largest error that a kept reading can have.
@@ -83,7 +85,7 @@ pub fn doubtful_directions(surveys: [Survey], criteria: Criteria) -> List<Direct
 }
 
 fn raises_doubt(tally: Tally, criteria: Criteria) -> Bool {
-  claim if misses_b(tally, criteria) { result }
+  claim if tally.misses_grade_b(criteria) { result }
 
   disturbed = i128(tally.disturbed)
   all = disturbed + tally.count
@@ -91,61 +93,24 @@ fn raises_doubt(tally: Tally, criteria: Criteria) -> Bool {
     or tally.total_error > all * criteria.grade_b_error - disturbed * criteria.disturbed_error
 }
 
-// How many undisturbed readings there are in the directions that miss grade B.
-pub spec fn count_failing(readings: [Reading], correction: Correction, criteria: Criteria) -> Int {
-  range_list(0, slot_count).sum(slot => {
-    count = count_toward(Direction.at(slot), readings, correction, criteria)
-    error = error_toward(Direction.at(slot), readings, correction, criteria)
-    if Direction.at(slot) != nowhere and error > criteria.grade_b_error * count { count } else { 0 }
-  })
-}
-
-// Whether the directions that miss grade B have more undisturbed readings than `disturbed`. Fewer
-// could be the edge of a disturbance, in a direction that the fixture never reached.
-pub fn is_clear_failure(survey: Survey, disturbed: Size, criteria: Criteria) -> Bool {
-  claim result
-    == (range_list(0, slot_count).sum(slot => failing_at(slot, survey, criteria)) > disturbed)
-  claim if result {
-    any direction: Direction {
-      direction != nowhere and misses_b(survey.tally(direction), criteria)
-    }
-  }
-
-  var failing: i128 = 0
-  for slot in 0..slot_count { failing += failing_at(slot, survey, criteria) }
-
-  failing > disturbed
-}
-
-fn failing_at(slot: Slot, survey: Survey, criteria: Criteria) -> Size {
-  tally = survey.tally(Direction.at(slot))
-  if Direction.at(slot) != nowhere and misses_b(tally, criteria) { tally.count } else { 0 }
-}
-
-fn misses_b(tally: Tally, criteria: Criteria) -> Bool {
-  tally.total_error > i128(tally.count) * criteria.grade_b_error
-}
-
-// The survey's count of failing readings is the true one, and so are its doubts.
-pub proof fn survey_is_true(
-  survey: Survey,
-  readings: [Reading],
+// The surveys of some views raise just the doubts that those views do.
+pub proof fn doubts_are_true(
+  surveys: [Survey],
+  views: [List<Reading>],
   correction: Correction,
   criteria: Criteria,
 ) {
-  require every direction: Direction {
-    survey.tally(direction).count == count_toward(direction, readings, correction, criteria)
-      and survey.tally(direction).total_error
-        == error_toward(direction, readings, correction, criteria)
-      and survey.tally(direction).disturbed
-        == disturbed_toward(direction, readings, correction, criteria)
+  require are_surveys_of(surveys, views, correction, criteria)
+
+  claim every i, survey in surveys {
+    every direction: Direction {
+      raises_doubt(survey.tally(direction), criteria)
+        == is_doubtful(direction, views[i], correction, criteria)
+    }
   }
 
   claim every direction: Direction {
-    raises_doubt(survey.tally(direction), criteria)
-      == is_doubtful(direction, readings, correction, criteria)
+    is_in_doubt = any view in views { is_doubtful(direction, view, correction, criteria) }
+    doubtful_directions(surveys, criteria).has(direction) == (direction != nowhere and is_in_doubt)
   }
-
-  claim range_list(0, slot_count).sum(slot => failing_at(slot, survey, criteria))
-    == count_failing(readings, correction, criteria)
 }

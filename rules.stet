@@ -6,7 +6,8 @@ import ./arithmetic { Correction, Reading, is_module_output }
 import ./coverage { is_enough }
 import ./criteria { Criteria }
 import ./directions { Direction, nowhere }
-import ./doubt { count_failing, is_doubtful }
+import ./doubt { is_doubtful }
+import ./failure { count_failing }
 import ./survey { are_in_order, count_toward, error_toward, is_disturbed }
 import ./verdict { Calibration, Fit, Report }
 import ./views { Views }

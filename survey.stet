@@ -9,6 +9,10 @@ import ./directions { Direction, nowhere, slot_count }
 pub data Tally { count: Size = 0, total_error: i128 = 0, disturbed: Size = 0 }
   where 0 <= total_error <= count * whole
 
+pub fn Tally.misses_grade_b(self, criteria: Criteria) -> Bool {
+  @total_error > i128(@count) * criteria.grade_b_error
+}
+
 pub data Survey {
   // The positions of the disturbed readings, in order.
   disturbed: List<Size>,
@@ -120,6 +124,30 @@ pub spec fn disturbed_toward(
 pub spec fn are_in_order(positions: [Size], size: Int) -> Bool {
   (every position in positions { position < size })
     and every i in 1..positions.size { positions[i - 1] < positions[i] }
+}
+
+// Whether every direction's tally is the true one for these readings.
+pub spec fn Survey.is_of(
+  self,
+  readings: [Reading],
+  correction: Correction,
+  criteria: Criteria,
+) -> Bool {
+  every direction: Direction {
+    @tally(direction).count == count_toward(direction, readings, correction, criteria)
+      and @tally(direction).total_error == error_toward(direction, readings, correction, criteria)
+      and @tally(direction).disturbed == disturbed_toward(direction, readings, correction, criteria)
+  }
+}
+
+pub spec fn are_surveys_of(
+  surveys: [Survey],
+  views: [List<Reading>],
+  correction: Correction,
+  criteria: Criteria,
+) -> Bool {
+  surveys.size == views.size
+    and every i, survey in surveys { survey.is_of(views[i], correction, criteria) }
 }
 
 pub fn Survey.of(readings: [Reading], correction: Correction, criteria: Criteria) -> Survey {

@@ -5,7 +5,8 @@ import ./arithmetic { Coefficients, Correction, GainStep, Overflow, Reading, cor
 import ./coverage { missing_directions }
 import ./criteria { Criteria, whole }
 import ./directions { Direction, nowhere }
-import ./doubt { doubtful_directions, survey_is_true, is_clear_failure }
+import ./doubt { doubtful_directions, doubts_are_true }
+import ./failure { failures_are_true, is_clear_failure }
 import ./rules
 import ./survey { Survey, Tally }
 import ./views { view_count, views_of }
@@ -76,20 +77,13 @@ pub fn judge(edit readings: [Reading], fit: Fit, criteria: Criteria) -> Report {
   claim fit.is_determined or result.verdict is :retest(:missing_directions(_))
 
   correction = fit.correction
-  [all, even, on_the_way, stops_once, by_area] = views_of(readings, correction, criteria)
-  surveys = [
-    Survey.of(all, correction, criteria),
-    Survey.of(even, correction, criteria),
-    Survey.of(on_the_way, correction, criteria),
-    Survey.of(stops_once, correction, criteria),
-    Survey.of(by_area, correction, criteria),
-  ]
+  surveys =
+    views_of(readings, correction, criteria).map(view => Survey.of(view, correction, criteria))
 
-  proof survey_is_true(surveys[0], views[0], correction, criteria)
-  proof survey_is_true(surveys[1], views[1], correction, criteria)
-  proof survey_is_true(surveys[2], views[2], correction, criteria)
-  proof survey_is_true(surveys[3], views[3], correction, criteria)
-  proof survey_is_true(surveys[4], views[4], correction, criteria)
+  // `decide` goes by the surveys, and the rules by the views. The two agree.
+  proof doubts_are_true(surveys, views, correction, criteria)
+  proof failures_are_true(surveys, views, surveys[0].disturbed.size, correction, criteria)
+
   verdict = decide(surveys, readings.size, fit, criteria)
   if verdict.calibration() is some(graded) { correct(graded.coefficients, edit readings) }
   Report { verdict, disturbed: surveys[0].disturbed }
@@ -108,7 +102,9 @@ pub fn Verdict.calibration(self) -> Calibration? {
 }
 
 // There's a survey of each view of the tumble, and the first has all of its readings.
-fn decide(surveys: [Survey; view_count], total: Size, fit: Fit, criteria: Criteria) -> Verdict {
+fn decide(surveys: [Survey], total: Size, fit: Fit, criteria: Criteria) -> Verdict {
+  proved require surveys.size == view_count
+
   claim if result.calibration() is some(graded) {
     every survey in surveys { is_at_most(survey, graded.worst_error) }
   }

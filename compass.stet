@@ -51,9 +51,15 @@ export fn calibrate_with_step(
   spec fitted = fit.correction
   spec views = views_of(raw, fitted, criteria)
 
+  // The comments on these claims give the rules in NOTES.md that they serve. Rule 8, on whole
+  // stops, is up to the fit, and has no claim.
+
+  // Rule 7, no crash.
   claim never panics
   claim terminates
 
+  // First, the exact report for the correction that was fitted. These include rule 1 on stored
+  // coefficients, rule 2 on coverage, rule 3 on refusal and rule 6, all or none.
   claim if result.verdict.calibration() is some(graded) {
     is_rounding_of(exact.correction, step, graded.coefficients.widened())
   }
@@ -68,21 +74,16 @@ export fn calibrate_with_step(
   claim rules.names_the_doubtful(result, views, fitted, criteria)
   claim rules.corrects_all_or_none(result, raw, readings)
 
-  // The rest are about harm, and hold of the coefficients in the report whatever the fit does.
+  // Next, the harms that a station could rule out from its own readings and the report. These don't
+  // mention the fit or the views, so they hold whatever those do.
 
-  // The module can store every gain that's handed out.
+  // Rule 1, stored coefficients. The module can store every gain that's handed out.
   claim if result.verdict.calibration() is some(graded) {
     has_gains_in_steps(graded.coefficients, step)
   }
 
-  // Nothing is graded, refused or named on a guess.
-  claim if not exact.is_determined {
-    readings == raw
-      and result.verdict is :retest(:missing_directions(named))
-      and every direction: Direction { direction == nowhere or named.has(direction) }
-  }
-
-  // A module that passes was seen in every direction, and was accurate in each.
+  // Rules 2 and 4, coverage and accuracy. A module that passes was seen in every direction, and was
+  // accurate in each.
   claim if result.verdict is :passed(grade, graded) {
     limit = if grade is :a { criteria.grade_a_error } else { criteria.grade_b_error }
     every direction: Direction {
@@ -107,8 +108,8 @@ export fn calibrate_with_step(
     }
   }
 
-  // Nor did it pass by having readings thrown out. This counts every reading that points in a
-  // direction, kept or not.
+  // Rule 5, rejection. A module doesn't pass by having readings thrown out. This counts every
+  // reading that points in a direction, kept or not.
   claim if result.verdict is :passed(_, graded) {
     every direction: Direction {
       count = all_toward(direction, raw, graded.coefficients.widened())
@@ -124,7 +125,32 @@ export fn calibrate_with_step(
     }
   }
 
-  // Nor by the fixture's stops. Both of those still hold in each view that takes their weight away.
+  // Rule 5 again. A graded module had few readings rejected, and each that isn't listed is sound.
+  claim if result.verdict.calibration() is not none {
+    result.disturbed.size * 10_000 <= raw.size * criteria.max_disturbed_share
+  }
+
+  claim if result.verdict.calibration() is not none {
+    every i, corrected in readings {
+      result.disturbed.has(i)
+        or (is_within(corrected, criteria.field, criteria.disturbed_error)
+          and not corrected.is_clipped()
+          and Direction.of(corrected) != nowhere)
+    }
+  }
+
+  // Last, the harms that are stated by `exact`, `fitted` and `views`. They say only as much as the
+  // fit's answer and the choice of each view's readings do, and those are only tested.
+
+  // Rule 2, coverage. Nothing is graded, refused or named on a guess.
+  claim if not exact.is_determined {
+    readings == raw
+      and result.verdict is :retest(:missing_directions(named))
+      and every direction: Direction { direction == nowhere or named.has(direction) }
+  }
+
+  // Rule 4, accuracy. A module that passes is accurate in each view that takes the weight of the
+  // fixture's stops away.
   claim if result.verdict is :passed(grade, _) {
     limit = if grade is :a { criteria.grade_a_error } else { criteria.grade_b_error }
     every view in views { rules.is_accurate(limit, view, fitted, criteria) }
@@ -135,6 +161,7 @@ export fn calibrate_with_step(
     }
   }
 
+  // Rule 5, rejection. That holds in each view too.
   claim if result.verdict is :passed(_, _) {
     every view in views {
       every direction: Direction {
@@ -154,24 +181,11 @@ export fn calibrate_with_step(
     }
   }
 
-  // A module isn't failed on so few readings that they could be the edge of a disturbance.
+  // A module isn't failed on so few readings that they could be the edge of a disturbance. This
+  // rule is in README.md's table of verdicts.
   claim if result.verdict is :failed(_) {
     any view in views {
       count_failing(view, fitted, criteria) > result.disturbed.size
-    }
-  }
-
-  // A graded module had few readings rejected, and each that isn't listed is sound and graded.
-  claim if result.verdict.calibration() is not none {
-    result.disturbed.size * 10_000 <= raw.size * criteria.max_disturbed_share
-  }
-
-  claim if result.verdict.calibration() is not none {
-    every i, corrected in readings {
-      result.disturbed.has(i)
-        or (is_within(corrected, criteria.field, criteria.disturbed_error)
-          and not corrected.is_clipped()
-          and Direction.of(corrected) != nowhere)
     }
   }
 
@@ -213,9 +227,11 @@ export fn calibrate_with_references_and_step(
   spec raw = old readings
   spec tumble = report_on(raw, criteria, step)
 
+  // As above, the comments give the rules in NOTES.md. This is rule 7, no crash.
   claim never panics
   claim terminates
 
+  // First, the exact report, given the one on the tumble.
   claim result.disturbed == tumble.disturbed
   claim pointing_rules.follows_the_tumble(result.verdict, tumble)
   claim pointing_rules.names_the_unusable(result.verdict, tumble, raw, criteria, references)
@@ -225,6 +241,7 @@ export fn calibrate_with_references_and_step(
   claim pointing_rules.grades_by_the_angles(result.verdict, tumble, limits)
   claim pointing_rules.names_the_mix_up(result.verdict, raw, criteria, references, limits)
 
+  // Rule 6, all or none.
   claim if result.verdict.calibration() is some(graded) {
     readings.size == raw.size
       and every i, reading in raw { is_module_output(graded.coefficients, reading, readings[i]) }
@@ -234,17 +251,18 @@ export fn calibrate_with_references_and_step(
 
   // The rest are about harm.
 
-  // The module can store every gain that's handed out.
+  // Rule 1, stored coefficients. The module can store every gain that's handed out.
   claim if result.verdict.calibration() is some(graded) {
     has_gains_in_steps(graded.coefficients, step)
   }
 
-  // References never improve a verdict or a grade, or change a coefficient.
+  // Rule 10, references only check. They never improve a verdict or a grade, or change a
+  // coefficient.
   claim if result.verdict is :passed(grade, graded, _) {
     tumble.verdict is :passed(before, same) and same == graded and (grade is :b or before is :a)
   }
 
-  // A module that passes was checked both ways along each axis.
+  // Rule 9, pointing. A module that passes was checked both ways along each axis.
   claim if result.verdict is :passed(_, _, _) {
     every direction: Direction {
       direction.x.abs() + direction.y.abs() + direction.z.abs() != 1
@@ -252,7 +270,8 @@ export fn calibrate_with_references_and_step(
     }
   }
 
-  // What it will report is within its grade's limit, on three quarters of each reference.
+  // Rule 9 again. What it will report is within its grade's limit, on three quarters of each
+  // reference.
   claim if result.verdict is :passed(grade, _, _) {
     limit = if grade is :a { limits.grade_a_angle } else { limits.grade_b_angle }
     every reference in references { points_true(reference, limit, readings) }

@@ -84,7 +84,14 @@ pub fn judge(edit readings: [Reading], fit: Fit, criteria: Criteria) -> Report {
   proof doubts_are_true(surveys, views, correction, criteria)
   proof failures_are_true(surveys, views, surveys[0].disturbed.size, correction, criteria)
 
+  prove surveys[0].is_of(raw, correction, criteria)
   verdict = decide(surveys, readings.size, fit, criteria)
+  prove if verdict.calibration() is some(graded) {
+    every view in views {
+      rules.is_accurate(graded.worst_error, view, correction, criteria)
+    }
+  }
+
   if verdict.calibration() is some(graded) { correct(graded.coefficients, edit readings) }
   Report { verdict, disturbed: surveys[0].disturbed }
 }

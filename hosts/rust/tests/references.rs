@@ -1,4 +1,7 @@
 //! Checks `calibrate_with_references` in the built library, against angles in floating point.
+mod geometry;
+
+use geometry::degrees_between;
 use station::simulated::{Bench, FIELD};
 use station::{Fixture, PosedFixture};
 use stet_compass::{
@@ -11,16 +14,6 @@ fn posed(mut bench: Bench) -> (Vec<Reading>, Vec<Reference>) {
     let mut readings = bench.tumble();
     let references = bench.hold_poses(&mut readings);
     (readings, references)
-}
-
-fn axes(reading: &Reading) -> [f64; 3] {
-    [reading.x, reading.y, reading.z].map(f64::from)
-}
-
-/// In hundredths of a degree.
-fn angle_between([a, b, c]: [f64; 3], [x, y, z]: [f64; 3]) -> f64 {
-    let sine = (b * z - c * y).hypot(c * x - a * z).hypot(a * y - b * x);
-    sine.atan2(a * x + b * y + c * z).to_degrees() * 100.0
 }
 
 /// Works a graded module's angles and verdict out again, from what `calibrate` gives.
@@ -43,7 +36,7 @@ fn check_report(raw: &[Reading], references: &[Reference]) -> PointingVerdict {
     for (reference, &found) in references.iter().zip(&pointing.angles) {
         let mut angles: Vec<_> = (reference.first..reference.first + reference.count)
             .filter(|at| plain.disturbed.binary_search(at).is_err())
-            .map(|at| angle_between(axes(&output[at]), axes(&reference.direction)))
+            .map(|at| degrees_between(&output[at], &reference.direction) * 100.0)
             .collect();
         angles.sort_by(f64::total_cmp);
         let expected = angles[(3 * reference.count).div_ceil(4) - 1].ceil() as i64;

@@ -118,6 +118,8 @@ export fn calibrate_with_step(
     }
   } by {
     prove if result.verdict is :passed(_, best) { best.coefficients.widened() == fitted }
+
+    // The first view is all of the readings, and a pass has no doubtful direction in it.
     prove if result.verdict is :passed(_, _) {
       every direction: Direction {
         direction == nowhere or not is_doubtful(direction, views[0], fitted, criteria)

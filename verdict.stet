@@ -8,7 +8,7 @@ import ./directions { Direction, nowhere }
 import ./doubt { doubtful_directions, doubts_are_true }
 import ./failure { failures_are_true, is_clear_failure }
 import ./rules
-import ./survey { Survey, Tally }
+import ./survey { Survey, Tally, are_surveys_of }
 import ./views { view_count, views_of }
 
 pub type Grade = a | b
@@ -80,20 +80,30 @@ pub fn judge(edit readings: [Reading], fit: Fit, criteria: Criteria) -> Report {
   surveys =
     views_of(readings, correction, criteria).map(view => Survey.of(view, correction, criteria))
 
-  // `decide` goes by the surveys, and the rules by the views. The two agree.
-  proof doubts_are_true(surveys, views, correction, criteria)
-  proof failures_are_true(surveys, views, surveys[0].disturbed.size, correction, criteria)
-
-  prove surveys[0].is_of(raw, correction, criteria)
   verdict = decide(surveys, readings.size, fit, criteria)
-  prove if verdict.calibration() is some(graded) {
-    every view in views {
-      rules.is_accurate(graded.worst_error, view, correction, criteria)
+  report = Report { verdict, disturbed: surveys[0].disturbed }
+
+  // `decide` goes by the surveys, and the rules by the views. These steps show that the two agree.
+  prove are_surveys_of(surveys, views, correction, criteria)
+  prove surveys[0].is_of(raw, correction, criteria)
+  prove rules.fails_the_clearly_bad(report, views, correction, criteria) by {
+    failures_are_true(surveys, views, report.disturbed.size, correction, criteria)
+  }
+
+  prove rules.names_the_doubtful(report, views, correction, criteria) by {
+    doubts_are_true(surveys, views, correction, criteria)
+  }
+
+  prove rules.finds_the_worst(report, views, correction, criteria) by {
+    prove if verdict.calibration() is some(graded) {
+      every view in views {
+        rules.is_accurate(graded.worst_error, view, correction, criteria)
+      }
     }
   }
 
   if verdict.calibration() is some(graded) { correct(graded.coefficients, edit readings) }
-  Report { verdict, disturbed: surveys[0].disturbed }
+  report
 }
 
 // Returns none unless the module was graded.
@@ -131,6 +141,16 @@ fn decide(surveys: [Survey], total: Size, fit: Fit, criteria: Criteria) -> Verdi
   claim if result.calibration() is some(graded) { graded.coefficients.widened() == fit.correction }
   claim fit.is_determined or result is :retest(:missing_directions(_))
   claim if result is :failed(graded) { graded.worst_error > criteria.grade_b_error }
+
+  claim if result is :passed(_, _) | :failed(_) | :retest(:disturbed_directions(_)) {
+    (result is :failed(_))
+      == surveys.any(survey => is_clear_failure(survey, surveys[0].disturbed.size, criteria))
+  }
+
+  claim if result is :passed(_, _) { doubtful_directions(surveys, criteria).is_empty() }
+  claim if result is :retest(:disturbed_directions(named)) {
+    not named.is_empty() and named == doubtful_directions(surveys, criteria)
+  }
 
   missing = if fit.is_determined {
     missing_directions(surveys[0], criteria)

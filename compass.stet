@@ -117,8 +117,6 @@ export fn calibrate_with_step(
       direction == nowhere or error <= criteria.grade_b_error * count
     }
   } by {
-    prove if result.verdict is :passed(_, best) { best.coefficients.widened() == fitted }
-
     // The first view is all of the readings, and a pass has no doubtful direction in it.
     prove if result.verdict is :passed(_, _) {
       every direction: Direction {

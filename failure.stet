@@ -62,11 +62,11 @@ pub proof fn failures_are_true(
   claim surveys.any(survey => is_clear_failure(survey, disturbed, criteria))
     == any view in views { count_failing(view, correction, criteria) > disturbed }
 
-  // Each survey agrees with its own view.
   prove every i, survey in surveys {
     is_clear_failure(survey, disturbed, criteria)
       == (count_failing(views[i], correction, criteria) > disturbed)
   } by {
+    // Each survey has the same count as its own view.
     failing_count_is_true(survey, views[i], correction, criteria)
   }
 }

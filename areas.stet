@@ -18,8 +18,7 @@ pub fn by_area(roles: Roles) -> List<Reading> {
   claim never panics
 
   maps = List.filled_by(slot_count, slot => {
-    seen = roles.stopped[slot] + roles.moving[slot] + roles.suspects[slot]
-    AreaMap.of(seen, probes[slot], roles.thresholds)
+    AreaMap.of(seen_toward(slot, roles), probes[slot], roles.thresholds)
   })
 
   // Any of the bad places could be a spike, so here they're all suspects.
@@ -32,7 +31,9 @@ pub fn by_area(roles: Roles) -> List<Reading> {
     if faulty.size < min_places or not map.is_largely_bad() { continue }
 
     // With so few good readings, nothing is outweighed. A fixture that only stops looks like this.
-    if map.has_few_good_readings { continue }
+    seen = seen_toward(slot, roles)
+    good_readings = seen.count(sample => not roles.thresholds.is_beyond_noise(sample))
+    if 3 * good_readings < seen.size { continue }
 
     // The good readings are thinned out, so that a failure never rests on more than there are.
     count = map.other_area.mul_div(map.bad.size, map.bad_area, :floor) else never
@@ -44,6 +45,11 @@ pub fn by_area(roles: Roles) -> List<Reading> {
   view
 }
 
+// All of one direction's samples but the sure spikes, with each place of a stop once.
+fn seen_toward(slot: Slot, roles: Roles) -> List<Sample> {
+  roles.stopped[slot] + roles.moving[slot] + roles.suspects[slot]
+}
+
 // One direction, with the median reading of each place. Each probe goes to the nearest of those.
 data AreaMap {
   good: List<Sample>,
@@ -52,8 +58,6 @@ data AreaMap {
   // How many probes those have, and how many are left.
   bad_area: Size,
   other_area: Size,
-  // Whether under a third of all that was seen here is good.
-  has_few_good_readings: Bool,
 } where bad.size <= bad_area
 
 fn AreaMap.is_largely_bad(self) -> Bool { @bad_area > 0 and 2 * @bad_area >= @other_area }
@@ -68,13 +72,11 @@ fn AreaMap.of(seen: [Sample], here: [Probe], thresholds: Thresholds) -> AreaMap 
     if thresholds.is_beyond_noise(nearest) { nearest } else { none }
   })
 
-  good_readings = seen.count(sample => not thresholds.is_beyond_noise(sample))
   AreaMap {
     good: medians.filter(sample => not thresholds.is_beyond_noise(sample)),
     bad: Set.of(owners).keys(),
     bad_area: owners.size,
     other_area: here.size - owners.size,
-    has_few_good_readings: 3 * good_readings < seen.size,
   }
 }
 

@@ -7,7 +7,7 @@ import ./survey { strength_error }
 
 pub data Sample { raw: Reading, corrected: Reading, error: i32 } where error >= 0
 
-pub fn Sample.of(raw: Reading, correction: Correction, criteria: Criteria) -> Sample {
+pub inline fn Sample.of(raw: Reading, correction: Correction, criteria: Criteria) -> Sample {
   corrected = correction.apply(raw)
   Sample { raw, corrected, error: i32(strength_error(corrected, criteria.field)) }
 }
